@@ -1,0 +1,76 @@
+// Turns a region of a source file into the lines of a sample.
+import ./markers { Line }
+import ./regions
+
+pub data Excerpt {
+  indent: Text,  // what the code shared, and has had removed
+  lines: List<Text>,
+}
+
+pub fn indent_of(text: Str) -> Str {
+  claim text.starts_with(result) and every byte in result.bytes { byte is ' ' | '\t' }
+
+  text[..text.bytes.find_where(byte => byte is not ' ' | '\t') else text.size]
+}
+
+// Other white space, such as a no-break space, is part of the code.
+fn is_blank(text: Str) -> Bool { text.bytes.all(byte => byte is ' ' | '\t') }
+
+fn is_visible_code(line: Line) -> Bool { line.role is :code and not is_blank(line.text) }
+
+// A tab is never taken to equal some number of spaces.
+fn shared_indent(lines: [Line]) -> Str {
+  claim every byte in result.bytes { byte is ' ' | '\t' }
+  claim every line in lines {
+    if is_visible_code(line) { line.text.starts_with(result) }
+  }
+
+  first = lines.first_where(is_visible_code) else return ""
+  var shared = indent_of(first.text)
+  for line in lines {
+    if is_visible_code(line) { shared = shared.common_prefix(line.text) }
+  }
+
+  shared
+}
+
+// A blank line or a marker may have less indentation than the code, and loses what it has of it.
+fn dedent(line: Line, indent: Str) -> Text {
+  claim if line.role is :code and line.text.starts_with(indent) {
+    indent.bytes + result.bytes == line.text.bytes
+  }
+
+  claim if line.role is :code and is_blank(line.text) { is_blank(result) }
+
+  text = line.text.strip_prefix(indent) else line.text[line.text.common_prefix(indent).size..]
+
+  // The ellipsis keeps its marker's comment signs, so that it suits the language.
+  if line.role is :hide { text.replace_first(markers.hide_word, "...") } else { text }
+}
+
+// The excerpt has a line for each of these. Where that's code, only the indentation is missing.
+pub spec fn is_copy_of(excerpt: Excerpt, lines: [Line]) -> Bool {
+  excerpt.lines.size == lines.size
+    and (every byte in excerpt.indent.bytes { byte is ' ' | '\t' })
+    and every at, line in lines {
+      if line.role is :code {
+        if is_blank(line.text) {
+          is_blank(excerpt.lines[at])
+        } else {
+          excerpt.indent.bytes + excerpt.lines[at].bytes == line.text.bytes
+        }
+      }
+    }
+}
+
+pub fn extract(source: [Line], region: Text) -> Excerpt {
+  claim if succeeds {
+    bounds = regions.find(source, region)
+    is_copy_of(result, regions.shown(source[bounds.begin + 1..bounds.end]))
+  }
+
+  bounds = regions.find(source, region)
+  lines = regions.unhidden(source[bounds.begin + 1..bounds.end])
+  indent = shared_indent(lines)
+  Excerpt { indent, lines: lines.map(line => dedent(line, indent)) }
+}
