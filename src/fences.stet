@@ -1,0 +1,118 @@
+// Reads a fenced code block, and replaces its code.
+import ./edits { Edit, Span }
+import ./rows { Row }
+
+pub data Fence {
+  margin: Text,  // what each line of code starts with, in a list or a quote
+  bar: Text,     // the opening backticks or tildes
+  ending: Text,
+  opening: Span,
+  info: Span,  // the rest of the opening line
+  body: Span,
+  closing: Span,
+  lines: List<Text>,  // the body, with its margins
+}
+
+pub data Unclosed { at: Size }
+
+// The backticks or tildes that the text starts with, if there are enough for a fence.
+fn leading_bar(text: Str) -> Str? {
+  sign = try text.get(0)
+  size = text.bytes.find_where(byte => byte != sign) else text.size
+  if sign is '`' | '~' and size >= 3 { text[..size] } else { none }
+}
+
+pub fn opening_bar(row: Row) -> Str? {
+  bar = try leading_bar(row.content())
+  is_inline_code = bar.starts_with("`") and row.content()[bar.size..].has('`')
+  if is_inline_code { none } else { bar }
+}
+
+fn bar_span(row: Row, bar: Str) -> Span {
+  start = row.content_span().start
+  Span { start, end: start + bar.size }
+}
+
+// Below a list item's first line, spaces stand in for its bullet. A quote's sign takes one space.
+fn body_margin(opening: Row) -> Text {
+  var margin = ""
+  for sign in opening.margin().chars {
+    margin.push_char(if sign is '\t' | '>' { sign } else { ' ' })
+  }
+
+  if margin.ends_with(">") { margin + " " } else { margin }
+}
+
+fn closing_bar(row: Row, margin: Str, opening: Str) -> Str? {
+  bar = try leading_bar(row.content())
+  is_level = row.margin().count(">") == margin.count(">")
+    and rows.columns(row.margin()) < rows.columns(margin) + 4
+  is_alone = not row.starts_item() and row.content().trim_end() == bar
+  if is_level and is_alone and bar.starts_with(opening) { bar } else { none }
+}
+
+// Reads the block that the first row opens with `bar`. It takes two more rows than it has lines.
+pub fn read(block: [Row], bar: Str) -> Fence {
+  first = block[0]
+  margin = body_margin(first)
+  for at, row in block {
+    if row.margin().count(">") < margin.count(">") { break }
+    if at > 0 and closing_bar(row, margin, bar) is some(closing) {
+      opening = bar_span(first, bar)
+      return Fence {
+        margin,
+        bar,
+        ending: first.ending,
+        opening,
+        info: Span { start: opening.end, end: first.content_span().end },
+        body: Span { start: block[1].start, end: row.start },
+        closing: bar_span(row, closing),
+        lines: block[1..at].map(line => Text(line.text)),
+      }
+    }
+  }
+
+  fail Unclosed { at: first.start }
+}
+
+// Returns the code without its margin. Returns none if the block seems to have swallowed prose,
+// as it does when its closing fence is forgotten: a line leaves the margin, or opens another block.
+pub fn Fence.code(self) -> List<Text>? {
+  var code = List<Text>()
+  for line in @lines {
+    is_empty = line.trim_end() == @margin.trim_end()
+    text = line.strip_prefix(@margin) else if is_empty { "" } else { return none }
+    if text.trim_start().starts_with(@bar) { return none }
+    code.push(text)
+  }
+
+  code
+}
+
+// A fence that's longer than any run of its sign in the code, which then can't close it.
+fn bar_around(code: [Text], bar: Str) -> Text {
+  var size = bar.size
+  for line in code {
+    var run = 0
+    for byte in line.bytes {
+      run = if byte == bar[0] { run + 1 } else { 0 }
+      size = max(size, run + 1)
+    }
+  }
+
+  bar[..1].repeat(size)
+}
+
+fn Fence.written(self, line: Str) -> Text {
+  claim if not line.is_empty() { result.bytes == @margin.bytes + line.bytes + @ending.bytes }
+
+  if line.is_empty() { @margin.trim_end() + @ending } else { @margin + line + @ending }
+}
+
+// The edits, in order, that give the block this code.
+pub fn Fence.replace_code(self, code: [Text]) -> List<Edit> {
+  body = Edit { span: @body, text: code.map(line => @written(line)).join("") }
+  bar = bar_around(code, @bar)
+  if bar == @bar { return [body] }
+  [Edit { span: @opening, text: bar }, body, Edit { span: @closing, text: bar }]
+}
