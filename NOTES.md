@@ -2,7 +2,7 @@
 
 ## Open questions
 - SPEC.md names no page format and no markers. Pages are Markdown, a sample is a fenced code block
-  under a `<!-- sample FILE#REGION -->` comment, and regions are marked by comments in the source.
+  under a `<!-- sample: FILE#REGION -->` comment, and regions are marked by comments in the source.
 - SPEC.md doesn't say when a line "clearly corresponds". When in doubt, the highlight is reported
   as lost and not guessed.
 

@@ -51,7 +51,7 @@ fn closing_bar(row: Row, margin: Str, opening: Str) -> Str? {
   if is_level and is_alone and bar.starts_with(opening) { bar } else { none }
 }
 
-// Reads the block that the first row opens with `bar`. It takes two more rows than it has lines.
+// Reads the block that the first row opens with `bar`.
 pub fn read(block: [Row], bar: Str) -> Fence {
   first = block[0]
   margin = body_margin(first)
@@ -74,6 +74,8 @@ pub fn read(block: [Row], bar: Str) -> Fence {
 
   fail Unclosed { at: first.start }
 }
+
+pub fn Fence.row_count(self) -> Size { @lines.size + 2 }
 
 // Returns the code without its margin. Returns none if the block seems to have swallowed prose,
 // as it does when its closing fence is forgotten: a line leaves the margin, or opens another block.

@@ -1,0 +1,32 @@
+fn outline(page: Str) -> Text {
+  names = read(page).map(block => match block {
+    :sample(sample) => if sample.fence is none { "{sample.target}, alone" } else { sample.target }
+    :code => "code"
+  })
+
+  names.join("|")
+}
+
+test outline {
+  "<!-- sample: a b.py#c -->\n```\n```\n~~~\n~~~"        => "a b.py#c|code"
+  "> <!--sample:a#b-->\n>\n> <!-- prettier-ignore -->\n> ```\n> ```" => "a#b"
+  "<!-- sample: a#b -->\n<!-- sample: c#d -->\n```\n```" => "a#b, alone|c#d"
+  "<!-- sample: a#b -->"                                 => "a#b, alone"
+  "<!-- sample output -->\n```\n```"                     => "code"
+}
+
+test "a sample that's quoted or commented out isn't one" {
+  expect outline("````md\n<!-- sample: a#b -->\n```\n```\n````") == "code"
+  expect outline("<!-- draft\n```\n```\n-->") == ""
+  expect outline("Write `<!-- sample: a#b -->`.") == ""
+}
+
+test "a block that isn't closed fails the page" {
+  expect read("ab\n```\n<!-- sample: a#b -->") fails fences.Unclosed { at: 3 }
+}
+
+test may_have_samples {
+  "a <!-- b -->\n<!--  sample: c#d -->" => true
+  "A sample: <!-- b -->"                => false
+  ""                                    => false
+}
