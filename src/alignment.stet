@@ -1,0 +1,36 @@
+// Which line of a new sample each line of the old one became. The search for pairs (align.stet)
+// is a heuristic, so the rules that any pair has to meet are kept here, out of its reach.
+import ./outline { Line }
+
+pub type Alignment {
+  pub readonly before: List<Line>,
+  pub readonly after: List<Line>,
+  pub readonly forward: List<Size?>,
+  pub readonly backward: List<Size?>,
+}
+  claim @forward.size == @before.size and @backward.size == @after.size
+  // Paired lines are alike, and no two old lines become the same new one.
+  claim every from in 0..@forward.size {
+    if @forward[from] is some(to) {
+      to < @after.size and @backward[to] == from and @before[from].text == @after[to].text
+    }
+  }
+
+pub fn Alignment.new(take before: List<Line>, take after: List<Line>) -> Alignment {
+  forward = List<Size?>.filled(before.size, none)
+  backward = List<Size?>.filled(after.size, none)
+  Alignment { before, after, forward, backward }
+}
+
+// Pairs two lines, unless either has a partner already: earlier evidence is stronger.
+pub fn Alignment.pair(edit self, from: Size, to: Size) {
+  require from < @before.size and to < @after.size
+  require @before[from].text == @after[to].text
+
+  if @forward[from] is none and @backward[to] is none {
+    @forward[from] = to
+    @backward[to] = from
+  }
+}
+
+pub fn Alignment.pair_count(self) -> Int { @forward.count(to => to is not none) }
