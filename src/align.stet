@@ -55,9 +55,114 @@ fn pair_by_block(edit pairs: Alignment) {
   }
 }
 
+// Unpaired lines that lie between the same two paired ones, in the old sample and in the new.
+data Gap { old_start: Size, old_end: Size, new_start: Size, new_end: Size }
+
+fn gaps_in(pairs: Alignment) -> List<Gap> {
+  var gaps = List<Gap>(), old_start = 0, new_start = 0
+  for old_end in 0..=pairs.before.size {
+    new_end = if old_end == pairs.before.size {
+      pairs.after.size
+    } else {
+      pairs.forward[old_end] else continue
+    }
+
+    if old_start < old_end
+        and new_start < new_end
+        and pairs.backward[new_start..new_end].all(from => from is none) {
+      gaps.push(Gap { old_start, old_end, new_start, new_end })
+    }
+
+    old_start = old_end + 1
+    new_start = new_end + 1
+  }
+
+  gaps
+}
+
+// The only number in start..end that matches.
+fn sole_match(start: Int, end: Int, matches: fn(Int) -> Bool) -> Size? {
+  var found: Size? = none
+  for at in start..end {
+    if not matches(at) { continue }
+    if found is not none { return none }
+    found = at
+  }
+
+  found
+}
+
+// Where `part` is in `whole`, if it's there just once.
+fn sole_run(whole: [Line], part: [Line]) -> Size? {
+  sole_match(0, whole.size - part.size + 1, start => {
+    every at, line in part { whole[start + at].text == line.text }
+  })
+}
+
+// Whether the old line's block still exists, and the new line isn't in it at any depth.
+fn has_left_block(pairs: Alignment, from: Size, to: Size) -> Bool {
+  old_parent = pairs.before[from].parent else return false
+  heading = pairs.forward[old_parent] else return false
+  var parent = pairs.after[to].parent
+  while parent is some(at) and at != heading { parent = pairs.after[at].parent }
+  parent is none
+}
+
+// If lines were only added or only removed at a gap's ends, the rest of it is as it was.
+fn pair_intact_run(edit pairs: Alignment, gap: Gap) {
+  before = pairs.before[gap.old_start..gap.old_end]
+  after = pairs.after[gap.new_start..gap.new_end]
+  size = min(before.size, after.size)
+  (from, to) = if sole_run(after, before) is some(added) {
+    (gap.old_start, gap.new_start + added)
+  } else if sole_run(before, after) is some(removed) {
+    (gap.old_start + removed, gap.new_start)
+  } else {
+    return
+  }
+
+  for at in 0..size {
+    if not has_left_block(pairs, from + at, to + at) { pairs.pair(from + at, to + at) }
+  }
+}
+
+// Two lines in blocks that have nothing to do with each other are alike by chance.
+fn has_known_parent(pairs: Alignment, from: Size, to: Size) -> Bool {
+  old_parent = pairs.before[from].parent else return true
+  new_parent = pairs.after[to].parent else return true
+  pairs.forward[old_parent] is not none or pairs.backward[new_parent] is not none
+}
+
+// An edited line is the same line if it's in the same gap, and neither version has another match.
+fn pair_lookalikes(edit pairs: Alignment, gap: Gap) {
+  for from in gap.old_start..gap.old_end {
+    to = sole_match(gap.new_start, gap.new_end, at => {
+      outline.share_most_words(pairs.before[from], pairs.after[at])
+    }) else continue
+
+    back = sole_match(gap.old_start, gap.old_end, at => {
+      outline.share_most_words(pairs.before[at], pairs.after[to])
+    })
+
+    is_in_place = has_known_parent(pairs, from, to) and not has_left_block(pairs, from, to)
+    if back == from and is_in_place { pairs.pair(from, to) }
+  }
+}
+
+// Strong evidence comes first. Each new pair may settle its block, or split a gap.
+fn search(edit pairs: Alignment) {
+  pair_by_neighbor(edit pairs)
+  loop {
+    count = pairs.pair_count()
+    pair_by_block(edit pairs)
+    for gap in gaps_in(pairs) { pair_intact_run(edit pairs, gap) }
+    for gap in gaps_in(pairs) { pair_lookalikes(edit pairs, gap) }
+    if pairs.pair_count() == count { return }
+  }
+}
+
 pub fn align(old_code: [Text], new_code: [Text]) -> Alignment {
   var pairs = Alignment.new(outline.read(old_code), outline.read(new_code))
-  pair_by_neighbor(edit pairs)
-  pair_by_block(edit pairs)
+  search(edit pairs)
   pairs
 }

@@ -12,7 +12,7 @@ pub type Alignment {
   // Paired lines are alike, and no two old lines become the same new one.
   claim every from in 0..@forward.size {
     if @forward[from] is some(to) {
-      to < @after.size and @backward[to] == from and @before[from].text == @after[to].text
+      to < @after.size and @backward[to] == from and outline.are_alike(@before[from], @after[to])
     }
   }
 
@@ -23,9 +23,10 @@ pub fn Alignment.new(take before: List<Line>, take after: List<Line>) -> Alignme
 }
 
 // Pairs two lines, unless either has a partner already: earlier evidence is stronger.
+// allow(slow-guard): it only goes through the words of two lines.
 pub fn Alignment.pair(edit self, from: Size, to: Size) {
   require from < @before.size and to < @after.size
-  require @before[from].text == @after[to].text
+  require outline.are_alike(@before[from], @after[to])
 
   if @forward[from] is none and @backward[to] is none {
     @forward[from] = to

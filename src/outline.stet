@@ -4,6 +4,7 @@ import ./excerpts
 pub data Line {
   text: Text,         // trimmed, so that a line is still itself after it's indented
   words: List<Text>,  // sorted
+  weight: Int,        // of all the words
   parent: Size?,      // the line that heads the block that this is in
 }
 
@@ -14,6 +15,38 @@ const separators = ascii_set_where(byte => byte is not 'a'..='z' | 'A'..='Z' | '
 
 fn words_of(text: Str) -> List<Text> {
   text.split_in(separators).filter(word => not word.is_empty()).map(word => Text(word)).sorted()
+}
+
+// Long names say more about a line than short ones do. Numbers are often tuned, and say little.
+fn weight(word: Str) -> Int {
+  if word.bytes.all(byte => byte.is_digit()) { 1 } else { word.size }
+}
+
+// The weight of the words that are in both sorted lists.
+fn shared_weight(first: [Text], second: [Text]) -> Int {
+  var total = 0, i = 0, j = 0
+  while i < first.size and j < second.size {
+    if first[i] == second[j] {
+      total += weight(first[i])
+      i += 1
+      j += 1
+    } else if first[i] < second[j] {
+      i += 1
+    } else {
+      j += 1
+    }
+  }
+
+  total
+}
+
+// Whether more than three quarters of the two lines' words, by weight, are in both.
+pub fn share_most_words(first: Line, second: Line) -> Bool {
+  4 * 2 * shared_weight(first.words, second.words) > 3 * (first.weight + second.weight)
+}
+
+pub fn are_alike(first: Line, second: Line) -> Bool {
+  first.text == second.text or share_most_words(first, second)
 }
 
 data Heading { at: Size, depth: Size }
@@ -46,7 +79,13 @@ pub fn read(code: [Text]) -> List<Line> {
 
   parents = parents_of(code)
   List.filled_by(code.size, at => {
-    Line { text: code[at].trim(), words: words_of(code[at]), parent: parents[at] }
+    words = words_of(code[at])
+    Line {
+      text: code[at].trim(),
+      words,
+      weight: words.sum(word => weight(word)),
+      parent: parents[at],
+    }
   })
 }
 
@@ -55,4 +94,20 @@ test "braces and bodies belong to their heading" {
   lines = read(code)
   expect lines.map(line => line.parent else -1) == [-1, 0, 0, -1, 0, 0, -1]
   expect lines[2].words.join(" ") == "b_1 f é"
+}
+
+fn texts_are_alike(first: Str, second: Str) -> Bool {
+  lines = read([Text(first), Text(second)])
+  are_alike(lines[0], lines[1])
+}
+
+test texts_are_alike {
+  "const port = 3000", "const port = 8080"  => true
+  "server.listen(port)", "server.listen(port, host);" => true
+  "}", "  }"                                => true
+  "}", ")"                                  => false
+  "import os", "import re"                  => false
+  "connection.open()", "connection.close()" => false
+  "f(a, b);", "g(c, d);"                    => false
+  "retry", "retry retry"                    => false
 }
