@@ -1,0 +1,132 @@
+// The highlighted lines that a code block's opening line lists, as {2,4-5} or hl_lines="2 4-5".
+import ./alignment { Alignment }
+import ./edits { Edit, Span }
+
+// Lines are numbered from 1, and both ends are included.
+pub data Range { first: Int, last: Int } where 1 <= first <= last
+
+pub data Highlights {
+  ranges: List<Range>,
+  numbers: Span,
+  attribute: Span,  // all that has to go if no line is left
+  separator: Text,
+}
+
+pub data Unreadable { numbers: Text }
+
+pub fn covers(ranges: [Range], number: Int) -> Bool {
+  ranges.any(range => range.first <= number <= range.last)
+}
+
+const list_signs = ascii_set("0123456789-, ")
+const name_signs = ascii_set_where(byte => byte is 'a'..='z' | 'A'..='Z' | '_')
+
+fn read_range(text: Str) -> Range? {
+  (from, to) = text.cut('-')
+  first = try from.trim().parse_digits(10)
+  last = try (to else from).trim().parse_digits(10)
+  if 1 <= first <= last { Range { first, last } } else { none }
+}
+
+fn read_ranges(numbers: Str, separator: Str) -> List<Range> {
+  numbers.split_text(separator)
+    .filter(item => not item.is_blank())
+    .map(item => { read_range(item) else fail Unreadable { numbers } })
+}
+
+// What separates the lines in the brace or quote that follows `lead`, if it lists highlights.
+fn separator_after(lead: Str, opener: u8) -> Str? {
+  sets_first_number = lead.ends_with("showLineNumbers") or lead.ends_with("startLineNumber=")
+  if opener == '{' and not sets_first_number { return "," }
+  if opener != '{' and lead.ends_with("hl_lines=") { " " } else { none }
+}
+
+// A list takes its name with it, as in mark={2}, but not the language, as in js{2}.
+fn attribute_start(lead: Str) -> Size {
+  (lead.strip_suffix("=")?.trim_end_chars(name_signs) else lead).trim_end().size
+}
+
+// Finds the lists in the page's span `info`.
+pub fn read(page: Str, info: Span) -> List<Highlights> {
+  text = info.of(page)
+  var lists = List<Highlights>(), next = 0, free = 0
+  for at, opener in text.bytes {
+    if at < next or opener is not '{' | '"' | '\'' { continue }
+    size = text.bytes[at + 1..].find(if opener == '{' { '}' } else { opener }) else continue
+    numbers = text[at + 1..at + 1 + size]
+    is_list = not numbers.is_blank() and numbers.bytes.all(byte => list_signs.has(byte))
+
+    // Other braces may have a list inside them, but other quotes are only text.
+    if is_list or opener != '{' { next = at + size + 2 }
+    lead = text[free..at]
+    if is_list and separator_after(lead, opener) is some(separator) {
+      lists.push(Highlights {
+        ranges: read_ranges(numbers, separator),
+        numbers: Span { start: info.start + at + 1, end: info.start + next - 1 },
+        attribute: Span {
+          start: info.start + free + attribute_start(lead),
+          end: info.start + next,
+        },
+        separator,
+      })
+
+      free = next
+    }
+  }
+
+  lists
+}
+
+// Positions count from 0.
+pub data Followed { kept: List<Size>, lost: List<Size> }
+
+pub fn follow(ranges: [Range], pairs: Alignment) -> Followed {
+  // A new line is highlighted just if a highlighted line became it.
+  claim every to in result.kept {
+    any from in 0..pairs.before.size { covers(ranges, from + 1) and pairs.forward[from] == to }
+  }
+
+  // Each old highlight is either kept or listed as lost.
+  claim every from in 0..pairs.before.size {
+    if covers(ranges, from + 1) {
+      if pairs.forward[from] is some(to) { result.kept.has(to) } else { result.lost.has(from) }
+    }
+  }
+
+  var kept = List<Size>(), lost = List<Size>()
+  for from in 0..pairs.before.size {
+    if not covers(ranges, from + 1) { continue }
+    if pairs.forward[from] is some(to) { kept.push(to) } else { lost.push(from) }
+  }
+
+  Followed { kept, lost }
+}
+
+fn ranges_of(positions: [Size]) -> List<Range> {
+  var ranges = List<Range>()
+  for at in positions.sorted() {
+    if edit ranges.last() is some(range) and range.last == at {
+      range.last = at + 1
+    } else {
+      ranges.push(Range { first: at + 1, last: at + 1 })
+    }
+  }
+
+  ranges
+}
+
+fn Range.written(self) -> Text {
+  if @first == @last { "{@first}" } else { "{@first}-{@last}" }
+}
+
+// The edit that lists just these positions. A list that's right already keeps its spelling.
+pub fn Highlights.rewrite(self, positions: [Size]) -> Edit? {
+  if positions.is_empty() { return Edit { span: @attribute, text: "" } }
+  ranges = ranges_of(positions)
+  is_right = positions.all(at => covers(@ranges, at + 1))
+    and @ranges.all(
+      listed => ranges.any(run => run.first <= listed.first and listed.last <= run.last)
+    )
+  if is_right { return none }
+  Edit { span: @numbers, text: ranges.map(range => range.written()).join(@separator) }
+}
