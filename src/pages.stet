@@ -1,4 +1,5 @@
 // Splits a Markdown page into the blocks that matter to its samples.
+import ./edits { Span }
 import ./fences { Fence }
 import ./rows { Row }
 
@@ -9,7 +10,11 @@ pub data Sample {
   fence: Fence?,  // none if something else follows the comment
 }
 
-pub type Block = sample(Sample) | code
+pub type Block =
+  | sample(Sample)
+  | code  // any other code block
+  | paragraph(Span)
+  | new_section  // a heading's words follow as a paragraph
 
 // The text inside the row's comment, if that's all it has.
 fn comment_in(row: Row) -> Str? {
@@ -26,6 +31,11 @@ fn opens_long_comment(row: Row) -> Bool {
 // How many rows come before the first that doesn't match.
 fn run_size(page: [Row], matches: fn(Row) -> Bool) -> Size {
   page.find_where(row => not matches(row)) else page.size
+}
+
+// How many rows there are through the first that has `closer`. If none has, it's all of them.
+fn size_through(page: [Row], closer: Str) -> Size {
+  page.find_where(row => row.text.contains(closer)).map(at => at + 1) else page.size
 }
 
 // Blank lines and other tools' comments may come between a sample's comment and its code.
@@ -45,24 +55,71 @@ fn read_sample(page: [Row], target: Str) -> (Sample, Size) {
   (Sample { at, target, fence: none }, 1)
 }
 
+fn is_heading(row: Row) -> Bool {
+  rest = row.content().trim_start_chars("#")
+  rest.size < row.content().size and (rest.is_empty() or rest.starts_with(" "))
+}
+
+// A heading's underline, or a rule across the page.
+fn is_rule(row: Row) -> Bool {
+  signs = row.content().trim_end()
+  signs.size >= 3 and (signs.trim_chars("-").is_empty() or signs.trim_chars("=").is_empty())
+}
+
+fn opens_html_code(row: Row) -> Bool {
+  row.content().starts_with("<pre>") or row.content().starts_with("<pre ")
+}
+
+fn continues_paragraph(row: Row) -> Bool {
+  starts_block = row.starts_item()
+    or is_heading(row)
+    or is_rule(row)
+    or opens_html_code(row)
+    or fences.opening_bar(row) is not none
+    or comment_in(row) is not none
+    or opens_long_comment(row)
+  not row.is_blank() and not starts_block
+}
+
+// Lists, and MkDocs's notes and tabs, indent their prose. Elsewhere, indented text is code.
+fn indents_its_prose(row: Row) -> Bool {
+  row.starts_item() or ["!!!", "???", "=== "].any(sign => row.content().starts_with(sign))
+}
+
+// Reads the block that starts at the first row, if one does, and says how many rows it takes.
+fn read_block(page: [Row], is_in_list: Bool) -> (Block?, Size) {
+  row = page[0]
+  if target_in(row) is some(target) {
+    (sample, size) = read_sample(page, target)
+    return (:sample(sample), size)
+  }
+
+  if fences.opening_bar(row) is some(bar) { return (:code, fences.read(page, bar).row_count()) }
+  if opens_html_code(row) { return (:code, size_through(page, "</pre>")) }
+  if opens_long_comment(row) { return (none, size_through(page, "-->")) }
+  if is_filler(row) or is_rule(row) { return (none, 1) }
+  if row.indent() >= 4 and not is_in_list { return (:code, 1) }
+
+  size = if is_heading(row) { 1 } else { 1 + run_size(page[1..], continues_paragraph) }
+  span = Span { start: row.content_span().start, end: page[size - 1].content_span().end }
+  (:paragraph(span), size)
+}
+
 // Fails if a code block isn't closed, since then there's no telling code from prose.
 pub fn read(text: Str) -> List<Block> {
   page = rows.split(text)
-  var blocks = List<Block>(), at = 0
+  var blocks = List<Block>(), at = 0, is_in_list = false
   while page.get(at) is some(row) {
-    rest = page[at..]
-    if target_in(row) is some(target) {
-      (sample, size) = read_sample(rest, target)
-      blocks.push(:sample(sample))
-      at += size
-    } else if fences.opening_bar(row) is some(bar) {
-      blocks.push(:code)
-      at += fences.read(rest, bar).row_count()
-    } else if opens_long_comment(row) {
-      at += run_size(rest, line => not line.text.contains("-->")) + 1
-    } else {
-      at += 1
+    if indents_its_prose(row) and row.indent() < 4 {
+      is_in_list = true
+    } else if row.indent() == 0 and not row.is_blank() {
+      is_in_list = false
     }
+
+    (found, size) = read_block(page[at..], is_in_list)
+    if found is not some(:code) and (is_heading(row) or is_rule(row)) { blocks.push(:new_section) }
+    if found is some(block) { blocks.push(block) }
+    at += size
   }
 
   blocks

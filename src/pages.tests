@@ -2,6 +2,8 @@ fn outline(page: Str) -> Text {
   names = read(page).map(block => match block {
     :sample(sample) => if sample.fence is none { "{sample.target}, alone" } else { sample.target }
     :code => "code"
+    :paragraph(span) => "({span.of(page)})"
+    :new_section => "section"
   })
 
   names.join("|")
@@ -18,7 +20,7 @@ test outline {
 test "a sample that's quoted or commented out isn't one" {
   expect outline("````md\n<!-- sample: a#b -->\n```\n```\n````") == "code"
   expect outline("<!-- draft\n```\n```\n-->") == ""
-  expect outline("Write `<!-- sample: a#b -->`.") == ""
+  expect outline("Write `<!-- sample: a#b -->`.") == "(Write `<!-- sample: a#b -->`.)"
 }
 
 test "a block that isn't closed fails the page" {
@@ -29,4 +31,15 @@ test may_have_samples {
   "a <!-- b -->\n<!--  sample: c#d -->" => true
   "A sample: <!-- b -->"                => false
   ""                                    => false
+}
+
+test "prose is split into sections and paragraphs" {
+  expect outline("# A\nb\nc\n\n#d\n- e\n- f\n```\n```\n---")
+    == "section|(# A)|(b\nc)|(#d)|(e)|(f)|code|section"
+}
+
+test "indented text is code, except in a list or a note" {
+  expect outline("a\n\n    b\n\n<pre>\nc\n\nd</pre>\ne") == "(a)|code|code|(e)"
+  expect outline("1. a\n\n    b\n\nc\n\n    - d") == "(a)|(b)|(c)|code"
+  expect outline("!!! note\n\n    a") == "(!!! note)|(a)"
 }

@@ -62,6 +62,13 @@ pub fn columns(margin: Str) -> Int {
   width
 }
 
+// How far the row is indented, inside its quote if it has one.
+pub fn Row.indent(self) -> Int {
+  (outside, inside) = @margin().cut_last('>')
+  spaces = inside?.trim_prefix(" ") else outside
+  columns(spaces[..spaces.size - spaces.trim_start().size])
+}
+
 test "a row's margin holds its quotes and bullets" {
   rows = split("\u{feff}> 1. - a\r\n**b**\n  -1")
   expect rows.map(row => "{row.start}|{row.margin()}|{row.content()}|{row.ending}")
