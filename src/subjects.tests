@@ -1,0 +1,44 @@
+// In `layout`, bars separate blocks, A and B are samples, and OUT is another code block.
+fn subject_in(layout: Str) -> Text {
+  page = layout.split('|')
+    .map(part => match part {
+      "A" | "B" => "<!-- sample: {part} -->\n```\n```"
+      "OUT" => "```\n```"
+      else => Text(part)
+    })
+    .join("\n\n")
+  blocks = pages.read(page)
+  [(_, subject)] = find(page, blocks) else return "not one mention"
+  match subject {
+    :block(at) => name_of(blocks[at])
+    :unclear(candidates) => candidates.map(at => name_of(blocks[at])).join(" or ") + "?"
+  }
+}
+
+fn name_of(block: Block) -> Text {
+  if block is :sample(sample) { sample.target } else { "OUT" }
+}
+
+test subject_in {
+  "A|See line 1.|B"                           => "A"
+  "A|Text.|Line 1 does this:|- that|B"        => "A"
+  "A|See line 1. Next, add this:|B"           => "A"
+  "A|See line 1 below.|B"                     => "B"
+  "A|Add this to line 1 above:|B"             => "A"
+  "A|See line 1 of the sample.|B"             => "A"
+  "A|See line 1 in the code below.|B"         => "B"
+  "A|See line 1 of the following example.|B"  => "B"
+  "A|The call on line 1 is new:|B"            => "A or B?"
+  "A|In the following code, line 1 is new.|B" => "A or B?"
+  "A|See line 1 of your config."              => "A?"
+  "A|See line 1 in `b.py`."                   => "A?"
+  "A|See line 1 in particular."               => "A"
+  "A|OUT|See line 1."                         => "OUT or A?"
+  "A|# Next|OUT|See line 1."                  => "OUT"
+  "See line 1.|Text.|A"                       => "A"
+  "A|# Step 2|Line 1 is new.|B"               => "B"
+  "A|# Step 2|Line 1 is new.|Text.|B"         => "A or B?"
+  "A|# How it works|See line 1.|# Step 2|B"   => "A"
+  "A|# Notes|# Errors|See line 1."            => "A?"
+  "See line 1.|# Step 1|A"                    => "?"
+}
