@@ -4,13 +4,20 @@ import ./align
 import ./alignment { Alignment }
 import ./edits { Edit }
 import ./highlights { Highlights }
+import ./mentions { Mention }
+import ./numbering { Numbering }
 import ./pages { Sample }
 import ./sources { Lookup }
+import ./subjects { Subject }
 
 pub data Note { at: Size, message: Text, is_problem: Bool = true }
 
-// What to do about one sample.
-data Plan { edits: List<Edit> = [], notes: List<Note> = [] }
+// What to do about one sample or mention.
+data Plan {
+  edits: List<Edit> = [],
+  notes: List<Note> = [],
+  numbering: Numbering? = none,  // if a sample's lines may have moved
+}
 
 fn left_standing(sample: Sample, reason: Str) -> Plan {
   Plan { notes: [Note { at: sample.at, message: "{sample.target}: not refreshed: {reason}" }] }
@@ -36,7 +43,9 @@ fn Plan.move_highlights(edit self, list: Highlights, pairs: Alignment) {
 fn plan_sample(page: Str, sample: Sample, lookup: Lookup) -> Plan {
   // A sample whose region can't be had is left standing, and reported.
   claim if lookup is :unavailable(_) {
-    result.edits.is_empty() and result.notes.any(note => note.is_problem)
+    result.edits.is_empty()
+      and result.numbering is none
+      and result.notes.any(note => note.is_problem)
   }
 
   fence = sample.fence else return left_standing(sample, "no code block follows the comment")
@@ -57,15 +66,70 @@ fn plan_sample(page: Str, sample: Sample, lookup: Lookup) -> Plan {
     notes: [Note { at: sample.at, message: "{sample.target}: changed", is_problem: false }],
   }
 
-  // The highlights of a block that's still empty were written for the code that's coming.
+  // The highlights and mentions of a block that's still empty were written for the code that's
+  // coming.
   if old_code.all(line => line.is_blank()) { return plan }
 
   pairs = align.align(old_code, excerpt.lines)
   for list in lists { plan.move_highlights(list, pairs) }
+  plan.numbering = Numbering { pairs, first_line: numbering.first_line_in(fence.info.of(page)) }
   plan
 }
 
 const unclosed_hint = "the code block seems to have lost its closing fence or its indentation"
+
+// A highlight can be dropped, but a phrase can't. Without this mark, the next run would take a
+// stale number to be right, and would keep it on the wrong code from then on.
+const flag = "<!-- check line -->"
+
+fn mention_note(page: Str, mention: Mention, reason: Str) -> Note {
+  phrase = mention.span.of(page).words().filter(word => word != ">").join(" ")
+  Note {
+    at: mention.span.start,
+    message: "check \"{phrase}\", and then remove its {flag}: {reason}",
+  }
+}
+
+fn flagged(page: Str, mention: Mention, reason: Str) -> Plan {
+  end = mention.span.end
+  Plan {
+    edits: [Edit { span: edits.Span { start: end, end }, text: flag }],
+    notes: [mention_note(page, mention, reason)],
+  }
+}
+
+// `changed` has the samples whose lines may have moved, by their positions among the blocks.
+fn plan_mention(
+  page: Str,
+  mention: Mention,
+  subject: Subject,
+  changed: Map<Size, Numbering>,
+) -> Plan {
+  if page[mention.span.end..].starts_with(flag) {
+    return Plan { notes: [mention_note(page, mention, "an earlier run couldn't follow it")] }
+  }
+
+  match subject {
+    :block(at) => {
+      sample = changed.get(at) else return Plan {}
+      changes =
+        sample.follow(mention) else return flagged(page, mention, "its code is gone or has changed")
+      if mention.is_doubtful and not changes.is_empty() {
+        return flagged(page, mention, "it's unclear which of its numbers are lines")
+      }
+
+      Plan { edits: changes }
+    }
+    :unclear(candidates) => {
+      is_safe = candidates.all(at => {
+        sample = changed.get(at) else return true
+        sample.follow(mention) is some([])
+      })
+
+      if is_safe { Plan {} } else { flagged(page, mention, "it's unclear which code it's about") }
+    }
+  }
+}
 
 pub data Refreshed {
   text: Text,
@@ -79,14 +143,22 @@ pub fn refresh(page: Str, look_up: fn(Str) -> Lookup) -> Refreshed {
     return Refreshed { text: page, notes: [note], edits: [] }
   }
 
-  var changes = List<Edit>(), notes = List<Note>()
-  for block in blocks {
+  var changes = List<Edit>(), notes = List<Note>(), changed = Map<Size, Numbering>()
+  for at, block in blocks {
     :sample(sample) = block else continue
     plan = plan_sample(page, sample, look_up(sample.target))
     changes.extend(plan.edits)
     notes.extend(plan.notes)
+    if plan.numbering is some(moved) { changed[at] = moved }
   }
 
+  for (mention, subject) in subjects.find(page, blocks) {
+    plan = plan_mention(page, mention, subject, changed)
+    changes.extend(plan.edits)
+    notes.extend(plan.notes)
+  }
+
+  notes.sort_by(note => note.at)
   changes.sort_by(change => change.span.start)
   Refreshed { text: edits.apply(page, changes), notes, edits: changes }
 }

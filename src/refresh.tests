@@ -40,3 +40,50 @@ test "highlights that can't be read leave the sample standing" {
 test "a fence can grow as its highlights go" {
   expect outcome(block(`{1}`, "a"), "```").0 == "<!-- sample: a#b -->\n````\n```\n````\n"
 }
+
+// What becomes of prose below a sample, when that goes from `before` to `after`.
+fn prose_after(prose: Str, before: Str, after: Str) -> Text {
+  outcome(block("", before) + prose, after).0.trim_prefix(block("", after))
+}
+
+test prose_after {
+  "On line 2, and line\n1.", "a|b", "x|a|y|b" => "On line 4, and line\n2."
+  "Lines 1–2 and 3.", "a|b|c", "x|a|y|b|c"    => "Lines 2–4 and 5."
+  "Lines 1-3.", "a|b|c", "a|c"                => "Lines 1-2."
+  "Line 9.", "a|b", "x|a|b"                   => "Line 9."
+  "Line 2.", "", "a|b"                        => "Line 2."
+  "Lines 1 and 2.", "a|b", "x|a"              => "Lines 1 and 2<!-- check line -->."
+  "Lines 1-3.", "a|b|c", "a|c|b"              => "Lines 1-3<!-- check line -->."
+  "Lines 1-2.", "a|b", "b|a"                  => "Lines 1-2<!-- check line -->."
+  "Lines 2-9.", "a|b", "x|a|b"                => "Lines 2-9<!-- check line -->."
+  "Change line 1 to 2.", "a|b", "x|a|b"       => "Change line 1 to 2<!-- check line -->."
+  "Line 1 of a file.", "a|b", "x|a|b"         => "Line 1<!-- check line --> of a file."
+  "Line 1 of a file.", "a|b", "a|x|b"         => "Line 1 of a file."
+}
+
+test "a lost mention stays put, and is reported until its flag is removed" {
+  (flagged_page, problems) = outcome(block("", "a|b") + "See line 2.", "x|y|a")
+  request = `check "line 2", and then remove its <!-- check line -->`
+  expect problems == "7: {request}: its code is gone or has changed"
+  expect outcome(flagged_page, "y|a")
+    == (
+      block("", "y|a") + "See line 2<!-- check line -->.",
+      "6: {request}: an earlier run couldn't follow it",
+    )
+}
+
+test "each mention follows its own sample" {
+  page = block("", "a|b") + "See line 1. See line 1 below.\n" + block("", "b|c")
+  expect outcome(page, "x|a|b|c").0.contains("See line 2. See line 3 below.")
+}
+
+test "mentions count from the number that the first line is given" {
+  info = `py linenums="10" hl_lines="2"`
+  expect outcome(block(info, "a|b") + "Line 11, not line 2.", "x|a|b").0
+    == block(info.replace("2", "3"), "x|a|b") + "Line 12, not line 2."
+}
+
+test "a sample that stands keeps its highlights and mentions" {
+  page = block(`js {2}`, "a|b") + "See line 2."
+  expect refresh(page, _ => :unavailable("no such region")).text == page
+}
