@@ -6,9 +6,10 @@ import ./pages
 import ./refresh { Note }
 import ./sources { Sources }
 
-// Refreshes the code samples in Markdown pages from their source files.
+// Refreshes the code samples in Markdown pages from their source files. A PAGE may be a folder.
 data Options {
   pages: Pages,
+  check: Bool,      // change nothing, and exit with 1 if a sample is out of date
   root: cli.File?,  // the folder that source files are named from (default: the current one)
 }
 
@@ -26,8 +27,12 @@ fn refreshed(path: Path, page: [u8], edit sources: Sources) -> refresh.Refreshed
 }
 
 // Returns the notes on the page, with their line numbers.
-fn refresh_page(path: Path, edit sources: Sources) -> List<(Int, Note)> {
-  if not pages.may_have_samples(io.read(path)) { return [] }
+fn refresh_page(path: Path, edit sources: Sources, is_check: Bool) -> List<(Int, Note)> {
+  claim if is_check { io.update never called }
+
+  page = io.read(path)
+  if not pages.may_have_samples(page) { return [] }
+  if is_check { return refreshed(path, page, edit sources).unsaved_notes() }
 
   // `update` starts again if an editor saves the page meanwhile, and leaves an unchanged one alone.
   var notes = List<(Int, Note)>()
@@ -46,21 +51,51 @@ fn report_failure(failure: io.Error) -> u8 {
 }
 
 // Returns the exit code that this page calls for.
-fn run_page(path: Path, edit sources: Sources) -> u8 {
-  notes = refresh_page(path, edit sources) catch e { return report_failure(e) }
+fn run_page(path: Path, edit sources: Sources, is_check: Bool) -> u8 {
+  notes = refresh_page(path, edit sources, is_check) catch e { return report_failure(e) }
   for (line, note) in notes {
     Console.print(printf.replace_control_chars("{path.display()}:{line}: {note.message}"))
   }
 
-  if notes.any(((_, note)) => note.is_problem) { needs_attention } else { fine }
+  if notes.any(((_, note)) => note.is_problem or is_check) { needs_attention } else { fine }
 }
 
-fn main() -> u8 {
-  options = cli.read<Options>("refresh-samples") catch e { return cli.report(e) }
+fn is_page_name(name: Str) -> Bool {
+  [".md", ".markdown", ".mdx"].any(extension => name.lower_ascii().ends_with(extension))
+}
+
+fn is_searched(folder: Str) -> Bool {
+  folder.split('/').all(name => not name.starts_with(".") and name != "node_modules")
+}
+
+// The page itself, or the pages below it if it's a folder.
+fn pages_at(path: Path) -> List<Path> {
+  if io.stat(path)?.kind != :folder { return [path] }
+  io.walk(path, enter: is_searched)
+    .filter(entry => entry.stat.kind == :file and is_page_name(entry.name))
+    .map(entry => entry.path)
+}
+
+fn run(options: Options) -> u8 {
+  // With --check, nothing is written.
+  claim if options.check { io.update never called }
+  claim never uses files except [files.read, io.update]
+
   var sources = Sources.new(options.root?.path() else "."), exit_code = fine
-  for page in options.pages {
-    exit_code = max(exit_code, run_page(page.path(), edit sources))
+  for operand in options.pages {
+    found = pages_at(operand.path()) catch e {
+      exit_code = report_failure(e)
+      continue
+    }
+
+    for page in found {
+      exit_code = max(exit_code, run_page(page, edit sources, options.check))
+    }
   }
 
   exit_code
+}
+
+fn main() -> u8 {
+  run(cli.read<Options>("refresh-samples") catch e { return cli.report(e) })
 }

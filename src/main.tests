@@ -33,7 +33,8 @@ fn with_tool(scene: fn()) {
 
 test "a page is refreshed in place, once" with scenarios {
   with_tool(() => {
-    expect run_command("a.md") == CommandResult { stdout: "a.md:2: app.py#greet: changed\n" }
+    expect run_command("a.md")
+      == CommandResult { stdout: "a.md:2: app.py#greet: the source has changed\n" }
     expect read_file("a.md") == fresh_page()
     expect run_command("a.md") == CommandResult {}
     expect read_file("a.md") == fresh_page()
@@ -52,7 +53,8 @@ test "a sample that can't be had stands, and the others are refreshed" with scen
   with_tool(() => {
     broken = "\n" + sample(target, "old\n")
     write_file("a.md", stale_page() + broken)
-    stdout = "a.md:2: app.py#greet: changed\na.md:9: {target}: not refreshed: {reason}\n"
+    stdout =
+      "a.md:2: app.py#greet: the source has changed\na.md:9: {target}: not refreshed: {reason}\n"
     expect run_command("a.md") == CommandResult { exit_code: 1, stdout }
     expect read_file("a.md") == fresh_page() + broken
   })
@@ -86,7 +88,7 @@ test "a page that can't be read doesn't stop the others" with scenarios {
     write_file("latin.md", concat([stale_page(), [0xe9]]))
     expect run_command("gone.md latin.md a.md") == CommandResult {
       exit_code: 2,
-      stdout: "a.md:2: app.py#greet: changed\n",
+      stdout: "a.md:2: app.py#greet: the source has changed\n",
       stderr: "refresh-samples: gone.md: no such file or folder\nrefresh-samples: latin.md: it isn't UTF-8 text\n",
     }
 
@@ -94,8 +96,35 @@ test "a page that can't be read doesn't stop the others" with scenarios {
   })
 }
 
+test "--check reports what would happen, and changes nothing" with scenarios {
+  with_tool(() => {
+    page = stale_page() + "\n" + sample("app.py#greet", "")
+    write_file("a.md", page)
+    stdout = [2, 7].map(line => "a.md:{line}: app.py#greet: the source has changed\n").join("")
+    expect run_command("--check a.md") == CommandResult { exit_code: 1, stdout }
+    expect read_file("a.md") == page
+    expect run_command("a.md").exit_code == 0
+    expect run_command("--check a.md") == CommandResult {}
+  })
+}
+
+test "a folder stands for the Markdown pages below it" with scenarios {
+  with_tool(() => {
+    searched = ["docs/b.md", "docs/c/d.MDX"]
+    skipped = ["docs/e.txt", "docs/c/.git/f.md", "docs/node_modules/g.md"]
+    for name in searched[..] + skipped { write_file(name, stale_page()) }
+    write_file("docs/no-samples.md", concat(["```\n", [0xe9]]))
+
+    stdout = searched.map(name => "{name}:2: app.py#greet: the source has changed\n").join("")
+    expect run_command("docs") == CommandResult { stdout }
+    for name in searched { expect read_file(name) == fresh_page() }
+    for name in skipped { expect read_file(name) == stale_page() }
+  })
+}
+
 test "two runs at once act as if one ran after the other" with scenarios {
-  with_tool(() => check_concurrent("a.md", "a.md"))
+  second = each("a.md", "--check a.md", ".")
+  with_tool(() => check_concurrent("a.md", second))
 }
 
 test "whatever fails, the page is the old one or the new one" with scenarios {

@@ -63,7 +63,9 @@ fn plan_sample(page: Str, sample: Sample, lookup: Lookup) -> Plan {
 
   var plan = Plan {
     edits: fence.replace_code(excerpt.lines),
-    notes: [Note { at: sample.at, message: "{sample.target}: changed", is_problem: false }],
+    notes: [
+      Note { at: sample.at, message: "{sample.target}: the source has changed", is_problem: false },
+    ],
   }
 
   // The highlights and mentions of a block that's still empty were written for the code that's
@@ -132,6 +134,7 @@ fn plan_mention(
 }
 
 pub data Refreshed {
+  old_text: Text,
   text: Text,
   notes: List<Note>,  // in the page's order, at positions in the old text
   edits: List<Edit>,
@@ -140,7 +143,7 @@ pub data Refreshed {
 pub fn refresh(page: Str, look_up: fn(Str) -> Lookup) -> Refreshed {
   blocks = pages.read(page) catch unclosed {
     note = Note { at: unclosed.at, message: "page not refreshed: this code block isn't closed" }
-    return Refreshed { text: page, notes: [note], edits: [] }
+    return Refreshed { old_text: page, text: page, notes: [note], edits: [] }
   }
 
   var changes = List<Edit>(), notes = List<Note>(), changed = Map<Size, Numbering>()
@@ -160,7 +163,7 @@ pub fn refresh(page: Str, look_up: fn(Str) -> Lookup) -> Refreshed {
 
   notes.sort_by(note => note.at)
   changes.sort_by(change => change.span.start)
-  Refreshed { text: edits.apply(page, changes), notes, edits: changes }
+  Refreshed { old_text: page, text: edits.apply(page, changes), notes, edits: changes }
 }
 
 // Each note with its line in the refreshed page, which is what the author will open.
@@ -177,4 +180,10 @@ pub fn Refreshed.numbered_notes(self) -> List<(Int, Note)> {
   }
 
   numbered
+}
+
+// Each note with its line in the old page, for when the new one isn't saved.
+pub fn Refreshed.unsaved_notes(self) -> List<(Int, Note)> {
+  lines = scan.LineIndex.new(@old_text)
+  @notes.map(note => (lines.line_at(note.at), note))
 }
