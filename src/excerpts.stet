@@ -25,7 +25,10 @@ fn shared_indent(lines: [Line]) -> Str {
     if is_visible_code(line) { line.text.starts_with(result) }
   }
 
-  first = lines.first_where(is_visible_code) else return ""
+  // If all of the code is hidden, the ellipsis sets the indentation.
+  first = lines.first_where(is_visible_code)
+    else lines.first_where(line => line.role is :hide)
+    else return ""
   var shared = indent_of(first.text)
   for line in lines {
     if is_visible_code(line) { shared = shared.common_prefix(line.text) }

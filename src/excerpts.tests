@@ -22,6 +22,7 @@ test "a hidden stretch becomes one ellipsis, in its marker's comment" {
 
 test "hidden lines and markers don't hold the indentation back" {
   expect excerpt_of("# sample-hide|def f():|# sample-show|    a") == "# ...|a"
+  expect excerpt_of("\t# sample-hide|\ta|\t# sample-show") == "# ..."
 }
 
 type Small = Int where 0 <= it <= 5
