@@ -1,0 +1,46 @@
+#!/bin/sh
+# Runs the built program, $PROGRAM, on far more than a tutorial holds.
+set -eu
+
+# Prints a page of $1 samples. Each has $2 calls to $3, with a highlight and a mention on line $4.
+# If $5 is given, it's a line above the calls.
+page() {
+  awk -v samples="$1" -v size="$2" -v name="$3" -v line="$4" -v top="${5:-}" 'BEGIN {
+    for (s = 0; s < samples; s++) {
+      printf "<!-- sample: app.js#r%d -->\n```js {%d}\n", s, line
+      if (top) print top
+      for (i = 0; i < size; i++) printf "%s_%d(value)\n", name, i
+      printf "```\n\nSee line %d.\n\n", line
+    }
+  }'
+}
+
+# Prints a source file of $1 regions, each with start() and then $2 calls to $3.
+program() {
+  awk -v regions="$1" -v size="$2" -v name="$3" 'BEGIN {
+    for (r = 0; r < regions; r++) {
+      printf "// sample-begin r%d\n  start()\n", r
+      for (i = 0; i < size; i++) printf "  %s_%d(value)\n", name, i
+      printf "// sample-end r%d\n", r
+    }
+  }'
+}
+
+expect_followed() {
+  program "$1" "$2" call > app.js
+  page "$1" "$2" call 3 > page.md
+  "$PROGRAM" page.md > report
+  page "$1" "$2" call 4 'start()' | cmp - page.md
+  "$PROGRAM" --check page.md
+}
+
+expect_followed 2000 20
+expect_followed 1 200000
+
+# The slowest case is a long sample in which every line has changed.
+program 1 3000 renamed > app.js
+page 1 3000 call 3 > page.md
+code=0
+"$PROGRAM" page.md > report || code=$?
+test "$code" = 1
+grep -qF 'page.md:2: lost the highlight on line 3, `call_2(value)`' report
