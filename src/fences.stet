@@ -43,21 +43,27 @@ fn body_margin(opening: Row) -> Text {
   if margin.ends_with(">") { margin + " " } else { margin }
 }
 
-fn closing_bar(row: Row, margin: Str, opening: Str) -> Str? {
-  bar = try leading_bar(row.content())
+// The row's fence, if it has the sign, length and depth that could close this block.
+fn matching_bar(row: Row, margin: Str, opening: Str) -> Str? {
+  bar = try opening_bar(row)
   is_level = row.margin().count(">") == margin.count(">")
     and rows.columns(row.margin()) < rows.columns(margin) + 4
-  is_alone = not row.starts_item() and row.content().trim_end() == bar
-  if is_level and is_alone and bar.starts_with(opening) { bar } else { none }
+  if is_level and not row.starts_item() and bar.starts_with(opening) { bar } else { none }
 }
 
 // Reads the block that the first row opens with `bar`.
 pub fn read(block: [Row], bar: Str) -> Fence {
+  require block.size > 0 and block[0].content().starts_with(bar)
+
   first = block[0]
   margin = body_margin(first)
   for at, row in block {
     if row.margin().count(">") < margin.count(">") { break }
-    if at > 0 and closing_bar(row, margin, bar) is some(closing) {
+    if at > 0 and matching_bar(row, margin, bar) is some(closing) {
+      // Markdown reads a line such as ```js as code here, but it's the sign of a forgotten fence.
+      // Some block of this page has then swallowed prose, which a refresh would delete.
+      if row.content().trim_end() != closing { break }
+
       opening = bar_span(first, bar)
       return Fence {
         margin,
@@ -77,14 +83,13 @@ pub fn read(block: [Row], bar: Str) -> Fence {
 
 pub fn Fence.row_count(self) -> Size { @lines.size + 2 }
 
-// Returns the code without its margin. Returns none if the block seems to have swallowed prose,
-// as it does when its closing fence is forgotten: a line leaves the margin, or opens another block.
+// Returns the code without its margin. Returns none if a line leaves the margin, since that may be
+// prose that follows a forgotten closing fence.
 pub fn Fence.code(self) -> List<Text>? {
   var code = List<Text>()
   for line in @lines {
     is_empty = line.trim_end() == @margin.trim_end()
     text = line.strip_prefix(@margin) else if is_empty { "" } else { return none }
-    if text.trim_start().starts_with(@bar) { return none }
     code.push(text)
   }
 

@@ -19,7 +19,7 @@ test code_in {
 }
 
 test "a block that has swallowed prose has no code" {
-  expect code_in("```js\na\n\nProse.\n\n```js\nb\n```") is none
+  expect code_in("```js\na\n\nProse.\n\n```js\nb\n```") fails Unclosed { at: 0 }
   expect code_in("  ```\n  a\n\nProse.\n\n```") is none
 }
 
@@ -56,3 +56,7 @@ test "any code reads back as it was written" (pieces: List<List<Piece>>) {
 }
 
 test "a line of spaces is kept" { expect code_in("```\n  \n```") == "  " }
+
+test "a fence that's indented inside the code is code" {
+  expect code_in("```\n    ```py\n    ```\n```") == "    ```py|    ```"
+}

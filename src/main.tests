@@ -64,13 +64,13 @@ test "a forgotten closing fence costs no prose" with scenarios {
   (rest, message) = each(
     ("", "2: page not refreshed: this code block isn't closed"),
     ("```\nls\n```\n", "7: page not refreshed: this code block isn't closed"),
-    ("```sh\nls\n```\n", "1: app.py#greet: not refreshed: the code block seems to have lost"),
+    ("```sh\nls\n```\n", "2: page not refreshed: this code block isn't closed"),
+    ("```\nls\n```\n```sh\nls\n```\n", "7: page not refreshed: this code block isn't closed"),
   )
   with_tool(() => {
     page = "<!-- sample: app.py#greet -->\n```py\nold\nProse.\n{rest}"
     write_file("a.md", page)
-    outcome = run_command("a.md")
-    expect outcome.exit_code == 1 and outcome.stdout.starts_with("a.md:{message}")
+    expect run_command("a.md") == CommandResult { exit_code: 1, stdout: "a.md:{message}\n" }
     expect read_file("a.md") == page
   })
 }

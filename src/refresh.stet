@@ -54,7 +54,8 @@ fn plan_sample(page: Str, sample: Sample, lookup: Lookup) -> Plan {
     :unavailable(reason) => return left_standing(sample, reason)
   }
 
-  old_code = fence.code() else return left_standing(sample, unclosed_hint)
+  old_code =
+    fence.code() else return left_standing(sample, "a line of code doesn't line up with its fence")
   if old_code == excerpt.lines { return Plan {} }
 
   lists = highlights.read(page, fence.info) catch e {
@@ -77,8 +78,6 @@ fn plan_sample(page: Str, sample: Sample, lookup: Lookup) -> Plan {
   plan.numbering = Numbering { pairs, first_line: numbering.first_line_in(fence.info.of(page)) }
   plan
 }
-
-const unclosed_hint = "the code block seems to have lost its closing fence or its indentation"
 
 // A highlight can be dropped, but a phrase can't. Without this mark, the next run would take a
 // stale number to be right, and would keep it on the wrong code from then on.

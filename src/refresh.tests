@@ -196,3 +196,9 @@ test "whatever a page holds, a second run changes nothing" (scraps: List<Scrap>)
   expect outcome(once, code).0 == once
   expect refresh(page, _ => :unavailable("gone")).text == page
 }
+
+test "a line that leaves its block's margin leaves the sample standing" {
+  page = "<!-- sample: a#b -->\n  ```\n  a\nProse.\n```\n"
+  expect outcome(page, "b")
+    == (page, "1: a#b: not refreshed: a line of code doesn't line up with its fence")
+}
