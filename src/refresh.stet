@@ -24,6 +24,13 @@ fn left_standing(sample: Sample, reason: Str) -> Plan {
 }
 
 fn Plan.move_highlights(edit self, list: Highlights, pairs: Alignment) {
+  // If a highlighted line has no partner, a problem is reported.
+  claim every from in 0..pairs.before.size {
+    if highlights.covers(list.ranges, from + 1) and pairs.forward[from] is none {
+      @notes.any(note => note.is_problem)
+    }
+  }
+
   followed = highlights.follow(list.ranges, pairs)
   if list.rewrite(followed.kept) is some(change) { @edits.push(change) }
 
@@ -106,6 +113,14 @@ fn plan_mention(
   subject: Subject,
   changed: Map<Size, Numbering>,
 ) -> Plan {
+  // Prose about a sample that stands is never touched.
+  claim if subject is :block(at) and not changed.has(at) { result.edits.is_empty() }
+
+  // A mention whose lines are lost is always reported.
+  claim if subject is :block(at) and changed.get(at) is some(sample) {
+    if sample.follow(mention) is none { result.notes.any(note => note.is_problem) }
+  }
+
   if page[mention.span.end..].starts_with(flag) {
     return Plan { notes: [mention_note(page, mention, "an earlier run couldn't follow it")] }
   }
