@@ -185,7 +185,7 @@ pub fn Refreshed.numbered_notes(self) -> List<(Int, Note)> {
   lines = scan.LineIndex.new(@text)
   var numbered = List<(Int, Note)>(), passed = 0, growth = 0
   for note in @notes {
-    while @edits.get(passed) is some(change) and change.span.end < note.at {
+    while @edits.get(passed) is some(change) and change.span.end <= note.at {
       growth += change.text.size - (change.span.end - change.span.start)
       passed += 1
     }

@@ -202,3 +202,8 @@ test "a line that leaves its block's margin leaves the sample standing" {
   expect outcome(page, "b")
     == (page, "1: a#b: not refreshed: a line of code doesn't line up with its fence")
 }
+
+test "notes keep their line when the lists before them are removed" {
+  expect outcome(block(`js inserted={1} {2}`, "a|b"), "c").1
+    == "2: lost the highlight on line 1, `a`\n2: lost the highlight on line 2, `b`"
+}
