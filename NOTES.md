@@ -5,6 +5,8 @@
   under a `<!-- sample: FILE#REGION -->` comment, and regions are marked by comments in the source.
 - SPEC.md doesn't say when a line "clearly corresponds". When in doubt, the highlight is reported
   as lost and not guessed.
+- SPEC.md doesn't say what becomes of a mention whose line is lost. It keeps its number and gets a
+  `<!-- check line -->` comment, since a later run couldn't otherwise tell that it's stale.
 
 ## Rules that must always hold
 1. Every visible line of a sample equals its source line, apart from the indentation that they share.
@@ -14,3 +16,44 @@
 5. A missing or ambiguous region leaves the old sample standing, with its highlights and mentions.
 6. The rest of my page never changes, and a page is never left half written.
 7. A second run changes nothing.
+
+## Other rules
+### Sources
+- A source file is UTF-8, and is below the root folder. Neither `..` nor a link leads out of that.
+- A marker's comment starts with any of `/ # - * ; % ! < ( {`. A marker after code is only code.
+- A region's name is the word after its marker, so it can't have a space or a `#`.
+- Hidden stretches may nest. Only those marked inside a region count, and they have to pair up there.
+- Blank lines and markers don't count toward the shared indentation. A tab never equals spaces.
+
+### Pages
+- A folder's pages are its .md, .markdown and .mdx files, apart from links, and those in hidden
+  folders or node_modules.
+- Blank lines and one-line comments may come between a sample's comment and its code block.
+- A sample may be in a list or a quote. It takes the page's line endings, and its fence grows if the
+  code has a run of backticks or tildes that's as long.
+- A page is left whole if a code block isn't closed, or holds a line that would open one like it.
+- A sample stands if a line of it is outside its fence's margin, or its highlights can't be read.
+- An empty block's highlights and mentions are left for the code that fills it.
+- A report's line numbers are those of the page as it is after the run.
+
+### Lines
+- A light edit keeps more than three quarters of the two lines' words, weighed by length. A number
+  weighs as one letter.
+- A line with no words, such as `}`, is only followed with its block or its surroundings.
+- A line that's added among highlighted lines isn't highlighted, but does join a mentioned range.
+
+### Mentions
+- Mentions are in English and in digits. Those in code, HTML tags, comments and links are ignored,
+  and so is one whose lines the old sample didn't have.
+- Mentions count from a block's `linenums`, `linenostart`, `line-numbers`, `showLineNumbers` or
+  `startLineNumber`, if it sets one. Highlights always count from 1.
+- A section with no code is about the block just before its heading.
+- It's unclear what a mention is about:
+  - between two blocks, if its sentence leads into the second with a colon, or has "below",
+    "following" or "next" elsewhere in it;
+  - after a sample's output, or any other plain block that follows a sample in its section;
+  - before its section's first block, if there's code earlier in the page, unless it's in the
+    paragraph just above that block or its sentence has one of those words;
+  - two or more headings after the last block;
+  - in "line 6 of your config" or "line 6 in `other.py`", though not "line 6 of the sample".
+- It's unclear which numbers are lines in "line 3 to 5" and "lines 3-5, 2 files".
