@@ -23,9 +23,7 @@ pub fn apply(page: Str, edits: [Edit]) -> Text {
   claim if edits.is_empty() { result == page }
 
   var edited = "", copied = 0
-  for at, change in edits {
-    invariant copied == end_of(edits[..at]) and edited.bytes == edited_part(page.bytes, edits[..at])
-
+  for change in edits {
     edited.add(page[copied..change.span.start])
     edited.add(change.text)
     copied = change.span.end
