@@ -34,3 +34,82 @@ test "all of the shared indentation is removed" (first: Small, rest: List<Small>
   expect excerpt_of(depths.map(depth => " ".repeat(depth) + "x").join("|"))
     == depths.map(depth => " ".repeat(depth - least) + "x").join("|")
 }
+
+// Written out from the languages, and not from the list that the code has.
+table Comment | opener: Str | closer: Str {
+  c_line      | "//"        | ""
+  rust_doc    | "//!"       | ""
+  shell       | "#"         | ""
+  sql         | "--"        | ""
+  lisp        | ";;"        | ""
+  tex         | "%"         | ""
+  fortran     | "!"         | ""
+  c_block     | "/*"        | "*/"
+  banner      | "/***"      | "***/"
+  jsx         | `{/*`       | `*/}`
+  spaced_jsx  | `{ /*`      | `*/ }`
+  html        | "<!--"      | "-->"
+  ocaml       | "(*"        | "*)"
+  haskell     | `{-`        | `-}`
+  pascal      | `{`         | `}`
+  jinja       | `{#`        | `#}`
+  handlebars  | `{{!--`     | `--}}`
+  go_template | `{{/*`      | `*/}}`
+  helm        | `{{- /*`    | `*/ -}}`
+  erb         | "<%#"       | "%>"
+  jsp         | "<%--"      | "--%>"
+  php         | "<?php /*"  | "*/ ?>"
+  powershell  | "<#"        | "#>"
+  razor       | "@*"        | "*@"
+}
+
+table Gap | text: Str {
+  nothing | ""
+  space   | " "
+  tab     | "\t"
+}
+
+data Spelling { comment: Comment, before: Gap, after: Gap, trailing: Gap }
+
+fn Spelling.around(self, words: Str) -> Text {
+  "{@comment.opener}{@before.text}{words}{@after.text}{@comment.closer}{@trailing.text}"
+}
+
+type Step = code | hide(Spelling) | labeled_hide(Spelling) | show(Spelling) | other_region(Spelling)
+
+// A file may mix comments, as JSX does, so each marker is spelled in its own way.
+test "markers work however they're spelled" (begin: Spelling, steps: List<Step>, end: Spelling) {
+  var source: List<Text> = ["outside", begin.around("sample-begin nav-bar")]
+  var expected = List<Text>(), depth = 0
+  for at, step in steps {
+    match step {
+      :code => {
+        source.push("run({at})")
+        if depth == 0 { expected.push("run({at})") }
+      }
+      :hide(spelling) | :labeled_hide(spelling) => {
+        label = if step is :hide(_) { "" } else { " the setup" }
+        source.push(spelling.around("sample-hide{label}"))
+        if depth == 0 { expected.push(spelling.around("...{label}")) }
+        depth += 1
+      }
+      :show(spelling) => if depth > 0 {
+        source.push(spelling.around("sample-show"))
+        depth -= 1
+      }
+      :other_region(spelling) => source.push(spelling.around("sample-begin nav"))
+    }
+  }
+
+  for _ in 0..depth { source.push(end.around("sample-show")) }
+  source.push(end.around("sample-end nav-bar"))
+  text = source.map(line => "  {line}\n").join("")
+  expect extract(markers.read_lines(text), "nav-bar").lines == expected
+}
+
+test "every kind of comment can hide code, with or without spaces" {
+  gap = each(Gap.all)
+  spelling = Spelling { comment: each(Comment.all), before: gap, after: gap, trailing: :nothing }
+  expect excerpt_of("a|{spelling.around("sample-hide")}|secret|{spelling.around("sample-show")}|b")
+    == "a|{spelling.around("...")}|b"
+}

@@ -6,6 +6,10 @@ test role_of {
   "-- sample-hide"                => :hide
   "; sample-hide error handling"  => :hide
   "(* sample-show *)"             => :show
+  `{/*sample-hide*/}`             => :hide
+  "<!--sample-begin nav-bar-->"   => :begin("nav-bar")
+  "/* sample-begin f(x) */"       => :begin("f(x)")
+  "// sample-hide a */ b"         => :hide
   ""                              => :code
   "sample-hide"                   => :code
   "// sample-begin"               => :code
