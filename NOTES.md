@@ -20,7 +20,11 @@
 ## Other rules
 ### Sources
 - A source file is UTF-8, and is below the root folder. Neither `..` nor a link leads out of that.
-- A marker's comment starts with any of `/ # - * ; % ! < ( {`. A marker after code is only code.
+- A marker's comment starts with any of `/ # - * ; % ! < ( {`, or is `@* *@` or `<?php /* */ ?>`. One
+  that has a closer, such as `*/`, has to end its line with it. Spaces inside it are optional.
+- A marker in a string, or after a word of code, is only code.
+- A sample stands if a line of its region starts like a marker but isn't one, as with
+  `/* sample-show */ run()`, `# SAMPLE-HIDE` or a `sample-end` with no name.
 - A region's name is the word after its marker, so it can't have a space or a `#`.
 - Hidden stretches may nest. Only those marked inside a region count, and they have to pair up there.
 - Blank lines and markers don't count toward the shared indentation. A tab never equals spaces.

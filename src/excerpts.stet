@@ -70,6 +70,7 @@ pub fn extract(source: [Line], region: Text) -> Excerpt {
   claim if succeeds {
     bounds = regions.find(source, region)
     is_copy_of(result, regions.shown(source[bounds.begin + 1..bounds.end]))
+      and every line in source[bounds.begin + 1..bounds.end] { line.role is not :garbled }
   }
 
   bounds = regions.find(source, region)

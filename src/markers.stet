@@ -1,6 +1,12 @@
 // The comments that mark regions and hidden stretches in a source file, in any language.
 
-pub type Role = code | begin(Text) | end(Text) | hide | show
+pub type Role =
+  | code
+  | begin(Text)
+  | end(Text)
+  | hide
+  | show
+  | garbled  // it starts like a marker, but can't be read as one
 
 pub data Line { text: Text, role: Role }
 
@@ -37,18 +43,58 @@ fn comment_in(line: Str) -> Str? {
   if inside.size < line.size { inside } else { none }
 }
 
+const marker_words: List<Text> = ["sample-begin", "sample-end", hide_word, "sample-show"]
+const word_signs = ascii_set_where(byte => byte.is_letter() or byte.is_digit() or byte is '_' | '-')
+
+// Whether the line's first word is a marker's, after signs that could open some kind of comment.
+// It's far looser than `comment_in`, so that a spelling that's unknown there can't pass for code.
+fn starts_like_marker(line: [u8]) -> Bool {
+  start = line.find_where(byte => byte.is_letter() or byte.is_digit()) else return false
+  (signs, word) = (line[..start], line[start..line.skip(start, word_signs)])
+  if not marker_words.any(marker => word.trim_end_chars("-").equals_no_case_ascii(marker)) {
+    return false
+  }
+
+  is_string = signs.any(sign => sign is '"' | '\'' | '`' and line[start..].has(sign))
+  not is_string and (signs.any(sign => comment_signs.has(sign)) or signs.trim_start().has(' '))
+}
+
 // A marker is a comment that has its line to itself.
 fn role_of(line: Str) -> Role {
-  comment = comment_in(line.trim()) else return :code
+  // Neither marker of a hidden stretch passes for code, whichever signs its comment has.
+  claim if is_comment_on(line.bytes, "sample-hide") or is_comment_on(line.bytes, "sample-show") {
+    result is not :code
+  }
+
+  if not starts_like_marker(line) and not starts_like_marker(after_php_tag(line)) { return :code }
+  comment = comment_in(line.trim()) else return :garbled
   match comment.words().list() {
     ["sample-begin", name, ..] => :begin(name)
     ["sample-end", name, ..] => :end(name)
     [word, ..] if word == hide_word => :hide
     ["sample-show", ..] => :show
-    else => :code
+    else => :garbled
+  }
+}
+
+fn after_php_tag(line: Str) -> Str { line.trim_start().strip_prefix("<?php") else "" }
+
+// The line has a comment's signs and any spaces, then the word, and then a space, a sign or
+// nothing.
+spec fn is_comment_on(line: [u8], word: [u8]) -> Bool {
+  any at in 0..line.size {
+    appears_at(line, word, at)
+      and (any i in 0..at { comment_signs.has(line[i]) })
+      and (every i in 0..at { comment_signs.has(line[i]) or line[i] is ' ' | '\t' })
+      and (line.get(at + word.size) else ' ') is ' ' | '\t' | '*' | '}' | '#' | '%'
   }
 }
 
 pub fn read_lines(source: Str) -> List<Line> {
+  claim result.size == source.lines().size
+  claim every at, line in result {
+    line.text == source.lines()[at] and line.role == role_of(line.text)
+  }
+
   source.lines().map(text => Line { text, role: role_of(text) })
 }

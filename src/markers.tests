@@ -12,11 +12,58 @@ test role_of {
   "// sample-hide a */ b"         => :hide
   ""                              => :code
   "sample-hide"                   => :code
-  "// sample-begin"               => :code
   "// sample-hidden"              => :code
   "// use sample-hide here"       => :code
   "run() // sample-hide"          => :code
   `"// sample-begin setup",`      => :code
+  `{ "sample-hide": true }`       => :code
+  ".sample-hide \{"               => :code
+}
+
+test "a line that starts like a marker and isn't one is garbled" {
+  line = each(
+    "// sample-begin",
+    "/* sample-end */",
+    "/* sample-show */ run()",
+    "/* sample-show */ }",
+    "/* sample-hide",
+    "} // sample-hide",
+    "// -- sample-hide --",
+    "# sample-hide: the setup",
+    "# SAMPLE-HIDE",
+    "--[[sample-hide]]",
+    "' sample-hide",
+    "<?php // sample-hide ?>",
+  )
+  expect role_of(line) == :garbled
+}
+
+table Sign    | text: Str {
+  slash       | "/"
+  star        | "*"
+  hash        | "#"
+  dash        | "-"
+  bang        | "!"
+  space       | " "
+  open_brace  | `{`
+  close_brace | `}`
+  less        | "<"
+  greater     | ">"
+  bracket     | "["
+  equals      | "="
+}
+
+fn spelled(signs: [Sign]) -> Text { signs.map(sign => sign.text).join("") }
+
+test "no signs make a marker pass for code" (before: List<Sign>, after: List<Sign>) {
+  word = each("sample-hide", "sample-show", "sample-begin a", "sample-end a", "Sample-Hide")
+  expect role_of("{spelled(before)}{each("/*", "#", "<!-- ")}{word}{spelled(after)}") is not :code
+}
+
+test "code beside a marker is never dropped with it" (signs: List<Sign>) {
+  marker = each("/* sample-show */", `{/*sample-show*/}`, "<!-- sample-begin a -->")
+  expect role_of("{marker}{spelled(signs)}run()") == :garbled
+  expect role_of("run(){spelled(signs)}{marker}") == :code
 }
 
 test "line endings and a byte order mark aren't part of a line" {

@@ -6,6 +6,7 @@ pub table Problem | message: Str {
   ambiguous       | "the region is marked more than once"
   unpaired        | "the region needs a sample-begin with a sample-end below it"
   unpaired_hide   | "the region's sample-hide and sample-show markers don't pair up"
+  garbled         | "a line of the region starts like a marker, but isn't one on a line of its own"
 }
 
 spec fn begins(lines: [Line], name: Text) -> Int { lines.count(line => line.role == :begin(name)) }
@@ -61,7 +62,12 @@ pub spec fn shown(region: [Line]) -> [Line] {
 pub fn unhidden(region: [Line]) -> List<Line> {
   claim if succeeds { result == shown(region) }
   claim succeeds
-    == (open_hides(region) == 0 and every at in 0..=region.size { open_hides(region[..at]) >= 0 })
+    == (open_hides(region) == 0
+      and (every at in 0..=region.size { open_hides(region[..at]) >= 0 })
+      and every line in region { line.role is not :garbled })
+
+  // It may be meant to hide code, or to show it again, so there's no telling what to show.
+  if region.any(line => line.role is :garbled) { fail Problem.garbled }
 
   var kept = List<Line>(), depth = 0
   for at, line in region {

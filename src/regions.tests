@@ -34,3 +34,11 @@ test "hide markers have to pair up" {
   source = each("a|# sample-hide|b", "a|# sample-show", "# sample-show|a|# sample-hide")
   expect kept_of(source) fails :unpaired_hide
 }
+
+test "a garbled marker refuses the region, even inside a hidden stretch" {
+  source = each(
+    "a|--[[sample-hide]]|secret|--[[sample-show]]",
+    "# sample-hide|/* sample-show */ a|# sample-show",
+  )
+  expect kept_of(source) fails :garbled
+}
