@@ -42,7 +42,9 @@
 
 ### Lines
 - A light edit keeps more than three quarters of the two lines' words, weighed by length. A number
-  weighs as one letter.
+  weighs as one letter. That has to hold without any comments at the lines' ends, too, and both
+  lines have to start with the same signs.
+- A line isn't followed into or out of a comment or a string of several lines.
 - A line with no words, such as `}`, is only followed with its block or its surroundings.
 - A line that's added among highlighted lines isn't highlighted, but does join a mentioned range.
 

@@ -137,11 +137,11 @@ fn has_known_parent(pairs: Alignment, from: Size, to: Size) -> Bool {
 fn pair_lookalikes(edit pairs: Alignment, gap: Gap) {
   for from in gap.old_start..gap.old_end {
     to = sole_match(gap.new_start, gap.new_end, at => {
-      outline.share_most_words(pairs.before[from], pairs.after[at])
+      outline.is_light_edit(pairs.before[from], pairs.after[at])
     }) else continue
 
     back = sole_match(gap.old_start, gap.old_end, at => {
-      outline.share_most_words(pairs.before[at], pairs.after[to])
+      outline.is_light_edit(pairs.before[at], pairs.after[to])
     })
 
     is_in_place = has_known_parent(pairs, from, to) and not has_left_block(pairs, from, to)
@@ -161,7 +161,28 @@ fn search(edit pairs: Alignment) {
   }
 }
 
+spec fn is_in_word(byte: u8) -> Bool {
+  byte.is_letter() or byte.is_digit() or byte == '_' or byte >= 128
+}
+
+// Whatever signs come before the first word of `line`, `other` starts with them too.
+spec fn lends_its_signs(line: [u8], other: [u8]) -> Bool {
+  every at in 0..line.size {
+    if every i in 0..=at { not is_in_word(line[i]) } { other.get(at) == line[at] }
+  }
+}
+
 pub fn align(old_code: [Text], new_code: [Text]) -> Alignment {
+  claim result.before.size == old_code.size and result.after.size == new_code.size
+
+  // Code is never paired with a line that starts with a comment's signs, or with an ellipsis.
+  claim every from in 0..old_code.size {
+    if result.forward[from] is some(to) {
+      (old_line, new_line) = (old_code[from].trim().bytes, new_code[to].trim().bytes)
+      lends_its_signs(old_line, new_line) and lends_its_signs(new_line, old_line)
+    }
+  }
+
   var pairs = Alignment.new(outline.read(old_code), outline.read(new_code))
   search(edit pairs)
   pairs

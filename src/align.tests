@@ -56,6 +56,31 @@ test "a rewritten sample keeps nothing by chance" {
   expect moves("def load():| read()| return None", "def save():| write()| return None") == "- - -"
 }
 
+test "code isn't followed into a comment or an ellipsis, or out of one" {
+  other = each(
+    "# connect to database",
+    "// connect(database)",
+    "<!-- connect(database) -->",
+    `"""connect database"""`,
+    "# ... connect database",
+    "<?php /* ... connect database */ ?>",
+    "pass  # connect to database",
+  )
+  expect moves("a|connect(database)|b", "a|{other}|b") == "1 - 3"
+  expect moves("a|{other}|b", "a|connect(database)|b") == "1 - 3"
+}
+
+test "code isn't followed into a comment of several lines" {
+  (opener, closer) = each(("/*", "*/"), ("<!-- old:", "-->"), (`"""Usage:`, `"""`))
+  inside = each("connect(database)", "connect to database")
+  expect moves("a|connect(database)|b", "a|{opener}|{inside}|{closer}|b") == "1 - 5"
+  expect moves("{opener}|{inside}|{closer}|b", "a|{opener}|{inside}|{closer}|b") == "2 3 4 5"
+}
+
+test "an edited line is followed past its old self in a comment" {
+  expect moves("a|timeout = 30|b", "a|# timeout = 30|timeout = 60|b") == "1 3 4"
+}
+
 table Statement | text: Str {
   heading       | "if ready:"
   nested        | "  stop()"

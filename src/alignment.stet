@@ -22,13 +22,12 @@ pub fn Alignment.new(take before: List<Line>, take after: List<Line>) -> Alignme
   Alignment { before, after, forward, backward }
 }
 
-// Pairs two lines, unless either has a partner already: earlier evidence is stronger.
-// allow(slow-guard): it only goes through the words of two lines.
+// Pairs two lines if they're alike, unless either has a partner: earlier evidence is stronger.
 pub fn Alignment.pair(edit self, from: Size, to: Size) {
   require from < @before.size and to < @after.size
-  require outline.are_alike(@before[from], @after[to])
 
-  if @forward[from] is none and @backward[to] is none {
+  is_free = @forward[from] is none and @backward[to] is none
+  if is_free and outline.are_alike(@before[from], @after[to]) {
     @forward[from] = to
     @backward[to] = from
   }

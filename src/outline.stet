@@ -2,10 +2,11 @@
 import ./excerpts
 
 pub data Line {
-  text: Text,         // trimmed, so that a line is still itself after it's indented
-  words: List<Text>,  // sorted
-  weight: Int,        // of all the words
-  parent: Size?,      // the line that heads the block that this is in
+  text: Text,                // trimmed, so that a line is still itself after it's indented
+  words: List<Text>,         // sorted
+  weight: Int,               // of all the words
+  parent: Size?,             // the line that heads the block that this is in
+  is_in_long_comment: Bool,  // one that opened on a line above, or a long string
 }
 
 // A line such as "}" or a blank one is too common to be recognized by its text.
@@ -40,13 +41,73 @@ fn shared_weight(first: [Text], second: [Text]) -> Int {
   total
 }
 
-// Whether more than three quarters of the two lines' words, by weight, are in both.
-pub fn share_most_words(first: Line, second: Line) -> Bool {
-  4 * 2 * shared_weight(first.words, second.words) > 3 * (first.weight + second.weight)
+fn total_weight(words: [Text]) -> Int { words.sum(word => weight(word)) }
+
+// Whether more than three quarters of the words, by weight, are in both lists.
+fn share_most_words(first: [Text], second: [Text], weight_of_both: Int) -> Bool {
+  4 * 2 * shared_weight(first, second) > 3 * weight_of_both
+}
+
+// The signs before a line's first word. In any language, they tell a comment or an ellipsis from
+// code that has the same words.
+fn opening_signs(text: Str) -> [u8] {
+  text.bytes[..text.bytes.find_where(byte => not separators.has(byte)) else text.size]
+}
+
+const comment_starts: List<Text> = ["#", "//", "/*", "<!--", " -- ", " ; ", " % "]
+
+fn words_before_comment(text: Str) -> List<Text> {
+  var code = text.trim_start_chars(separators)
+  for start in comment_starts { code = code.cut_text(start).0 }
+  words_of(code)
+}
+
+// A long comment at the end of a line mustn't vouch for the code before it.
+fn share_most_code(first: Str, second: Str) -> Bool {
+  (first_words, second_words) = (words_before_comment(first), words_before_comment(second))
+  share_most_words(
+    first_words,
+    second_words,
+    total_weight(first_words) + total_weight(second_words),
+  )
+}
+
+pub fn is_light_edit(first: Line, second: Line) -> Bool {
+  share_most_words(first.words, second.words, first.weight + second.weight)
+    and first.is_in_long_comment == second.is_in_long_comment
+    and opening_signs(first.text) == opening_signs(second.text)
+    and share_most_code(first.text, second.text)
 }
 
 pub fn are_alike(first: Line, second: Line) -> Bool {
-  first.text == second.text or share_most_words(first, second)
+  (first.text == second.text and first.is_in_long_comment == second.is_in_long_comment)
+    or is_light_edit(first, second)
+}
+
+const long_comments: List<(Text, Text)> = [("/*", "*/"), (`{/*`, "*/"), ("<!--", "-->")]
+const long_quotes: List<Text> = [`"""`, "'''"]
+
+// What will close the comment or the string that this line leaves open.
+fn awaited_closer(line: Str) -> Str? {
+  if long_comments.first_where(((opener, _)) => line.starts_with(opener)) is some((_, closer)) {
+    return if line.contains(closer) { none } else { closer }
+  }
+
+  try long_quotes.first_where(quotes => line.count(quotes) % 2 == 1)
+}
+
+fn long_comments_in(code: [Text]) -> List<Bool> {
+  var are_inside = List<Bool>(), awaited: Str? = none
+  for text in code {
+    are_inside.push(awaited is not none)
+    if awaited is some(closer) {
+      if text.contains(closer) { awaited = none }
+    } else {
+      awaited = awaited_closer(text.trim())
+    }
+  }
+
+  are_inside
 }
 
 data Heading { at: Size, depth: Size }
@@ -78,13 +139,15 @@ pub fn read(code: [Text]) -> List<Line> {
   claim result.size == code.size and every at, line in result { line.text == code[at].trim() }
 
   parents = parents_of(code)
+  are_in_long_comment = long_comments_in(code)
   List.filled_by(code.size, at => {
     words = words_of(code[at])
     Line {
       text: code[at].trim(),
       words,
-      weight: words.sum(word => weight(word)),
+      weight: total_weight(words),
       parent: parents[at],
+      is_in_long_comment: are_in_long_comment[at],
     }
   })
 }
@@ -102,12 +165,19 @@ fn texts_are_alike(first: Str, second: Str) -> Bool {
 }
 
 test texts_are_alike {
-  "const port = 3000", "const port = 8080"  => true
+  "const port = 3000", "const port = 8080"     => true
   "server.listen(port)", "server.listen(port, host);" => true
-  "}", "  }"                                => true
-  "}", ")"                                  => false
-  "import os", "import re"                  => false
-  "connection.open()", "connection.close()" => false
-  "f(a, b);", "g(c, d);"                    => false
-  "retry", "retry retry"                    => false
+  "}", "  }"                                   => true
+  "}", ")"                                     => false
+  "import os", "import re"                     => false
+  "connection.open()", "connection.close()"    => false
+  "f(a, b);", "g(c, d);"                       => false
+  "# open the database", "# open a database"   => true
+  "port = 80  # for the web", "port = 81  # for the web" => true
+  "connect(database)", "# connect to database" => false
+  "connect(database)", "pass  # connect to database" => false
+  "# validate input", "# ... validate input"   => false
+  "<section>", "</section>"                    => false
+  "a()  // remove before release", "b()  // remove before release" => false
+  "retry", "retry retry"                       => false
 }
