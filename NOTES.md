@@ -45,6 +45,8 @@
   weighs as one letter. That has to hold without any comments at the lines' ends, too, and both
   lines have to start with the same signs.
 - A line isn't followed into or out of a comment or a string of several lines.
+- A line is only followed to another block with a neighbor that came along, and not if its old block
+  has what may be an edit of it.
 - A line with no words, such as `}`, is only followed with its block or its surroundings.
 - A line that's added among highlighted lines isn't highlighted, but does join a mentioned range.
 

@@ -20,25 +20,65 @@ fn sole_matches<K: Key + Copy>(before: [K], after: [K]) -> List<Size?> {
   before.map(key => if in_before.get(key) is some(some(_)) { try in_after.get(key) } else { none })
 }
 
-// The nearest lines with words, above and below this one.
-fn neighbors(lines: [Line], at: Size) -> (Str?, Str?) {
+// The positions of the nearest lines with words, above and below this one.
+fn neighbors(lines: [Line], at: Size) -> [Size?; 2] {
   above = lines[..at].find_last_where(line => line.has_words())
   below = lines[at + 1..].find_where(line => line.has_words())
-  (above.map(found => lines[found].text[..]), below.map(found => lines[at + 1 + found].text[..]))
+  [above, below.map(found => Size(at + 1 + found))]
+}
+
+fn heading_of(lines: [Line], at: Size) -> Str { lines[lines[at].parent else return ""].text }
+
+// The lines that occur once in each sample, apart from those that may have been copied to another
+// block and then edited where they were.
+fn sole_lines(before: [Line], after: [Line]) -> List<Size?> {
+  var matches = sole_matches(before.map(line => line.text[..]), after.map(line => line.text[..]))
+  var is_matched = List.filled(after.size, false)
+  for found in matches {
+    if found is some(to) { is_matched[to] = true }
+  }
+
+  var unmatched = Map<Str, List<Size>>()  // by their headings
+  for at in 0..after.size {
+    if not is_matched[at] { unmatched.get_or_insert(heading_of(after, at), []).push(at) }
+  }
+
+  for from in 0..before.size {
+    to = matches[from] else continue
+    heading = heading_of(before, from)
+    if heading == heading_of(after, to) { continue }
+    stayed = unmatched.get(heading) else continue
+    if stayed.any(at => outline.is_light_edit(before[from], after[at])) { matches[from] = none }
+  }
+
+  matches
+}
+
+// Whether the line at `next` is below the end of the block that the one at `at` is in.
+fn is_past_block(lines: [Line], at: Size, next: Size) -> Bool {
+  next > at and (lines[next].parent else -1) < (lines[at].parent else -1)
 }
 
 // A line that occurs once in each sample is the same line, however far it has moved, if it still
 // has a neighbor. Without one, it may be a common statement that left one place and came to
 // another.
 fn pair_by_neighbor(edit pairs: Alignment) {
-  matches = sole_matches(pairs.before.map(line => line.text), pairs.after.map(line => line.text))
+  matches = sole_lines(pairs.before, pairs.after)
   for from, found in matches {
     to = found else continue
     if not pairs.before[from].has_words() { continue }
-    (old_above, old_below) = neighbors(pairs.before, from)
-    (new_above, new_below) = neighbors(pairs.after, to)
-    keeps_neighbor = (old_above is not none and old_above == new_above)
-      or (old_below is not none and old_below == new_below)
+    keeps_heading = heading_of(pairs.before, from) == heading_of(pairs.after, to)
+    (old_neighbors, new_neighbors) = (neighbors(pairs.before, from), neighbors(pairs.after, to))
+    keeps_neighbor = [0, 1].any(side => {
+      was = old_neighbors[side] else return false
+      now = new_neighbors[side] else return false
+      if keeps_heading { return pairs.before[was].text == pairs.after[now].text }
+
+      // Under another heading, it takes a neighbor that's singled out too, and that came along.
+      matches[was] == now
+        and not (is_past_block(pairs.before, from, was) and is_past_block(pairs.after, to, now))
+    })
+
     if keeps_neighbor { pairs.pair(from, to) }
   }
 }
@@ -108,20 +148,32 @@ fn has_left_block(pairs: Alignment, from: Size, to: Size) -> Bool {
   parent is none
 }
 
+// The positions in `part` that are sure, if it's the run at `start` in `whole`. Those at an end
+// that `whole` also starts or ends with aren't, since the twin there may be the real one.
+fn sure_part(whole: [Line], part: [Line], start: Size) -> (Size, Size) {
+  var first = 0, end = part.size
+  extra = whole.size - part.size
+  while start > 0 and first < end and whole[first].text == part[first].text { first += 1 }
+  while start < extra and first < end and whole[extra + end - 1].text == part[end - 1].text {
+    end -= 1
+  }
+
+  (first, end)
+}
+
 // If lines were only added or only removed at a gap's ends, the rest of it is as it was.
 fn pair_intact_run(edit pairs: Alignment, gap: Gap) {
   before = pairs.before[gap.old_start..gap.old_end]
   after = pairs.after[gap.new_start..gap.new_end]
-  size = min(before.size, after.size)
-  (from, to) = if sole_run(after, before) is some(added) {
-    (gap.old_start, gap.new_start + added)
+  (from, to, (first, end)) = if sole_run(after, before) is some(added) {
+    (gap.old_start, gap.new_start + added, sure_part(after, before, added))
   } else if sole_run(before, after) is some(removed) {
-    (gap.old_start + removed, gap.new_start)
+    (gap.old_start + removed, gap.new_start, sure_part(before, after, removed))
   } else {
     return
   }
 
-  for at in 0..size {
+  for at in first..end {
     if not has_left_block(pairs, from + at, to + at) { pairs.pair(from + at, to + at) }
   }
 }

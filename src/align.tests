@@ -24,9 +24,25 @@ test "a statement that left one block and came to another isn't the same line" {
   expect moves("f:| return x", "f:| pass|g:| return x") == "1 -"
 }
 
+test "a line isn't followed to another block by a neighbor that's there by chance" {
+  expect moves("f:| return x|h:", "g:| return x|h:") == "- - 3"
+  expect moves("f:| open| close", "f:| close|g:| open| close") == "1 - 2"
+}
+
+test "lines that move to another block together are followed" {
+  expect moves("f:| a| b| c", "f:| g()| c|g:| a| b") == "1 5 6 3"
+  expect moves("f:| a| b", "g:| a| b") == "- 2 3"
+}
+
+test "a line that was copied and then edited isn't followed to its copy" {
+  expect moves("f:| a| timeout = 30", "g:| a| timeout = 30|f:| timeout = 60") == "4 - 5"
+}
+
 test "a line that has gained or lost a twin is lost" {
   expect moves("a|x|b", "a|x|x|b") == "1 - 4"
   expect moves("a|x|x|b", "a|x|b") == "1 - - 3"
+  expect moves("}|x", "}|x|x") == "1 -"
+  expect moves("x|x|}", "x|}") == "- - 2"
 }
 
 test "a brace or a blank line isn't recognized by itself" {
@@ -120,4 +136,105 @@ test "distinct lines go just where an editor put them" (fates: List<Fate>) {
   }
 
   expect align(before, after).forward == expected
+}
+
+// Each of these may be in every function, so its text doesn't say which line it is.
+table Common | text: Str        | edited: Str {
+  release    | "lock.release()" | "lock.release(1)"
+  timeout    | "timeout = 30"   | "timeout = 60"
+  finish     | "return result"  | "return result[0]"
+}
+
+type LineFate = kept | edited | below_new_line | deleted | commented_out | described | hidden
+type FunctionFate = kept | deleted | moved_to_end | below_new_function(List<Common>)
+
+data Function { fate: FunctionFate, body: List<(Common, LineFate)> }
+
+// A line of the new sample, and the old line that it really was.
+data Descendant { text: Text, origin: Size? = none }
+
+fn descendants(statement: Common, fate: LineFate, at: Size) -> List<Descendant> {
+  same = Descendant { text: "  {statement.text}", origin: at }
+  match fate {
+    :kept => [same]
+    :edited => [Descendant { text: "  {statement.edited}", origin: at }]
+    :below_new_line => [Descendant { text: "  new_{at}()" }, same]
+    :deleted => []
+    :commented_out => [Descendant { text: "  # {statement.text}" }]
+    :described => [Descendant { text: "  pass  # {statement.text}" }]
+    :hidden => [Descendant { text: "  # ... {statement.text}" }]
+  }
+}
+
+fn history_of(functions: [Function]) -> (List<Text>, List<Descendant>) {
+  var before = List<Text>(), after = List<Descendant>(), moved = List<Descendant>()
+  for number, function in functions {
+    var lines: List<Descendant> = [Descendant { text: "def old_{number}():", origin: before.size }]
+    before.push(lines[0].text)
+    for statement, fate in Map.of_pairs(function.body) {
+      lines.extend(descendants(statement, fate, before.size))
+      before.push("  {statement.text}")
+    }
+
+    match function.fate {
+      :kept => after.extend(lines)
+      :deleted => {}
+      :moved_to_end => moved.extend(lines)
+      :below_new_function(body) => {
+        after.push(Descendant { text: "def new_{number}():" })
+        for statement in Set.of(body) { after.push(Descendant { text: "  {statement.text}" }) }
+        after.extend(lines)
+      }
+    }
+  }
+
+  (before, after + moved)
+}
+
+test "repeated and edited lines go to their true partners" (functions: List<Function>) {
+  (before, after) = history_of(functions)
+  partners = List.filled_by(before.size, from => after.find_where(line => line.origin == from))
+  for from, found in align(before, after.map(line => line.text)).forward {
+    if partners[from] is some(to) {
+      // Only an edit leaves room for doubt.
+      expect found == to or (found is none and after[to].text != before[from])
+    } else if found is some(to) {
+      // Two lines that vanish together and appear together can't be told from two that moved.
+      expect after[to].origin is none and [-1, 1].any(step => {
+        neighbor = after.get(to + step) else return false
+        neighbor.origin is none
+          and partners.get(from + step) is some(none)
+          and before[from + step] == neighbor.text
+      })
+    }
+  }
+}
+
+const letters: List<Text> = ["a", "b", "}"]
+
+// Every sample of this size that can be made of those three lines.
+fn samples_of(size: Size) -> List<List<Text>> {
+  List.filled_by(3.pow(size), number => List.filled_by(size, at => letters[number / 3.pow(at) % 3]))
+}
+
+// The pairs that don't fit the story that `added` is the only new line.
+fn wrong_pairs(longer: [Text], added: Size) -> List<Text> {
+  shorter = longer[..added] + longer[added + 1..]
+  (short_text, long_text) = (shorter.join("|"), longer.join("|"))
+  (growing, shrinking) = (align(shorter, longer).forward, align(longer, shorter).backward)
+  var wrong = List<Text>()
+  for at in 0..shorter.size {
+    partner = if at < added { at } else { at + 1 }
+    if (growing[at] else partner) != partner { wrong.push("{short_text} to {long_text}") }
+    if (shrinking[at] else partner) != partner { wrong.push("{long_text} to {short_text}") }
+  }
+
+  wrong
+}
+
+// Among twins, a line may have been added or removed at several places, and each of those is tried.
+test "a line among its twins is only followed if every history agrees" {
+  for longer in samples_of(each(1..=6)) {
+    for added in 0..longer.size { expect wrong_pairs(longer, added) == [] }
+  }
 }
