@@ -37,6 +37,8 @@
   code has a run of backticks or tildes that's as long.
 - A page is left whole if a code block isn't closed, or holds a line that would open one like it.
 - A sample stands if a line of it is outside its fence's margin, or its highlights can't be read.
+- Numbers in braces are highlights, unless they set the first line's number or a size, as in
+  `showLineNumbers={5}`, `height={300}` and `maxLines={9}`.
 - An empty block's highlights and mentions are left for the code that fills it.
 - A report's line numbers are those of the page as it is after the run.
 

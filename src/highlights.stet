@@ -1,6 +1,7 @@
 // The highlighted lines that a code block's opening line lists, as {2,4-5} or hl_lines="2 4-5".
 import ./alignment { Alignment }
 import ./edits { Edit, Span }
+import ./options
 
 // Lines are numbered from 1, and both ends are included.
 pub data Range { first: Int, last: Int } where 1 <= first <= last
@@ -19,7 +20,6 @@ pub fn covers(ranges: [Range], number: Int) -> Bool {
 }
 
 const list_signs = ascii_set("0123456789-, ")
-const name_signs = ascii_set_where(byte => byte is 'a'..='z' | 'A'..='Z' | '_')
 
 fn read_range(text: Str) -> Range? {
   (from, to) = text.cut('-')
@@ -36,14 +36,22 @@ fn read_ranges(numbers: Str, separator: Str) -> List<Range> {
 
 // What separates the lines in the brace or quote that follows `lead`, if it lists highlights.
 fn separator_after(lead: Str, opener: u8) -> Str? {
-  sets_first_number = lead.ends_with("showLineNumbers") or lead.ends_with("startLineNumber=")
-  if opener == '{' and not sets_first_number { return "," }
-  if opener != '{' and lead.ends_with("hl_lines=") { " " } else { none }
+  if options.sets_first_line(lead) or options.is_measure(options.name_before(lead) else "") {
+    return none
+  }
+
+  if opener == '{' { "," } else if lead.ends_with("hl_lines=") { " " } else { none }
 }
 
 // A list takes its name with it, as in mark={2}, but not the language, as in js{2}.
 fn attribute_start(lead: Str) -> Size {
-  (lead.strip_suffix("=")?.trim_end_chars(name_signs) else lead).trim_end().size
+  name_size = if lead.ends_with("=") and options.name_before(lead) is some(name) {
+    name.size + 1
+  } else {
+    0
+  }
+
+  lead[..lead.size - name_size].trim_end().size
 }
 
 // Finds the lists in the page's span `info`.

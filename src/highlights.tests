@@ -16,6 +16,9 @@ test listed {
   `js ins={1} del={2}`              => "1|2"
   `js title="a{1}" linenums="5" {}` => ""
   `js showLineNumbers{5} {1}`       => "1"
+  `js showLineNumbers={5} {1}`      => "1"
+  `js:line-numbers{2}`              => "2"
+  `js height={300} maxLines={2}`    => ""
 }
 
 test "a list that makes no sense is refused" {
@@ -31,7 +34,10 @@ test "a list is rewritten in its own style, and only if it has to be" {
 }
 
 test "a list with no lines left is removed" {
-  expect rewritten(each(`js{1}`, `js {1}`, `js mark={1} {2}`, `js hl_lines="1"`), []) == "js"
+  expect rewritten(
+    each(`js{1}`, `js {1}`, `js mark={1} {2}`, `js data-line={1}`, `js hl_lines="1"`),
+    [],
+  ) == "js"
   expect rewritten(`js {1} title="a"`, []) == `js title="a"`
 }
 

@@ -6,20 +6,6 @@ import ./mentions { Mention, Number }
 // A sample that has changed, and the number that readers see beside its first line.
 pub data Numbering { pairs: Alignment, first_line: u32 }
 
-const first_line_options: List<Text> = [
-  "linenums=", "linenostart=", "line-numbers=", "showLineNumbers", "startLineNumber=",
-]
-
-// Reads an option such as linenums="10" from a code block's opening line.
-pub fn first_line_in(info: Str) -> u32 {
-  numbers = first_line_options.filter_map(option => {
-    value = (try info.cut_text(option).1).trim_start_chars(ascii_set(`="'{`))
-    u32.of(try value.bytes[..value.bytes.skip(0, ascii_set("0123456789"))].parse_digits(10))
-  })
-
-  numbers.first() else 1
-}
-
 // Returns the new positions of a range's ends. Lines may be added or removed between them, but
 // none may move in or out, since then the prose would describe other code.
 fn follow_range(pairs: Alignment, first: Size, last: Size) -> (Size, Size)? {
@@ -75,11 +61,4 @@ pub fn Numbering.follow(self, mention: Mention) -> List<Edit>? {
   }
 
   changes
-}
-
-test first_line_in {
-  `py linenums="10"`       => 10
-  `js showLineNumbers{5}`  => 5
-  `js:line-numbers=0 {2}`  => 0
-  `js showLineNumbers {2}` => 1
 }

@@ -6,6 +6,7 @@ import ./edits { Edit }
 import ./highlights { Highlights }
 import ./mentions { Mention }
 import ./numbering { Numbering }
+import ./options
 import ./pages { Sample }
 import ./sources { Lookup }
 import ./subjects { Subject }
@@ -82,7 +83,7 @@ fn plan_sample(page: Str, sample: Sample, lookup: Lookup) -> Plan {
 
   pairs = align.align(old_code, excerpt.lines)
   for list in lists { plan.move_highlights(list, pairs) }
-  plan.numbering = Numbering { pairs, first_line: numbering.first_line_in(fence.info.of(page)) }
+  plan.numbering = Numbering { pairs, first_line: options.first_line_in(fence.info.of(page)) }
   plan
 }
 
