@@ -39,6 +39,10 @@
 - A sample stands if a line of it is outside its fence's margin, or its highlights can't be read.
 - Numbers in braces are highlights, unless they set the first line's number or a size, as in
   `showLineNumbers={5}`, `height={300}` and `maxLines={9}`.
+- Any other number on a block's opening line matters if the line with that number, or one below it,
+  moves or is lost. The sample then stands if the number is plainly a highlight, as in `{1|2}` or
+  `hl_lines=[2]`. If it only may be, as in `spot=2`, the sample is refreshed and that run reports it.
+  Numbers inside a name or a title, as in `step-2.js` and `"Step 2"`, don't count.
 - An empty block's highlights and mentions are left for the code that fills it.
 - A report's line numbers are those of the page as it is after the run.
 

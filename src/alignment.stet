@@ -34,3 +34,8 @@ pub fn Alignment.pair(edit self, from: Size, to: Size) {
 }
 
 pub fn Alignment.pair_count(self) -> Int { @forward.count(to => to is not none) }
+
+// Whether the old line with this number, or one below it, has moved or is lost.
+pub fn Alignment.disturbs(self, number: Int) -> Bool {
+  number >= 1 and any from in number - 1..@forward.size { @forward[from] != from }
+}

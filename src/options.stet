@@ -1,4 +1,6 @@
-// The options on a code block's opening line that have numbers, but don't list highlights.
+// The options on a code block's opening line that have numbers, apart from the lists of highlights
+// that can be read (highlights.stet).
+import ./edits { Span }
 
 const first_line_options: List<Text> = [
   "linenums=", "linenostart=", "line-numbers=", "showLineNumbers", "startLineNumber=",
@@ -36,6 +38,57 @@ pub fn is_measure(name: Str) -> Bool {
   ["width", "height", "size", "max", "start", "linenum"].any(
     word => name.lower_ascii().contains(word)
   )
+}
+
+// A number that may be a line's, in a notation that we can't rewrite.
+pub data Stray {
+  number: Int,
+  is_highlight: Bool,  // it plainly is one, as in {1|2} or hl_lines=[2], and not tabs=2
+}
+
+const digits = ascii_set("0123456789")
+const list_signs = ascii_set(`0123456789L ,;.-*"'`)
+
+const word_signs =
+  ascii_set_where(byte => byte.is_letter() or byte.is_digit() or byte is '_' | '-' | '.')
+
+const highlight_words: List<Text> = ["line", "hl", "high", "mark", "emph", "focus"]
+
+// Whether text that follows `lead` is in a title, such as "Step 2" or [Python 3].
+fn is_in_title(lead: Str) -> Bool {
+  lead.count(`"`) % 2 == 1 or lead.count("'") % 2 == 1 or lead.count("[") > lead.count("]")
+}
+
+// Returns none for a number that's plainly not a line's.
+fn stray_at(info: Str, start: Size, end: Size) -> Stray? {
+  number = try info[start..end].parse_digits(10)
+  word = info[info[..start].trim_end_chars(word_signs).size..info.bytes.skip(end, word_signs)]
+  is_in_name = word.bytes.any(byte => byte.is_letter() and byte != 'L')
+  if is_in_name or sets_first_line(info[..start]) { return none }
+
+  lead = info[..start].trim_end_chars(list_signs)
+  name = name_before(lead.trim_end_chars(ascii_set("\{[("))) else ""
+  if not name.is_empty() {
+    is_about_lines = highlight_words.any(part => name.lower_ascii().contains(part))
+    return Stray { number, is_highlight: is_about_lines and not is_measure(name) }
+  }
+
+  is_listed = lead.bytes.last() is some('{' | '[' | '|' | ':')
+  if is_listed or not is_in_title(lead) { Stray { number, is_highlight: is_listed } } else { none }
+}
+
+// The numbers in the page's span `info` that aren't in any of the `known` spans.
+pub fn strays(page: Str, info: Span, known: [Span]) -> List<Stray> {
+  text = info.of(page)
+  var found = List<Stray>(), at = 0
+  while at < text.size {
+    end = text.bytes.skip(at, digits)
+    is_known = known.any(span => span.start <= info.start + at < span.end)
+    if end > at and not is_known and stray_at(text, at, end) is some(stray) { found.push(stray) }
+    at = end + 1
+  }
+
+  found
 }
 
 test first_line_in {

@@ -82,8 +82,20 @@ fn plan_sample(page: Str, sample: Sample, lookup: Lookup) -> Plan {
   if old_code.all(line => line.is_blank()) { return plan }
 
   pairs = align.align(old_code, excerpt.lines)
+  info = fence.info.of(page).trim()
+  strays = options.strays(page, fence.info, lists.map(list => list.numbers))
+    .filter(stray => pairs.disturbs(stray.number))
+  if strays.any(stray => stray.is_highlight) {
+    return left_standing(sample, "can't read the highlighted lines `{info}`")
+  }
+
+  if not strays.is_empty() {
+    message = "lines have moved, so check that no number in `{info}` is a line's"
+    plan.notes.push(Note { at: sample.at, message })
+  }
+
   for list in lists { plan.move_highlights(list, pairs) }
-  plan.numbering = Numbering { pairs, first_line: options.first_line_in(fence.info.of(page)) }
+  plan.numbering = Numbering { pairs, first_line: options.first_line_in(info) }
   plan
 }
 

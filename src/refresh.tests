@@ -38,6 +38,76 @@ test "highlights that can't be read leave the sample standing" {
     == (page, "1: a#b: not refreshed: can't read the highlighted lines `3-1`")
 }
 
+test "highlights in another notation leave the sample standing if their lines move" {
+  info = each(
+    `go {hl_lines=[2]}`,
+    `go {linenos=table,hl_lines=["2-3"],linenostart=9}`,
+    `js {1|2}`,
+    `js {all|2}`,
+    `js {1} {*|2}`,
+    `js {2..3}`,
+    `js {"Look here":2}`,
+    `js [1-2|3]`,
+    `py hl_lines=2`,
+    `py linenums="1" highlight="2"`,
+    `{.py data-line="2"}`,
+    `js focus=2:3`,
+    `js lines=L2-L3`,
+  )
+  page = block(info, "a|b|c") + "See line 2."
+  expect outcome(page, "x|a|b|c")
+    == (page, "1: a#b: not refreshed: can't read the highlighted lines `{info}`")
+  expect outcome(page, "a|b|c|x") == (block(info, "a|b|c|x") + "See line 2.", "")
+  expect outcome(block(info, ""), "a|b") == (block(info, "a|b"), "")
+}
+
+test "any other number that may be a line's is reported if that line moves" {
+  info = each(`js spot=2`, `js 2-3`, `js:2`, `js tabSize={2}`, `js file=a.js#L2`)
+  expect outcome(block(info, "a|b"), "x|a|b")
+    == (
+      block(info, "x|a|b"),
+      "1: lines have moved, so check that no number in `{info}` is a line's",
+    )
+}
+
+test "numbers that aren't lines are let be" {
+  info = each(
+    `python3`,
+    `x86-64`,
+    `js title="Step 2"`,
+    `js title=step-2.js`,
+    `py [Python 2]`,
+    `py linenums="1"`,
+    `js showLineNumbers={2}`,
+    `js height={300} delay=0`,
+  )
+  expect outcome(block(info, "a|b"), "x|a|b") == (block(info, "x|a|b"), "")
+}
+
+table Notation  | text: Str {
+  space         | " "
+  name          | " spot="
+  known_name    | " hl_lines="
+  open_brace    | `{`
+  close_brace   | `}`
+  open_bracket  | "["
+  close_bracket | "]"
+  quote         | `"`
+  bar           | "|"
+  comma         | ","
+  colon         | ":"
+}
+
+test "no notation leaves a highlight behind unreported" (
+  before: List<Notation>,
+  after: List<Notation>,
+) {
+  (lead, rest) = (before.map(piece => piece.text).join(""), after.map(piece => piece.text).join(""))
+  opener = each(`{`, "[", "|", " spot=", ` spot="`)
+  (page, problems) = outcome(block("js {lead}{opener}2{rest}", "a|b"), "x|a|b")
+  expect not problems.is_empty() or (page.has('3') and not page.has('2'))
+}
+
 test "a fence can grow as its highlights go" {
   expect outcome(block(`{1}`, "a"), "```").0 == "<!-- sample: a#b -->\n````\n```\n````\n"
 }
