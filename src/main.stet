@@ -3,7 +3,8 @@ import cli
 import io
 import printf
 import ./pages
-import ./refresh { Note }
+import ./plans { Note }
+import ./refresh
 import ./sources { Sources }
 
 // Refreshes the code samples in Markdown pages from their source files. A PAGE may be a folder.
