@@ -19,40 +19,77 @@ pub data Plan {
   numbering: Numbering? = none,  // if a sample's lines may have moved
 }
 
+pub spec fn has_problem_at(notes: [Note], at: Int) -> Bool {
+  any note in notes { note.is_problem and note.at == at }
+}
+
 fn left_standing(sample: Sample, reason: Str) -> Plan {
   Plan { notes: [Note { at: sample.at, message: "{sample.target}: not refreshed: {reason}" }] }
 }
 
-fn Plan.move_highlights(edit self, list: Highlights, pairs: Alignment) {
-  // If a highlighted line has no partner, a problem is reported.
-  claim every from in 0..pairs.before.size {
+fn lost_highlight(pairs: Alignment, from: Size) -> Text {
+  claim result.starts_with("lost the highlight on line {from + 1},")
+
+  "lost the highlight on line {from + 1}, `{pairs.before[from].text}`"
+}
+
+// Each highlighted line that has no partner has a problem of its own, which gives its number.
+spec fn reports_losses(notes: [Note], list: Highlights, pairs: Alignment) -> Bool {
+  (every from in 0..pairs.before.size {
     if highlights.covers(list.ranges, from + 1) and pairs.forward[from] is none {
-      @notes.any(note => note.is_problem)
+      any note in notes {
+        note.is_problem
+          and note.at == list.attribute.start
+          and note.message == lost_highlight(pairs, from)
+      }
     }
-  }
+  })
+    and every range in list.ranges {
+      if range.last > pairs.before.size {
+        any note in notes {
+          note.is_problem and note.at == list.attribute.start and note.message == past_the_end
+        }
+      }
+    }
+}
+
+const past_the_end = "dropped a highlight that was past the sample's last line"
+
+fn Plan.move_highlights(edit self, list: Highlights, pairs: Alignment) {
+  claim reports_losses(@notes, list, pairs)
+  claim every note in old @notes { @notes.has(note) }
 
   followed = highlights.follow(list.ranges, pairs)
   if list.rewrite(followed.kept) is some(change) { @edits.push(change) }
 
   at = list.attribute.start
   for from in followed.lost {
-    @notes.push(Note {
-      at,
-      message: "lost the highlight on line {from + 1}, `{pairs.before[from].text}`",
-    })
+    @notes.push(Note { at, message: lost_highlight(pairs, from) })
   }
 
   if list.ranges.any(range => range.last > pairs.before.size) {
-    @notes.push(Note { at, message: "dropped a highlight that was past the sample's last line" })
+    @notes.push(Note { at, message: past_the_end })
   }
 }
 
 fn plan_sample(page: Str, sample: Sample, lookup: Lookup) -> Plan {
   // A sample whose region can't be had is left standing, and reported.
   claim if lookup is :unavailable(_) {
-    result.edits.is_empty()
-      and result.numbering is none
-      and result.notes.any(note => note.is_problem)
+    result.edits.is_empty() and result.numbering is none and has_problem_at(result.notes, sample.at)
+  }
+
+  // If code is replaced, its lines are aligned, and the losses in every list are reported.
+  claim if not result.edits.is_empty() {
+    sample.fence is some(fence)
+      and lookup is :found(excerpt)
+      and fence.code() is some(old_code)
+      and if not old_code.all(line => line.is_blank()) {
+        result.numbering is some(moved)
+          and moved.pairs == align.align(old_code, excerpt.lines)
+          and every list in highlights.read(page, fence.info) {
+            reports_losses(result.notes, list, moved.pairs)
+          }
+      }
   }
 
   fence = sample.fence else return left_standing(sample, "no code block follows the comment")
@@ -118,15 +155,27 @@ fn flagged(page: Str, mention: Mention, reason: Str) -> Plan {
   }
 }
 
-// `changed` has an item for each block, which is none unless it's a sample whose lines may have
-// moved.
-fn plan_mention(page: Str, mention: Mention, subject: Subject, changed: [Numbering?]) -> Plan {
+// `samples` has a plan for each of the page's blocks.
+fn plan_mention(page: Str, mention: Mention, subject: Subject, samples: [Plan]) -> Plan {
   // Prose about a sample that stands is never touched.
-  claim if subject is :block(at) and changed.get(at) is some(none) { result.edits.is_empty() }
+  claim if subject is :block(at) and at < samples.size and samples[at].numbering is none {
+    result.edits.is_empty()
+  }
 
   // A mention whose lines are lost is always reported.
-  claim if subject is :block(at) and changed.get(at) is some(some(sample)) {
-    if sample.follow(mention) is none { result.notes.any(note => note.is_problem) }
+  claim if subject is :block(at) and at < samples.size and samples[at].numbering is some(sample) {
+    if sample.follow(mention) is none { has_problem_at(result.notes, mention.span.start) }
+  }
+
+  // So is one that may be about a sample in which it would have to change.
+  claim if subject is :unclear(candidates) {
+    every at in candidates {
+      if at < samples.size
+          and samples[at].numbering is some(sample)
+          and sample.follow(mention) is not some([]) {
+        has_problem_at(result.notes, mention.span.start)
+      }
+    }
   }
 
   if page[mention.span.end..].starts_with(flag) {
@@ -135,7 +184,7 @@ fn plan_mention(page: Str, mention: Mention, subject: Subject, changed: [Numberi
 
   match subject {
     :block(at) => {
-      sample = changed[at] else return Plan {}
+      sample = samples[at].numbering else return Plan {}
       changes =
         sample.follow(mention) else return flagged(page, mention, "its code is gone or has changed")
       if mention.is_doubtful and not changes.is_empty() {
@@ -146,7 +195,7 @@ fn plan_mention(page: Str, mention: Mention, subject: Subject, changed: [Numberi
     }
     :unclear(candidates) => {
       is_safe = candidates.all(at => {
-        sample = changed[at] else return true
+        sample = samples[at].numbering else return true
         sample.follow(mention) is some([])
       })
 
@@ -164,25 +213,42 @@ fn plan_block(page: Str, block: Block, lookup: Lookup?) -> Plan {
 }
 
 // `lookups` has an item for each block, with what its source holds if it's a sample.
-// The edits and the notes are in the page's order.
 pub fn plan_page(page: Str, blocks: [Block], lookups: [Lookup?]) -> Plan {
   require lookups.size == blocks.size
 
-  var changes = List<Edit>(), notes = List<Note>(), changed = List<Numbering?>()
-  for at, block in blocks {
-    plan = plan_block(page, block, lookups[at])
-    changes.extend(plan.edits)
-    notes.extend(plan.notes)
-    changed.push(plan.numbering)
+  // No sample's note is left out.
+  claim every at, block in blocks {
+    every note in plan_block(page, block, lookups[at]).notes { result.notes.has(note) }
   }
 
-  for (mention, subject) in subjects.find(page, blocks) {
-    plan = plan_mention(page, mention, subject, changed)
-    changes.extend(plan.edits)
-    notes.extend(plan.notes)
+  // Each mention that can't be followed in its sample is reported.
+  claim every (mention, subject) in subjects.find(page, blocks) {
+    if subject is :block(at)
+        and at < blocks.size
+        and plan_block(page, blocks[at], lookups[at]).numbering is some(sample) {
+      if sample.follow(mention) is none { has_problem_at(result.notes, mention.span.start) }
+    }
   }
 
-  notes.sort_by(note => note.at)
+  samples = List.filled_by(blocks.size, at => plan_block(page, blocks[at], lookups[at]))
+  prose = subjects.find(page, blocks)
+    .map(((mention, subject)) => plan_mention(page, mention, subject, samples))
+  merged(samples, prose)
+}
+
+// One plan with all the edits and notes, in the page's order.
+fn merged(samples: [Plan], prose: [Plan]) -> Plan {
+  claim every plan in samples {
+    every note in plan.notes { result.notes.has(note) }
+  }
+
+  claim every plan in prose {
+    every note in plan.notes { result.notes.has(note) }
+  }
+
+  var changes = samples.flat_map(plan => plan.edits) + prose.flat_map(plan => plan.edits)
+  var notes = samples.flat_map(plan => plan.notes) + prose.flat_map(plan => plan.notes)
   changes.sort_by(change => change.span.start)
+  notes.sort_by(note => note.at)
   Plan { edits: changes, notes }
 }

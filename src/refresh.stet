@@ -34,6 +34,8 @@ pub fn refresh(page: Str, look_up: fn(Str) -> Lookup) -> Refreshed {
 
 // Each note with its line in the refreshed page, which is what the author will open.
 pub fn Refreshed.numbered_notes(self) -> List<(Int, Note)> {
+  claim result.map(((_, note)) => note) == @notes
+
   lines = scan.LineIndex.new(@text)
   var numbered = List<(Int, Note)>(), passed = 0, growth = 0
   for note in @notes {
@@ -50,6 +52,8 @@ pub fn Refreshed.numbered_notes(self) -> List<(Int, Note)> {
 
 // Each note with its line in the old page, for when the new one isn't saved.
 pub fn Refreshed.unsaved_notes(self) -> List<(Int, Note)> {
+  claim result.map(((_, note)) => note) == @notes
+
   lines = scan.LineIndex.new(@old_text)
   @notes.map(note => (lines.line_at(note.at), note))
 }
