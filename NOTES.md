@@ -45,6 +45,8 @@
   Numbers inside a name or a title, as in `step-2.js` and `"Step 2"`, don't count.
 - An empty block's highlights and mentions are left for the code that fills it.
 - A report's line numbers are those of the page as it is after the run.
+- A page's report is printed before the page is saved. So it's printed even if the save then fails,
+  and again if an editor saves the page meanwhile.
 
 ### Lines
 - A light edit keeps more than three quarters of the two lines' words, weighed by length. A number

@@ -27,38 +27,48 @@ fn refreshed(path: Path, page: [u8], edit sources: Sources) -> refresh.Refreshed
   refresh.refresh(text, target => sources.look_up(target))
 }
 
-// Returns the notes on the page, with their line numbers.
-fn refresh_page(path: Path, edit sources: Sources, is_check: Bool) -> List<(Int, Note)> {
+fn report_line(path: Path, line: Int, note: Note) -> Text {
+  printf.replace_control_chars("{path.display()}:{line}: {note.message}")
+}
+
+// Prints the notes, with their line numbers, and returns the exit code that they call for.
+fn report(path: Path, notes: [(Int, Note)], is_check: Bool) -> u8 {
+  claim every (line, note) in notes {
+    any Console.print(printed) returned _ { printed == report_line(path, line, note) }
+  }
+
+  claim if notes.any(((_, note)) => note.is_problem) { result == needs_attention }
+
+  for (line, note) in notes { Console.print(report_line(path, line, note)) }
+  if notes.any(((_, note)) => note.is_problem or is_check) { needs_attention } else { fine }
+}
+
+// Returns the exit code that this page calls for.
+fn refresh_page(path: Path, edit sources: Sources, is_check: Bool) -> u8 {
   claim if is_check { io.update never called }
 
   page = io.read(path)
-  if not pages.may_have_samples(page) { return [] }
-  if is_check { return refreshed(path, page, edit sources).unsaved_notes() }
+  if not pages.may_have_samples(page) { return fine }
+  if is_check {
+    return report(path, refreshed(path, page, edit sources).unsaved_notes(), is_check)
+  }
 
   // `update` starts again if an editor saves the page meanwhile, and leaves an unchanged one alone.
-  var notes = List<(Int, Note)>()
+  var exit_code = fine
   io.update(path, current => {
     outcome = refreshed(path, current else fail io.error(path, :missing), edit sources)
-    notes = outcome.numbered_notes()
+
+    // This comes before the save, since no later run can tell that a highlight was dropped.
+    exit_code = report(path, outcome.numbered_notes(), is_check)
     copy outcome.text.bytes
   })
 
-  notes
+  exit_code
 }
 
 fn report_failure(failure: io.Error) -> u8 {
   io.print_error("refresh-samples: {failure.unquoted()}")
   failed
-}
-
-// Returns the exit code that this page calls for.
-fn run_page(path: Path, edit sources: Sources, is_check: Bool) -> u8 {
-  notes = refresh_page(path, edit sources, is_check) catch e { return report_failure(e) }
-  for (line, note) in notes {
-    Console.print(printf.replace_control_chars("{path.display()}:{line}: {note.message}"))
-  }
-
-  if notes.any(((_, note)) => note.is_problem or is_check) { needs_attention } else { fine }
 }
 
 fn is_page_name(name: Str) -> Bool {
@@ -90,7 +100,8 @@ fn run(options: Options) -> u8 {
     }
 
     for page in found {
-      exit_code = max(exit_code, run_page(page, edit sources, options.check))
+      page_code = refresh_page(page, edit sources, options.check) catch e { report_failure(e) }
+      exit_code = max(exit_code, page_code)
     }
   }
 

@@ -1,4 +1,5 @@
 // These tests run the real main on a simulated machine.
+import sim
 import server/scenarios {
   CommandResult, check_all_or_nothing, check_concurrent, read_file, run_command, write_file,
 }
@@ -129,4 +130,14 @@ test "two runs at once act as if one ran after the other" with scenarios {
 
 test "whatever fails, the page is the old one or the new one" with scenarios {
   with_tool(() => check_all_or_nothing("a.md"))
+}
+
+test "whatever fails, a highlight isn't dropped before it has been reported" with scenarios {
+  with_tool(() => {
+    page = sample("app.py#greet", "gone()\n").replace("```py", "```py \{1}")
+    write_file("a.md", page)
+    var printed = ""
+    simulate(() => { printed = run_command("a.md").stdout })
+    expect read_file("a.md") == page or printed.contains("a.md:2: lost the highlight on line 1,")
+  })
 }

@@ -18,3 +18,13 @@ code=0
 "$PROGRAM" --root project page.md || code=$?
 test "$code" = 1
 if grep -q run page.md; then exit 1; fi
+
+# A lost highlight is reported before it's dropped, so nothing is saved if nobody is reading.
+printf '<!-- sample: app.js#a -->\n```js {1}\ngone()\n```\n' > page.md
+cp page.md expected.md
+mkfifo pipe
+exec 3<> pipe 4> pipe 3<&-
+code=0
+"$PROGRAM" page.md >&4 || code=$?
+test "$code" = 141
+diff expected.md page.md
