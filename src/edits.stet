@@ -4,6 +4,13 @@ pub data Span { start: Size, end: Size } where start <= end
 
 pub fn Span.of(self, text: Str) -> Str { text[@start..@end] }
 
+pub spec fn Span.holds(self, inner: Span) -> Bool { @start <= inner.start and inner.end <= @end }
+
+// Whether every byte of the page that's in this span is one of these.
+pub spec fn Span.has_only(self, page: [u8], signs: AsciiSet) -> Bool {
+  @end <= page.size and every at in @start..@end { signs.has(page[at]) }
+}
+
 pub data Edit { span: Span, text: Text }
 
 // The page up to the end of the last edit: each edit's text, after the old bytes that led up to it.

@@ -116,8 +116,18 @@ fn Fence.written(self, line: Str) -> Text {
   if line.is_empty() { @margin.trim_end() + @ending } else { @margin + line + @ending }
 }
 
+// The edit replaces the block's code, or one of its fences by a run of the same sign.
+pub spec fn Fence.allows(self, change: Edit) -> Bool {
+  change.span == @body
+    or ((change.span == @opening or change.span == @closing)
+      and change.text.size >= @bar.size
+      and every sign in change.text.bytes { @bar.get(0) == sign })
+}
+
 // The edits, in order, that give the block this code.
 pub fn Fence.replace_code(self, code: [Text]) -> List<Edit> {
+  claim every change in result { @allows(change) }
+
   body = Edit { span: @body, text: code.map(line => @written(line)).join("") }
   bar = bar_around(code, @bar)
   if bar == @bar { return [body] }

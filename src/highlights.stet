@@ -54,8 +54,20 @@ fn attribute_start(lead: Str) -> Size {
   lead[..lead.size - name_size].trim_end().size
 }
 
+// The list is on the opening line, has only numbers in it, and ends with its brace or quote.
+pub spec fn Highlights.lies_in(self, page: Str, info: Span) -> Bool {
+  info.holds(@attribute)
+    and @attribute.holds(@numbers)
+    and @attribute.end == @numbers.end + 1
+    and @numbers.has_only(page.bytes, list_signs)
+}
+
 // Finds the lists in the page's span `info`.
 pub fn read(page: Str, info: Span) -> List<Highlights> {
+  claim if succeeds {
+    every list in result { list.lies_in(page, info) }
+  }
+
   text = info.of(page)
   var lists = List<Highlights>(), next = 0, free = 0
   for at, opener in text.bytes {
@@ -127,8 +139,15 @@ fn Range.written(self) -> Text {
   if @first == @last { "{@first}" } else { "{@first}-{@last}" }
 }
 
+// The edit replaces the list's numbers, or removes the list.
+pub spec fn Highlights.allows(self, change: Edit) -> Bool {
+  change.span == @numbers or (change.span == @attribute and change.text.is_empty())
+}
+
 // The edit that lists just these positions. A list that's right already keeps its spelling.
 pub fn Highlights.rewrite(self, positions: [Size]) -> Edit? {
+  claim if result is some(change) { @allows(change) }
+
   if positions.is_empty() { return Edit { span: @attribute, text: "" } }
   ranges = ranges_of(positions)
   is_right = positions.all(at => covers(@ranges, at + 1))

@@ -14,6 +14,18 @@ pub data Mention {
 }
 
 const digits = ascii_set("0123456789")
+
+// Each of its numbers is a run of digits inside it.
+pub spec fn Mention.has_its_digits(self, page: [u8]) -> Bool {
+  every item in @items {
+    @has_digits(item.first, page) and if item.last is some(last) { @has_digits(last, page) }
+  }
+}
+
+spec fn Mention.has_digits(self, number: Number, page: [u8]) -> Bool {
+  @span.holds(number.span) and number.span.has_only(page, digits)
+}
+
 const word_signs = ascii_set_where(byte => byte.is_letter() or byte.is_digit() or byte is '_' | '-')
 
 // Skips spaces, emphasis, and a line break with the margin after it.
@@ -72,6 +84,12 @@ fn continuation(text: [u8], start: Size) -> (Joiner, Number)? {
 }
 
 fn mention_at(text: [u8], word: Span, is_plural: Bool) -> Mention? {
+  claim if result is some(mention) {
+    mention.span.start == word.start
+      and mention.span.end <= text.size
+      and mention.has_its_digits(text)
+  }
+
   first = try number_at(text, skip_gap(text, word.end))
   var items: List<Item> = [Item { first }], end = first.span.end
   var is_doubtful = false, last_listed: Joiner? = none
@@ -127,6 +145,10 @@ fn markup_size(text: [u8]) -> Size? {
 }
 
 pub fn find(page: Str, paragraph: Span) -> List<Mention> {
+  claim every mention in result {
+    paragraph.holds(mention.span) and mention.has_its_digits(page.bytes)
+  }
+
   text = page.bytes[..paragraph.end]
   var mentions = List<Mention>(), at = paragraph.start, follows_command = false
   while at < text.size {

@@ -45,8 +45,19 @@ fn Numbering.renumber(self, number: Number, position: Size) -> List<Edit> {
   if value == number.value { [] } else { [Edit { span: number.span, text: "{value}" }] }
 }
 
+// The edit puts digits in place of one of the mention's numbers.
+pub spec fn renumbers(change: Edit, mention: Mention) -> Bool {
+  (every byte in change.text.bytes { byte.is_digit() }) and any item in mention.items {
+    change.span == item.first.span or change.span == item.last?.span
+  }
+}
+
 // Returns the edits that keep the mention on its code, or none if any of its lines is lost.
 pub fn Numbering.follow(self, mention: Mention) -> List<Edit>? {
+  claim if result is some(changes) {
+    every change in changes { renumbers(change, mention) }
+  }
+
   // If the old sample had none of these lines, the mention is about something else.
   if mention.items.all(item => @position(item.first) is none) { return [] }
 

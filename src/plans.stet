@@ -58,6 +58,7 @@ const past_the_end = "dropped a highlight that was past the sample's last line"
 fn Plan.move_highlights(edit self, list: Highlights, pairs: Alignment) {
   claim reports_losses(@notes, list, pairs)
   claim every note in old @notes { @notes.has(note) }
+  claim every change in @edits { (old @edits).has(change) or list.allows(change) }
 
   followed = highlights.follow(list.ranges, pairs)
   if list.rewrite(followed.kept) is some(change) { @edits.push(change) }
@@ -72,7 +73,16 @@ fn Plan.move_highlights(edit self, list: Highlights, pairs: Alignment) {
   }
 }
 
+// The edit is to the sample's code, its fences or one of its lists of highlights.
+spec fn keeps_to_sample(change: Edit, page: Str, sample: Sample) -> Bool {
+  sample.fence is some(fence)
+    and (fence.allows(change)
+      or any list: Highlights { list.lies_in(page, fence.info) and list.allows(change) })
+}
+
 fn plan_sample(page: Str, sample: Sample, lookup: Lookup) -> Plan {
+  claim every change in result.edits { keeps_to_sample(change, page, sample) }
+
   // A sample whose region can't be had is left standing, and reported.
   claim if lookup is :unavailable(_) {
     result.edits.is_empty() and result.numbering is none and has_problem_at(result.notes, sample.at)
@@ -130,7 +140,13 @@ fn plan_sample(page: Str, sample: Sample, lookup: Lookup) -> Plan {
     plan.notes.push(Note { at: sample.at, message })
   }
 
-  for list in lists { plan.move_highlights(list, pairs) }
+  for at, list in lists {
+    // This keeps the search for the proof short.
+    invariant every done in lists[..at] { reports_losses(plan.notes, done, pairs) }
+
+    plan.move_highlights(list, pairs)
+  }
+
   plan.numbering = Numbering { pairs, first_line: options.first_line_in(info) }
   plan
 }
@@ -155,8 +171,16 @@ fn flagged(page: Str, mention: Mention, reason: Str) -> Plan {
   }
 }
 
+// The edit is to one of the mention's numbers, or adds the flag just after it.
+spec fn keeps_to_mention(change: Edit, mention: Mention) -> Bool {
+  numbering.renumbers(change, mention)
+    or (change.text == flag and change.span.start == mention.span.end == change.span.end)
+}
+
 // `samples` has a plan for each of the page's blocks.
 fn plan_mention(page: Str, mention: Mention, subject: Subject, samples: [Plan]) -> Plan {
+  claim every change in result.edits { keeps_to_mention(change, mention) }
+
   // Prose about a sample that stands is never touched.
   claim if subject is :block(at) and at < samples.size and samples[at].numbering is none {
     result.edits.is_empty()
@@ -212,9 +236,29 @@ fn plan_block(page: Str, block: Block, lookup: Lookup?) -> Plan {
   }
 }
 
+spec fn is_unavailable(lookups: [Lookup?], at: Int) -> Bool {
+  lookups.get(at) is some(some(:unavailable(_)))
+}
+
+// The edit keeps to a sample or to a mention. If that's a sample whose region can't be had, or a
+// mention that's about one, no edit is allowed.
+pub spec fn is_allowed(change: Edit, page: Str, blocks: [Block], lookups: [Lookup?]) -> Bool {
+  (any at, block in blocks {
+    block is :sample(sample)
+      and not is_unavailable(lookups, at)
+      and keeps_to_sample(change, page, sample)
+  })
+    or any (mention, subject) in subjects.find(page, blocks) {
+      keeps_to_mention(change, mention)
+        and not (subject is :block(at) and is_unavailable(lookups, at))
+    }
+}
+
 // `lookups` has an item for each block, with what its source holds if it's a sample.
 pub fn plan_page(page: Str, blocks: [Block], lookups: [Lookup?]) -> Plan {
   require lookups.size == blocks.size
+
+  claim every change in result.edits { is_allowed(change, page, blocks, lookups) }
 
   // No sample's note is left out.
   claim every at, block in blocks {
@@ -244,6 +288,10 @@ fn merged(samples: [Plan], prose: [Plan]) -> Plan {
 
   claim every plan in prose {
     every note in plan.notes { result.notes.has(note) }
+  }
+
+  claim every change in result.edits {
+    (any plan in samples { plan.edits.has(change) }) or any plan in prose { plan.edits.has(change) }
   }
 
   var changes = samples.flat_map(plan => plan.edits) + prose.flat_map(plan => plan.edits)

@@ -118,6 +118,13 @@ fn sample_before(blocks: [Block], at: Size) -> Size? {
 
 // Every mention in the page, in order, with what it's about.
 pub fn find(page: Str, blocks: [Block]) -> List<(Mention, Subject)> {
+  // Mentions are only found in prose.
+  claim every (mention, _) in result {
+    mention.has_its_digits(page.bytes) and any block in blocks {
+      block is :paragraph(paragraph) and paragraph.holds(mention.span)
+    }
+  }
+
   var found = List<(Mention, Subject)>()
   for at, block in blocks {
     :paragraph(paragraph) = block else continue
