@@ -36,6 +36,8 @@
 - A sample may be in a list or a quote. It takes the page's line endings, and its fence grows if the
   code has a run of backticks or tildes that's as long.
 - A page is left whole if a code block isn't closed, or holds a line that would open one like it.
+  So is one whose samples wouldn't read back as they were written.
+- A sample stands if a line of its excerpt has a carriage return, other than its line ending.
 - A sample stands if a line of it is outside its fence's margin, or its highlights can't be read.
 - Numbers in braces are highlights, unless they set the first line's number or a size, as in
   `showLineNumbers={5}`, `height={300}` and `maxLines={9}`.

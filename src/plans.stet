@@ -73,6 +73,11 @@ fn Plan.move_highlights(edit self, list: Highlights, pairs: Alignment) {
   }
 }
 
+// The sample has just the lines of its excerpt.
+pub spec fn is_fresh(sample: Sample, lookup: Lookup?) -> Bool {
+  sample.fence is some(fence) and lookup is some(:found(excerpt)) and fence.code() == excerpt.lines
+}
+
 // The edit is to the sample's code, its fences or one of its lists of highlights.
 spec fn keeps_to_sample(change: Edit, page: Str, sample: Sample) -> Bool {
   sample.fence is some(fence)
@@ -82,6 +87,11 @@ spec fn keeps_to_sample(change: Edit, page: Str, sample: Sample) -> Bool {
 
 fn plan_sample(page: Str, sample: Sample, lookup: Lookup) -> Plan {
   claim every change in result.edits { keeps_to_sample(change, page, sample) }
+
+  // A stale sample is never passed over in silence.
+  claim if result.edits.is_empty() {
+    is_fresh(sample, lookup) or has_problem_at(result.notes, sample.at)
+  }
 
   // A sample whose region can't be had is left standing, and reported.
   claim if lookup is :unavailable(_) {
@@ -111,6 +121,11 @@ fn plan_sample(page: Str, sample: Sample, lookup: Lookup) -> Plan {
   old_code =
     fence.code() else return left_standing(sample, "a line of code doesn't line up with its fence")
   if old_code == excerpt.lines { return Plan {} }
+
+  // Markdown would end the line there.
+  if excerpt.lines.any(line => line.has('\r')) {
+    return left_standing(sample, "a line of the region has a carriage return in it")
+  }
 
   lists = highlights.read(page, fence.info) catch e {
     return left_standing(sample, "can't read the highlighted lines `{e.numbers}`")
@@ -260,9 +275,11 @@ pub fn plan_page(page: Str, blocks: [Block], lookups: [Lookup?]) -> Plan {
 
   claim every change in result.edits { is_allowed(change, page, blocks, lookups) }
 
-  // No sample's note is left out.
+  // No sample's edit or note is left out.
   claim every at, block in blocks {
-    every note in plan_block(page, block, lookups[at]).notes { result.notes.has(note) }
+    plan = plan_block(page, block, lookups[at])
+    plan.edits.all(change => result.edits.has(change))
+      and plan.notes.all(note => result.notes.has(note))
   }
 
   // Each mention that can't be followed in its sample is reported.
@@ -284,6 +301,14 @@ pub fn plan_page(page: Str, blocks: [Block], lookups: [Lookup?]) -> Plan {
 fn merged(samples: [Plan], prose: [Plan]) -> Plan {
   claim every plan in samples {
     every note in plan.notes { result.notes.has(note) }
+  }
+
+  claim every plan in samples {
+    every change in plan.edits { result.edits.has(change) }
+  }
+
+  claim every plan in prose {
+    every change in plan.edits { result.edits.has(change) }
   }
 
   claim every plan in prose {

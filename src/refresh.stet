@@ -1,8 +1,9 @@
 // Works out a refreshed page, and the lines that its notes belong to.
 import scan
 import ./edits { Edit }
-import ./pages
+import ./pages { Block }
 import ./plans { Note }
+import ./proofread
 import ./sources { Lookup }
 
 pub data Refreshed {
@@ -12,10 +13,53 @@ pub data Refreshed {
   edits: List<Edit>,
 }
 
+fn left_whole(page: Str, at: Size, reason: Str) -> Refreshed {
+  note = Note { at, message: "page not refreshed: {reason}" }
+  Refreshed { old_text: page, text: page, notes: [note], edits: [] }
+}
+
+fn refresh_blocks(page: Str, blocks: [Block], lookups: [Lookup?]) -> Refreshed {
+  require lookups.size == blocks.size
+
+  // Only samples and mentions change.
+  claim result.text == page or result.text == edits.apply(page, result.edits)
+  claim every change in result.edits { plans.is_allowed(change, page, blocks, lookups) }
+
+  // A page that changes has all of its plan's notes, and reads back with each excerpt in place.
+  claim if result.text != page {
+    saved = pages.read(result.text)
+    result.notes == plans.plan_page(page, blocks, lookups).notes
+      and saved.size == blocks.size
+      and every at, block in blocks {
+        proofread.is_right(block, saved[at], lookups[at], result.notes)
+      }
+  }
+
+  // If there's no edit and no problem, every sample was fresh already.
+  claim if result.edits.is_empty() and not result.notes.any(note => note.is_problem) {
+    every at, block in blocks {
+      if block is :sample(sample) and lookups[at] is not none {
+        plans.is_fresh(sample, lookups[at])
+      }
+    }
+  }
+
+  plan = plans.plan_page(page, blocks, lookups)
+  text = edits.apply(page, plan.edits)
+  if not plan.edits.is_empty() and not proofread.passes(text, blocks, lookups, plan.notes) {
+    return left_whole(
+      page,
+      plan.edits[0].span.start,
+      "its samples wouldn't read back as they were written",
+    )
+  }
+
+  Refreshed { old_text: page, text, notes: plan.notes, edits: plan.edits }
+}
+
 pub fn refresh(page: Str, look_up: fn(Str) -> Lookup) -> Refreshed {
   blocks = pages.read(page) catch unclosed {
-    note = Note { at: unclosed.at, message: "page not refreshed: this code block isn't closed" }
-    return Refreshed { old_text: page, text: page, notes: [note], edits: [] }
+    return left_whole(page, unclosed.at, "this code block isn't closed")
   }
 
   var lookups = List<Lookup?>()
@@ -23,13 +67,7 @@ pub fn refresh(page: Str, look_up: fn(Str) -> Lookup) -> Refreshed {
     lookups.push(if block is :sample(sample) { look_up(sample.target) } else { none })
   }
 
-  plan = plans.plan_page(page, blocks, lookups)
-  Refreshed {
-    old_text: page,
-    text: edits.apply(page, plan.edits),
-    notes: plan.notes,
-    edits: plan.edits,
-  }
+  refresh_blocks(page, blocks, lookups)
 }
 
 // Each note with its line in the refreshed page, which is what the author will open.

@@ -262,9 +262,24 @@ table Scrap       | text: Str {
 test "whatever a page holds, a second run changes nothing" (scraps: List<Scrap>) {
   page = scraps.map(scrap => scrap.text).join("")
   code = each("x|a|b", "b||  ```|a", "<!-- sample: a#b -->|line 1")
-  once = outcome(page, code).0
+  (once, problems) = outcome(page, code)
+  expect not problems.contains("wouldn't read back")
   expect outcome(once, code).0 == once
+  expect refresh(once, _ => found(code)).notes.all(note => note.is_problem)
   expect refresh(page, _ => :unavailable("gone")).text == page
+}
+
+test "a line with a carriage return leaves the sample standing" {
+  page = block("", "a")
+  expect outcome(page, each("b\r", "b\rc"))
+    == (page, "1: a#b: not refreshed: a line of the region has a carriage return in it")
+}
+
+test "a page that wouldn't read back is left whole" {
+  // Without its list, the opening fence would be longer than the closing one.
+  page = "<!-- sample: a#b -->\n~~~\{1}~\na\n~~~\n"
+  expect outcome(page, "b")
+    == (page, "2: page not refreshed: its samples wouldn't read back as they were written")
 }
 
 test "a line that leaves its block's margin leaves the sample standing" {
