@@ -123,13 +123,28 @@ pub fn follow(ranges: [Range], pairs: Alignment) -> Followed {
 }
 
 fn ranges_of(positions: [Size]) -> List<Range> {
+  claim every at: Size { covers(result, at + 1) == positions.has(at) }
+
   var ranges = List<Range>()
-  for at in positions.sorted() {
+  in_order = positions.sorted()
+  for done, at in in_order {
+    invariant every position in in_order[..done] { covers(ranges, position + 1) }
+    invariant every position: Size {
+      if covers(ranges, position + 1) { positions.has(position) }
+    }
+
+    spec before = ranges
     if edit ranges.last() is some(range) and range.last == at {
       range.last = at + 1
     } else {
       ranges.push(Range { first: at + 1, last: at + 1 })
     }
+
+    prove every i, range in before {
+      ranges[i].first == range.first and ranges[i].last >= range.last
+    }
+
+    prove ranges[ranges.size - 1].first <= at + 1 <= ranges[ranges.size - 1].last
   }
 
   ranges
@@ -147,6 +162,11 @@ pub spec fn Highlights.allows(self, change: Edit) -> Bool {
 // The edit that lists just these positions. A list that's right already keeps its spelling.
 pub fn Highlights.rewrite(self, positions: [Size]) -> Edit? {
   claim if result is some(change) { @allows(change) }
+
+  // A list is only left as it is if it has just these lines.
+  claim if result is none {
+    every at: Size { covers(@ranges, at + 1) == positions.has(at) }
+  }
 
   if positions.is_empty() { return Edit { span: @attribute, text: "" } }
   ranges = ranges_of(positions)

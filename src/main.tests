@@ -61,6 +61,20 @@ test "a sample that can't be had stands, and the others are refreshed" with scen
   })
 }
 
+test "a highlight on code that's now hidden is lost, and the code stays out of the page"
+    with scenarios {
+  with_tool(() => {
+    write_file(
+      "a.jsx",
+      "// sample-begin a\n\{/*sample-hide validate input*/}\n\{validate(input)}\n\{/*sample-show*/}\n// sample-end a\n",
+    )
+    write_file("a.md", sample("a.jsx#a", "\{validate(input)}\n").replace("```py", "```py \{1}"))
+    stdout = "a.md:1: a.jsx#a: the source has changed\na.md:2: lost the highlight on line 1, `\{validate(input)}`\n"
+    expect run_command("a.md") == CommandResult { exit_code: 1, stdout }
+    expect read_file("a.md") == sample("a.jsx#a", "\{/*... validate input*/}\n")
+  })
+}
+
 test "a forgotten closing fence costs no prose" with scenarios {
   (rest, message) = each(
     ("", "2: page not refreshed: this code block isn't closed"),

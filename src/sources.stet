@@ -13,6 +13,13 @@ pub fn Sources.new(take root: Path) -> Sources { Sources { root, files: Map() } 
 
 // `target` is FILE#REGION.
 pub fn Sources.look_up(edit self, target: Str) -> Lookup {
+  // What's found is the named region of the named file, as it was read.
+  claim if result is :found(excerpt) {
+    target.cut_last('#') is (file, some(region))
+      and @files.get(file) is some(lines)
+      and excerpt == excerpts.extract(lines, region)
+  }
+
   (file, some(region)) = target.cut_last('#') else return :unavailable("expected FILE#REGION")
   if not @files.has(file) {
     path = @root.inside(file.trim_prefix("./"))
