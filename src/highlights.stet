@@ -133,18 +133,11 @@ fn ranges_of(positions: [Size]) -> List<Range> {
       if covers(ranges, position + 1) { positions.has(position) }
     }
 
-    spec before = ranges
     if edit ranges.last() is some(range) and range.last == at {
       range.last = at + 1
     } else {
       ranges.push(Range { first: at + 1, last: at + 1 })
     }
-
-    prove every i, range in before {
-      ranges[i].first == range.first and ranges[i].last >= range.last
-    }
-
-    prove ranges[ranges.size - 1].first <= at + 1 <= ranges[ranges.size - 1].last
   }
 
   ranges

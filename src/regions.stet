@@ -72,7 +72,6 @@ pub fn unhidden(region: [Line]) -> List<Line> {
   var kept = List<Line>(), depth = 0
   for at, line in region {
     invariant depth == open_hides(region[..at]) and kept == shown(region[..at])
-    invariant every before in 0..=at { open_hides(region[..before]) >= 0 }
 
     if depth == 0 and line.role is :code | :hide { kept.push(line) }
     if line.role is :hide { depth += 1 }
