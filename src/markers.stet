@@ -86,7 +86,8 @@ spec fn is_comment_on(line: [u8], word: [u8]) -> Bool {
     appears_at(line, word, at)
       and (any i in 0..at { comment_signs.has(line[i]) })
       and (every i in 0..at { comment_signs.has(line[i]) or line[i] is ' ' | '\t' })
-      and (line.get(at + word.size) else ' ') is ' ' | '\t' | '*' | '}' | '#' | '%'
+      and ((line.get(at + word.size) else ' ') is ' ' | '\t' | '*' | '}' | '#' | '%'
+        or appears_at(line, "-->", at + word.size))
   }
 }
 

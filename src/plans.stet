@@ -269,6 +269,10 @@ pub spec fn is_allowed(change: Edit, page: Str, blocks: [Block], lookups: [Looku
     }
 }
 
+spec fn Plan.includes(self, part: Plan) -> Bool {
+  part.edits.all(change => @edits.has(change)) and part.notes.all(note => @notes.has(note))
+}
+
 // `lookups` has an item for each block, with what its source holds if it's a sample.
 pub fn plan_page(page: Str, blocks: [Block], lookups: [Lookup?]) -> Plan {
   require lookups.size == blocks.size
@@ -276,11 +280,7 @@ pub fn plan_page(page: Str, blocks: [Block], lookups: [Lookup?]) -> Plan {
   claim every change in result.edits { is_allowed(change, page, blocks, lookups) }
 
   // No sample's edit or note is left out.
-  claim every at, block in blocks {
-    plan = plan_block(page, block, lookups[at])
-    plan.edits.all(change => result.edits.has(change))
-      and plan.notes.all(note => result.notes.has(note))
-  }
+  claim every at, block in blocks { result.includes(plan_block(page, block, lookups[at])) }
 
   // Each mention that can't be followed in its sample is reported.
   claim every (mention, subject) in subjects.find(page, blocks) {
@@ -299,22 +299,8 @@ pub fn plan_page(page: Str, blocks: [Block], lookups: [Lookup?]) -> Plan {
 
 // One plan with all the edits and notes, in the page's order.
 fn merged(samples: [Plan], prose: [Plan]) -> Plan {
-  claim every plan in samples {
-    every note in plan.notes { result.notes.has(note) }
-  }
-
-  claim every plan in samples {
-    every change in plan.edits { result.edits.has(change) }
-  }
-
-  claim every plan in prose {
-    every change in plan.edits { result.edits.has(change) }
-  }
-
-  claim every plan in prose {
-    every note in plan.notes { result.notes.has(note) }
-  }
-
+  claim every plan in samples { result.includes(plan) }
+  claim every plan in prose { result.includes(plan) }
   claim every change in result.edits {
     (any plan in samples { plan.edits.has(change) }) or any plan in prose { plan.edits.has(change) }
   }
