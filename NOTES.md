@@ -7,6 +7,9 @@
   as lost and not guessed.
 - SPEC.md doesn't say what becomes of a mention whose line is lost. It keeps its number and gets a
   `<!-- check line -->` comment, since a later run couldn't otherwise tell that it's stale.
+- SPEC.md names no notation for highlights. One that can't be rewritten, such as Hugo's or Slidev's,
+  holds its sample back when lines move, since refreshing would put it on the wrong code.
+- Should `run()  // sample-hide` be reported? It's only code today, so it hides nothing, silently.
 
 ## Rules that must always hold
 1. Every visible line of a sample equals its source line, apart from the indentation that they share.
@@ -55,7 +58,7 @@
   weighs as one letter. That has to hold without any comments at the lines' ends, too, and both
   lines have to start with the same signs.
 - A line isn't followed into or out of a comment or a string of several lines.
-- A line is only followed to another block with a neighbor that came along, and not if its old block
+- A line is only followed out of its block with a neighbor that came along, and not if that block
   has what may be an edit of it.
 - A line with no words, such as `}`, is only followed with its block or its surroundings.
 - A line that's added among highlighted lines isn't highlighted, but does join a mentioned range.

@@ -227,7 +227,7 @@ spec fn lends_its_signs(line: [u8], other: [u8]) -> Bool {
 pub fn align(old_code: [Text], new_code: [Text]) -> Alignment {
   claim result.before.size == old_code.size and result.after.size == new_code.size
 
-  // Code is never paired with a line that starts with a comment's signs, or with an ellipsis.
+  // Paired lines start with the same signs, which is what sets a comment or an ellipsis apart.
   claim every from in 0..old_code.size {
     if result.forward[from] is some(to) {
       (old_line, new_line) = (old_code[from].trim().bytes, new_code[to].trim().bytes)
