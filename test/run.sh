@@ -28,3 +28,12 @@ code=0
 "$PROGRAM" page.md >&4 || code=$?
 test "$code" = 141
 diff expected.md page.md
+
+# Nor is it saved if the report goes to a disk that's full.
+if test -c /dev/full; then
+  code=0
+  "$PROGRAM" page.md > /dev/full 2> errors || code=$?
+  diff expected.md page.md
+  test "$code" = 2
+  grep -q 'standard output' errors
+fi
