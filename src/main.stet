@@ -2,6 +2,7 @@
 import cli
 import io
 import printf
+import system { Stdout }
 import ./pages
 import ./plans { Note }
 import ./refresh
@@ -35,6 +36,11 @@ fn report_line(path: Path, line: Int, note: Note) -> Text {
 fn report(path: Path, notes: [(Int, Note)], is_check: Bool) -> u8 {
   claim every (line, note) in notes {
     any Console.print(printed) returned _ { printed == report_line(path, line, note) }
+  }
+
+  // It doesn't return until the system has taken all that it printed.
+  claim if succeeds {
+    after Console.print(_) returned _ { Stdout.flush returned :done }
   }
 
   claim if notes.any(((_, note)) => note.is_problem) { result == needs_attention }
