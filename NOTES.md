@@ -51,7 +51,8 @@
 - An empty block's highlights and mentions are left for the code that fills it.
 - A report's line numbers are those of the page as it is after the run.
 - A page's report is printed before the page is saved. So it's printed even if the save then fails,
-  and again if an editor saves the page meanwhile.
+  and again if an editor saves the page meanwhile. Two runs at once may both print it. If it can't
+  be printed, the page isn't saved.
 
 ### Lines
 - A light edit keeps more than three quarters of the two lines' words, weighed by length. A number

@@ -43,33 +43,40 @@ fn report(path: Path, notes: [(Int, Note)], is_check: Bool) -> u8 {
     after Console.print(_) returned _ { Stdout.flush returned :done }
   }
 
-  claim if notes.any(((_, note)) => note.is_problem) { result == needs_attention }
+  claim if succeeds and notes.any(((_, note)) => note.is_problem) { result == needs_attention }
 
+  if notes.is_empty() { return fine }
   for (line, note) in notes { Console.print(report_line(path, line, note)) }
+  if Stdout.flush() is :failed(reason) { fail io.Error { path: "standard output", reason } }
   if notes.any(((_, note)) => note.is_problem or is_check) { needs_attention } else { fine }
+}
+
+// Returns false if something else has saved the page since it was read.
+fn save_if_unchanged(path: Path, as_read: [u8], text: Str) -> Bool {
+  var is_unchanged = false
+  io.update(path, found => {
+    current = found else fail io.error(path, :missing)
+    is_unchanged = current == as_read
+    if is_unchanged { copy text.bytes } else { copy current }
+  })
+
+  is_unchanged
 }
 
 // Returns the exit code that this page calls for.
 fn refresh_page(path: Path, edit sources: Sources, is_check: Bool) -> u8 {
   claim if is_check { io.update never called }
 
-  page = io.read(path)
-  if not pages.may_have_samples(page) { return fine }
-  if is_check {
-    return report(path, refreshed(path, page, edit sources).unsaved_notes(), is_check)
-  }
-
-  // `update` starts again if an editor saves the page meanwhile, and leaves an unchanged one alone.
-  var exit_code = fine
-  io.update(path, current => {
-    outcome = refreshed(path, current else fail io.error(path, :missing), edit sources)
+  loop {
+    page = io.read(path)
+    if not pages.may_have_samples(page) { return fine }
+    outcome = refreshed(path, page, edit sources)
+    if is_check { return report(path, outcome.unsaved_notes(), is_check) }
 
     // This comes before the save, since no later run can tell that a highlight was dropped.
     exit_code = report(path, outcome.numbered_notes(), is_check)
-    copy outcome.text.bytes
-  })
-
-  exit_code
+    if save_if_unchanged(path, page, outcome.text) { return exit_code }
+  }
 }
 
 fn report_failure(failure: io.Error) -> u8 {

@@ -1,5 +1,6 @@
 // These tests run the real main on a simulated machine.
 import sim
+import system { FakeDisk }
 import server/scenarios {
   CommandResult, check_all_or_nothing, check_concurrent, read_file, run_command, write_file,
 }
@@ -140,6 +141,15 @@ test "a folder stands for the Markdown pages below it" with scenarios {
 test "two runs at once act as if one ran after the other" with scenarios {
   second = each("a.md", "--check a.md", ".")
   with_tool(() => check_concurrent("a.md", second))
+}
+
+test "what an editor saves while the report is printed isn't overwritten"
+    with Fs, Disk, FileInfo, FileControl = FakeDisk.new() {
+  io.save("a.md", "edited")
+  expect not save_if_unchanged("a.md", "as read", "refreshed")
+  expect io.read_text("a.md") == "edited"
+  expect save_if_unchanged("a.md", "edited", "refreshed")
+  expect io.read_text("a.md") == "refreshed"
 }
 
 test "whatever fails, the page is the old one or the new one" with scenarios {
