@@ -76,6 +76,14 @@ test "a highlight on code that's now hidden is lost, and the code stays out of t
   })
 }
 
+test "a hide marker after code doesn't let that code into the page" with scenarios {
+  with_tool(() => {
+    write_file("app.py", "# sample-begin greet\nkey = 1234  # sample-hide\n# sample-end greet\n")
+    expect run_command("a.md").exit_code == 1
+    expect read_file("a.md") == stale_page()
+  })
+}
+
 test "a forgotten closing fence costs no prose" with scenarios {
   (rest, message) = each(
     ("", "2: page not refreshed: this code block isn't closed"),
