@@ -113,3 +113,23 @@ test "every kind of comment can hide code, with or without spaces" {
   expect excerpt_of("a|{spelling.around("sample-hide")}|secret|{spelling.around("sample-show")}|b")
     == "a|{spelling.around("...")}|b"
 }
+
+table Code   | text: Str {
+  call       | "run()"
+  assignment | "key = 1;"
+  string     | `print("#", 'a')`
+  escape     | `say("a \" b")`
+  lifetime   | "x: &'a T,"
+  comment    | " # noqa"
+  space      | " "
+}
+
+test "code that's marked as hidden is never shown, whatever comes before the markers" (
+  lead: List<Code>,
+  hide: Spelling,
+  show: Spelling,
+) {
+  code = lead.map(piece => piece.text).join("")
+  region = "{code}{hide.around("sample-hide")}|secret|{code}{show.around("sample-show")}"
+  expect not (excerpt_of(region) catch regions.Problem(_) { "" }).contains("secret")
+}
