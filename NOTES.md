@@ -9,7 +9,6 @@
   `<!-- check line -->` comment, since a later run couldn't otherwise tell that it's stale.
 - SPEC.md names no notation for highlights. One that can't be rewritten, such as Hugo's or Slidev's,
   holds its sample back when lines move, since refreshing would put it on the wrong code.
-- Should `run()  // sample-hide` be reported? It's only code today, so it hides nothing, silently.
 
 ## Rules that must always hold
 1. Every visible line of a sample equals its source line, apart from the indentation that they share.
@@ -25,9 +24,9 @@
 - A source file is UTF-8, and is below the root folder. Neither `..` nor a link leads out of that.
 - A marker's comment starts with any of `/ # - * ; % ! < ( {`, or is `@* *@` or `<?php /* */ ?>`. One
   that has a closer, such as `*/`, has to end its line with it. Spaces inside it are optional.
-- A marker in a string, or after a word of code, is only code.
-- A sample stands if a line of its region starts like a marker but isn't one, as with
-  `/* sample-show */ run()`, `# SAMPLE-HIDE` or a `sample-end` with no name.
+- A marker in quotes on its own line is only code. So is a region's marker after a word of code.
+- A sample stands if a line of its region looks like a marker but isn't one, as with
+  `/* sample-show */ run()`, `run()  // sample-hide`, `# SAMPLE-HIDE` or a `sample-end` with no name.
 - A region's name is the word after its marker, so it can't have a space or a `#`.
 - Hidden stretches may nest. Only those marked inside a region count, and they have to pair up there.
 - Blank lines and markers don't count toward the shared indentation. A tab never equals spaces.

@@ -6,7 +6,7 @@ pub type Role =
   | end(Text)
   | hide
   | show
-  | garbled  // it starts like a marker, but can't be read as one
+  | garbled  // it looks like a marker, but can't be read as one
 
 pub data Line { text: Text, role: Role }
 
@@ -59,6 +59,26 @@ fn starts_like_marker(line: [u8]) -> Bool {
   not is_string and (signs.any(sign => comment_signs.has(sign)) or signs.trim_start().has(' '))
 }
 
+// Whether a quote that's open at the end of `lead` is closed in `rest`, by more than an apostrophe.
+fn is_in_string(lead: Str, rest: Str) -> Bool {
+  [`"`, "'", "`"].any(quote => {
+    is_open = (lead.count(quote) - lead.count("\\{quote}")) % 2 == 1
+    is_open and rest.split_text(quote)[1..].any(next => not (next.get(0)?.is_letter() else false))
+  })
+}
+
+const signs_and_spaces = ascii_set_where(byte => comment_signs.has(byte) or byte is ' ' | '\t')
+
+// Whether a comment further along the line starts with this word.
+fn has_comment_on(line: Str, word: Str) -> Bool {
+  line.bytes.lower_ascii().find_all_bytes(word).any(at => {
+    (lead, rest) = (line[..at], line[at + word.size..])
+    signs = lead[lead.trim_end_chars(signs_and_spaces).size..]
+    is_in_name = signs is "-" | "/" or not rest.bytes.span(word_signs).all(byte => byte == '-')
+    not signs.is_blank() and not is_in_name and not is_in_string(lead, rest)
+  })
+}
+
 // A marker is a comment that has its line to itself.
 fn role_of(line: Str) -> Role {
   // Neither marker of a hidden stretch passes for code, whichever signs its comment has.
@@ -66,7 +86,12 @@ fn role_of(line: Str) -> Role {
     result is not :code
   }
 
-  if not starts_like_marker(line) and not starts_like_marker(after_php_tag(line)) { return :code }
+  if not starts_like_marker(line) and not starts_like_marker(after_php_tag(line)) {
+    // After code, there's no telling whether that code is meant to be hidden too.
+    is_meant_to_hide = has_comment_on(line, hide_word) or has_comment_on(line, "sample-show")
+    return if is_meant_to_hide { :garbled } else { :code }
+  }
+
   comment = comment_in(line.trim()) else return :garbled
   match comment.words().list() {
     ["sample-begin", name, ..] => :begin(name)

@@ -14,13 +14,16 @@ test role_of {
   "sample-hide"                   => :code
   "// sample-hidden"              => :code
   "// use sample-hide here"       => :code
-  "run() // sample-hide"          => :code
+  "run() // sample-end a"         => :code
+  `print("a # sample-hide", 1)`   => :code
+  "a-sample-hide b/sample-show"   => :code
+  "run() // sample-hide-all"      => :code
   `"// sample-begin setup",`      => :code
   `{ "sample-hide": true }`       => :code
   ".sample-hide \{"               => :code
 }
 
-test "a line that starts like a marker and isn't one is garbled" {
+test "a line that looks like a marker and isn't one is garbled" {
   line = each(
     "// sample-begin",
     "/* sample-end */",
@@ -28,6 +31,8 @@ test "a line that starts like a marker and isn't one is garbled" {
     "/* sample-show */ }",
     "/* sample-hide",
     "} // sample-hide",
+    "run() // sample-hide",
+    `say("it's")  # sample-hide don't ask`,
     "// -- sample-hide --",
     "# sample-hide: the setup",
     "# SAMPLE-HIDE",
@@ -63,7 +68,8 @@ test "no signs make a marker pass for code" (before: List<Sign>, after: List<Sig
 test "code beside a marker is never dropped with it" (signs: List<Sign>) {
   marker = each("/* sample-show */", `{/*sample-show*/}`, "<!-- sample-begin a -->")
   expect role_of("{marker}{spelled(signs)}run()") == :garbled
-  expect role_of("run(){spelled(signs)}{marker}") == :code
+  expect role_of("run(){spelled(signs)}{marker}")
+    == if marker.contains("sample-show") { :garbled } else { :code }
 }
 
 test "line endings and a byte order mark aren't part of a line" {
