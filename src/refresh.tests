@@ -132,6 +132,21 @@ test prose_after {
   "Line 1 of a file.", "a|b", "a|x|b"         => "Line 1 of a file."
 }
 
+test "a line's number in code isn't a mention" {
+  code = each("<code>line 2</code>", "<script>\nlog('line 2')\n</script>", "- Run:\n\n      line 2")
+  expect prose_after(code, "a|b", "x|a|b") == code
+}
+
+test "a mention beside an indented sample isn't code" {
+  page = "<Tab>\n\n    " + (block("", "a|b") + "See line 2.").replace("\n", "\n    ")
+  expect outcome(page, "x|a|b").0.ends_with("See line 3.")
+}
+
+test "a stray sign doesn't hide a mention" {
+  prose = each("If a<b, line 2 runs, so b>a.", "In [0, 1), line 2 [runs](a).", "` line 2 ``a``")
+  expect prose_after(prose, "a|b", "x|a|b") == prose.replace("line 2", "line 3")
+}
+
 test "a lost mention stays put, and is reported until its flag is removed" {
   (flagged_page, problems) = outcome(block("", "a|b") + "See line 2.", "x|y|a")
   request = `check "line 2", and then remove its <!-- check line -->`
