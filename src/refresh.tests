@@ -252,6 +252,48 @@ test "a page agrees with the story of its source" (stories: List<Story>, layout:
   expect refresh(refreshed.text, _ => :found(excerpt)).text == refreshed.text
 }
 
+// `opener` starts something that holds other blocks, and `margin` starts each of their lines.
+table Container | opener: Str     | margin: Str {
+  bullet        | "- Step"        | "  "
+  wide_bullet   | "- Step"        | "    "
+  number        | "10. Step"      | "    "
+  quote         | "> Note"        | "> "
+  admonition    | "!!! note"      | "    "
+  component     | "<Tab>"         | "    "
+  components    | "<A>\n  <B>"    | "    "
+  definition    | "Term\n:   Use" | "    "
+  footnote      | "[^1]: Note"    | "    "
+}
+
+// Each line 2 in these is a mention, and no line 1 is.
+table Passage | text: Str {
+  plain       | "See line 2."
+  quoted      | "> See line 2."
+  ticks       | "`line 1` and ` line 2 ``line 1``"
+  elements    | "<code>line 1</code> line 2 <KBD class=a>line 1</KBD>"
+  signs       | "If a<b, line 2 has [0, 1) on line 2, [line 1](a) and b>a."
+  script      | "<script>\nline 1\n\nline 1\n</script>"
+  preformat   | "<div><pre>\nline 1\n\nline 1\n</pre></div>"
+  indented    | "Output:\n\n    line 1"
+}
+
+fn Container.around(self, inside: Str) -> Text {
+  "{@opener}\n{@margin}\n" + inside.split('\n').map(line => "{@margin}{line}").join("\n")
+}
+
+test "prose is followed and code is let be, at any depth" (
+  containers: List<Container>,
+  passages: List<Passage>,
+) {
+  // Each passage has a sample of its own, since it's unclear what prose after output is about.
+  var page = passages.map(passage => "{block("", "a|b")}\n{passage.text}\n").join("\n")
+  for container in containers.first_items(3) { page = container.around(page) }
+  (refreshed, problems) = outcome(page, "x|y|a|b")
+  expect problems == ""
+  expect refreshed.count("line 1") == page.count("line 1")
+  expect refreshed.count("line 4") == page.count("line 2")
+}
+
 table Scrap       | text: Str {
   whole_sample    | "\n<!-- sample: a#b -->\n```js \{1-2}\na\nb\n```\n"
   comment         | "<!-- sample: a#b -->\n"
