@@ -66,6 +66,8 @@
 ### Mentions
 - Mentions are in English and in digits. Those in code, HTML tags, comments and links are ignored,
   and so is one whose lines the old sample didn't have.
+- Code includes `<code>`, `<pre>`, `<script>` and the like, and text that's indented four columns
+  more than the block above. Components, notes, definitions and footnotes may indent their prose.
 - Mentions count from a block's `linenums`, `linenostart`, `line-numbers`, `showLineNumbers` or
   `startLineNumber`, if it sets one. Highlights always count from 1.
 - A section with no code is about the block just before its heading.

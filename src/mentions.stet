@@ -1,5 +1,6 @@
 // Finds phrases such as "line 6" and "lines 2-4 and 7" in a paragraph.
 import ./edits { Span }
+import ./markup
 import ./rows
 
 pub data Number { value: Int, span: Span }
@@ -116,34 +117,6 @@ fn mention_at(text: [u8], word: Span, is_plural: Bool) -> Mention? {
   Mention { span: Span { start: word.start, end }, items, is_doubtful }
 }
 
-// The size of the text up to the end of the first `closer` after `start`.
-fn size_through(text: [u8], start: Size, closer: [u8]) -> Size? {
-  start + (try text[start..].find_bytes(closer)) + closer.size
-}
-
-// The size of the escape, inline code, HTML or link that the text starts with. None of them is
-// prose about a sample: a link's words describe where it leads.
-fn markup_size(text: [u8]) -> Size? {
-  match text {
-    ['\\', _, ..] => 2
-    ['`', ..] => {
-      ticks = text.skip(0, "`")
-      size_through(text, ticks, text[..ticks]) else ticks
-    }
-    ['<', '!', '-', '-', ..] => size_through(text, 4, "-->")
-    ['<', next, ..] if next.is_letter() => size_through(text, 1, ">")
-    ['[', ..] => {
-      label = try size_through(text, 1, "]")
-      match text[label..] {
-        ['(', ..] => size_through(text, label, ")")
-        ['[', ..] => size_through(text, label, "]")
-        else => none
-      }
-    }
-    else => none
-  }
-}
-
 pub fn find(page: Str, paragraph: Span) -> List<Mention> {
   claim every mention in result {
     paragraph.holds(mention.span) and mention.has_its_digits(page.bytes)
@@ -154,7 +127,7 @@ pub fn find(page: Str, paragraph: Span) -> List<Mention> {
   while at < text.size {
     end = text.skip(at, word_signs)
     if end == at {
-      at += markup_size(text[at..]) else 1
+      at += markup.size_of(text[at..]) else 1
       continue
     }
 

@@ -1,6 +1,7 @@
 // Splits a Markdown page into the blocks that matter to its samples.
 import ./edits { Span }
 import ./fences { Fence }
+import ./markup
 import ./rows { Row }
 
 // A comment such as <!-- sample: src/app.py#setup -->, and the code block below it.
@@ -33,9 +34,9 @@ fn run_size(page: [Row], matches: fn(Row) -> Bool) -> Size {
   page.find_where(row => not matches(row)) else page.size
 }
 
-// How many rows there are through the first that has `closer`. If none has, it's all of them.
-fn size_through(page: [Row], closer: Str) -> Size {
-  page.find_where(row => row.text.contains(closer)).map(at => at + 1) else page.size
+// How many rows there are through the first that has `closer`.
+fn size_through(page: [Row], closer: Str) -> Size? {
+  page.find_where(row => row.text.contains(closer)).map(at => Size(at + 1))
 }
 
 // Blank lines and other tools' comments may come between a sample's comment and its code.
@@ -66,28 +67,62 @@ fn is_rule(row: Row) -> Bool {
   signs.size >= 3 and (signs.trim_chars("-").is_empty() or signs.trim_chars("=").is_empty())
 }
 
-fn opens_html_code(row: Row) -> Bool {
-  row.content().starts_with("<pre>") or row.content().starts_with("<pre ")
+// The name of the element that the row opens, after any other tags, if its lines aren't Markdown.
+fn raw_element(row: Row) -> Str? {
+  var rest = row.content()
+  loop {
+    name = try try markup.tag_name(rest).map(bytes => bytes.utf8())
+    (tag, after) = rest.cut('>')
+    if name.lower_ascii() is "pre" | "script" | "style" and not tag.ends_with("/") { return name }
+    rest = (try after).trim_start()
+  }
 }
 
 fn continues_paragraph(row: Row) -> Bool {
   starts_block = row.starts_item()
     or is_heading(row)
     or is_rule(row)
-    or opens_html_code(row)
+    or raw_element(row) is not none
     or fences.opening_bar(row) is not none
     or comment_in(row) is not none
     or opens_long_comment(row)
   not row.is_blank() and not starts_block
 }
 
-// Lists, and MkDocs's notes and tabs, indent their prose. Elsewhere, indented text is code.
+// MkDocs's notes and tabs, definitions, footnotes and components indent what they hold.
 fn indents_its_prose(row: Row) -> Bool {
-  row.starts_item() or ["!!!", "???", "=== "].any(sign => row.content().starts_with(sign))
+  content = row.content()
+  ["!!!", "???", "=== ", ": ", "[^"].any(sign => content.starts_with(sign))
+    or (markup.tag_name(content) is not none
+      and not content.contains("</")
+      and not content.contains("/>"))
+}
+
+// The column where a block's prose starts, outside any quote and then inside each of its quotes.
+data Level { columns: List<Int> }
+
+// A paragraph's rows may open one thing inside another, so the deepest counts.
+fn level_of(block: [Row]) -> Level {
+  var columns = List<Int>()
+  for row in block {
+    margins = row.margins()
+    columns.grow_to(margins.size, 0)
+    for depth, margin in margins {
+      is_opener = depth == margins.size - 1 and indents_its_prose(row)
+      columns[depth] = max(columns[depth], rows.columns(margin) + if is_opener { 4 } else { 0 })
+    }
+  }
+
+  Level { columns }
+}
+
+// Text is code if it's indented four columns more than the block above it.
+fn is_indented_code(row: Row, above: Level) -> Bool {
+  row.indent() >= (above.columns.get(row.margin().count(">")) else 0) + 4
 }
 
 // Reads the block that starts at the first row, if one does, and says how many rows it takes.
-fn read_block(page: [Row], is_in_list: Bool) -> (Block?, Size) {
+fn read_block(page: [Row], level: Level) -> (Block?, Size) {
   row = page[0]
   if target_in(row) is some(target) {
     (sample, size) = read_sample(page, target)
@@ -95,10 +130,14 @@ fn read_block(page: [Row], is_in_list: Bool) -> (Block?, Size) {
   }
 
   if fences.opening_bar(row) is some(bar) { return (:code, fences.read(page, bar).row_count()) }
-  if opens_html_code(row) { return (:code, size_through(page, "</pre>")) }
-  if opens_long_comment(row) { return (none, size_through(page, "-->")) }
+  if raw_element(row) is some(name) {
+    size = size_through(page, "</{name}") else 1
+    return if name.lower_ascii() == "pre" { (:code, size) } else { (none, size) }
+  }
+
+  if opens_long_comment(row) { return (none, size_through(page, "-->") else page.size) }
   if is_filler(row) or is_rule(row) { return (none, 1) }
-  if row.indent() >= 4 and not is_in_list { return (:code, 1) }
+  if is_indented_code(row, level) { return (:code, 1) }
 
   size = if is_heading(row) { 1 } else { 1 + run_size(page[1..], continues_paragraph) }
   span = Span { start: row.content_span().start, end: page[size - 1].content_span().end }
@@ -108,15 +147,13 @@ fn read_block(page: [Row], is_in_list: Bool) -> (Block?, Size) {
 // Fails if a code block isn't closed, since then there's no telling code from prose.
 pub fn read(text: Str) -> List<Block> {
   page = rows.split(text)
-  var blocks = List<Block>(), at = 0, is_in_list = false
+  var blocks = List<Block>(), at = 0, level = Level { columns: [] }
   while page.get(at) is some(row) {
-    if indents_its_prose(row) and row.indent() < 4 {
-      is_in_list = true
-    } else if row.indent() == 0 and not row.is_blank() {
-      is_in_list = false
+    (found, size) = read_block(page[at..], level)
+    if not row.is_blank() and (found is some(:sample(_)) or not is_indented_code(row, level)) {
+      level = level_of(if found is some(:paragraph(_)) { page[at..at + size] } else { [row] })
     }
 
-    (found, size) = read_block(page[at..], is_in_list)
     if found is not some(:code) and (is_heading(row) or is_rule(row)) { blocks.push(:new_section) }
     if found is some(block) { blocks.push(block) }
     at += size

@@ -23,6 +23,11 @@ test "a sample that's quoted or commented out isn't one" {
   expect outline("Write `<!-- sample: a#b -->`.") == "(Write `<!-- sample: a#b -->`.)"
 }
 
+test "an element that isn't closed doesn't hide the samples below it" {
+  opener = each("<pre>", "<script>", "<script src=a />")
+  expect outline("{opener}\n\n<!-- sample: a#b -->\n```\n```").ends_with("a#b")
+}
+
 test "a block that isn't closed fails the page" {
   expect read("ab\n```\n<!-- sample: a#b -->") fails fences.Unclosed { at: 3 }
 }

@@ -62,6 +62,16 @@ pub fn columns(margin: Str) -> Int {
   width
 }
 
+// The margin's parts, outside any quote and then inside each. A quote's sign takes one space.
+pub fn Row.margins(self) -> List<Str> {
+  parts = @margin().split('>').list()
+  List.filled_by(parts.size, depth => if depth == 0 {
+    parts[0]
+  } else {
+    parts[depth].trim_prefix(" ")
+  })
+}
+
 // How far the row is indented, inside its quote if it has one.
 pub fn Row.indent(self) -> Int {
   (outside, inside) = @margin().cut_last('>')
