@@ -132,6 +132,13 @@ test "--check reports what would happen, and changes nothing" with scenarios {
   })
 }
 
+test "--check doesn't pass a stale sample whose comment can't be read" with scenarios {
+  with_tool(() => {
+    write_file("a.md", "1. Add this: " + sample("app.py#greet", "old\n"))
+    expect run_command("--check a.md").exit_code == 1
+  })
+}
+
 test "a folder stands for the Markdown pages below it" with scenarios {
   with_tool(() => {
     searched = ["docs/b.md", "docs/c/d.MDX"]
