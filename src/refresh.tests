@@ -294,6 +294,23 @@ test "prose is followed and code is let be, at any depth" (
   expect refreshed.count("line 4") == page.count("line 2")
 }
 
+table Space | text: Str {
+  nothing   | ""
+  space     | " "
+  newline   | "\n"
+}
+
+test "however its comment is spelled, a sample is refreshed or reported" (a: Space, b: Space) {
+  (lead, rest) = each(("", ""), ("Add this: ", ""), ("", " <!-- x -->"), ("# ", " text"))
+  (opener, closer) = each(("<!--", "-->"), ("<!---", "--->"), ("<!--", "->"), (`{/*`, `*/}`))
+  word = each("sample:", "Sample: ", "sample ", "sample : ")
+  page = "{lead}{opener}{a.text}{word}a#b{b.text}{closer}{rest}\n```\nold\n```\n"
+  (refreshed, problems) = outcome(page, "new")
+  expect pages.may_have_samples(page)
+  expect refreshed == page.replace("old", "new")
+    or (refreshed == page and problems.starts_with("1: "))
+}
+
 table Scrap       | text: Str {
   whole_sample    | "\n<!-- sample: a#b -->\n```js \{1-2}\na\nb\n```\n"
   comment         | "<!-- sample: a#b -->\n"
