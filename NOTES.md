@@ -34,6 +34,8 @@
 ### Pages
 - A folder's pages are its .md, .markdown and .mdx files, apart from links, and those in hidden
   folders or node_modules.
+- A comment that starts with the word "sample" and a `FILE#REGION` is reported if it shares its line,
+  or isn't spelled `<!-- sample: FILE#REGION -->`. Its code block stands.
 - Blank lines and one-line comments may come between a sample's comment and its code block.
 - A sample may be in a list or a quote. It takes the page's line endings, and its fence grows if the
   code has a run of backticks or tildes that's as long.

@@ -135,7 +135,8 @@ test "--check reports what would happen, and changes nothing" with scenarios {
 test "--check doesn't pass a stale sample whose comment can't be read" with scenarios {
   with_tool(() => {
     write_file("a.md", "1. Add this: " + sample("app.py#greet", "old\n"))
-    expect run_command("--check a.md").exit_code == 1
+    stdout = "a.md:1: app.py#greet: not refreshed: write <!-- sample: FILE#REGION --> on a line of its own\n"
+    expect run_command("--check a.md") == CommandResult { exit_code: 1, stdout }
   })
 }
 

@@ -8,7 +8,8 @@ import ./rows { Row }
 pub data Sample {
   at: Size,
   target: Text,
-  fence: Fence?,  // none if something else follows the comment
+  fence: Fence?,             // none if something else follows the comment
+  is_garbled: Bool = false,  // the comment only looks like a sample's, so it has no fence
 }
 
 pub type Block =
@@ -24,6 +25,37 @@ fn comment_in(row: Row) -> Str? {
 }
 
 fn target_in(row: Row) -> Str? { (try comment_in(row)).strip_prefix("sample:")?.trim() }
+
+const comment_openers: List<Text> = ["<!--", `{/*`]
+const padding = ascii_set(" \t\r\n-:")
+
+// The target of the comment that the text starts with, if that seems meant to name a sample. It's
+// far looser than `target_in`, so that a slip in a comment can't leave its sample stale in silence.
+fn intended_target(text: [u8]) -> Text? {
+  opener = try comment_openers.first_where(opener => text.starts_with(opener))
+  comment = text[text.skip(opener.size, padding)..]
+  if not comment.starts_with_no_case_ascii("sample") { return none }
+  rest = comment["sample".size..]
+  if not padding.has(try rest.get(0)) { return none }
+  word = try rest.trim_start_chars(padding).words().first()
+  target = word.cut_bytes("->").0.cut_bytes("*/").0.trim_end_chars(padding)
+  if target.trim_chars("#").has('#') { target.utf8_lossy() } else { none }
+}
+
+// The comments in these rows that seem meant to name samples. One in inline code is only text.
+fn garbled_samples(text: Str, block: [Row]) -> List<Block> {
+  bytes = text.bytes[..block[block.size - 1].content_span().end]
+  var found = List<Block>(), at = block[0].start
+  while at < bytes.size {
+    if intended_target(text.bytes[at..]) is some(target) {
+      found.push(:sample(Sample { at, target, fence: none, is_garbled: true }))
+    }
+
+    at += markup.size_of(bytes[at..]) else 1
+  }
+
+  found
+}
 
 fn opens_long_comment(row: Row) -> Bool {
   row.content().starts_with("<!--") and not row.text.contains("-->")
@@ -156,6 +188,10 @@ pub fn read(text: Str) -> List<Block> {
 
     if found is not some(:code) and (is_heading(row) or is_rule(row)) { blocks.push(:new_section) }
     if found is some(block) { blocks.push(block) }
+    if found is none | some(:paragraph(_)) {
+      blocks.extend(garbled_samples(text, page[at..at + size]))
+    }
+
     at += size
   }
 
@@ -165,4 +201,7 @@ pub fn read(text: Str) -> List<Block> {
 // A page with no samples is none of our business, whatever is wrong with it.
 pub fn may_have_samples(page: [u8]) -> Bool {
   page.split_bytes("<!--")[1..].any(comment => comment.trim_start().starts_with("sample:"))
+    or comment_openers.any(
+      opener => page.find_all_bytes(opener).any(at => intended_target(page[at..]) is not none)
+    )
 }

@@ -20,6 +20,8 @@ test outline {
 test "a sample that's quoted or commented out isn't one" {
   expect outline("````md\n<!-- sample: a#b -->\n```\n```\n````") == "code"
   expect outline("<!-- draft\n```\n```\n-->") == ""
+  expect outline("<!-- draft\n<!-- sample: a#b -->") == ""
+  expect outline("<!-- Sample in C# -->\n<!-- sample of issue #3 -->") == ""
   expect outline("Write `<!-- sample: a#b -->`.") == "(Write `<!-- sample: a#b -->`.)"
 }
 

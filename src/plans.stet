@@ -112,6 +112,10 @@ fn plan_sample(page: Str, sample: Sample, lookup: Lookup) -> Plan {
       }
   }
 
+  if sample.is_garbled {
+    return left_standing(sample, "write <!-- sample: FILE#REGION --> on a line of its own")
+  }
+
   fence = sample.fence else return left_standing(sample, "no code block follows the comment")
   excerpt = match lookup {
     :found(excerpt) => excerpt
