@@ -147,6 +147,26 @@ test "a stray sign doesn't hide a mention" {
   expect prose_after(prose, "a|b", "x|a|b") == prose.replace("line 2", "line 3")
 }
 
+test "a mention isn't half renumbered" {
+  prose = each("See lines 2—3", "See lines 2/3", "See lines 2 thru 3", "Lines 1 (setup) and 3")
+  expect prose_after(prose, "a|b|c", "x|a|b|c") == "{prose}<!-- check line -->"
+}
+
+test "a mention is found whatever its number's style" {
+  prose = each("On line `2`.", "On line #2.", "On line _2_.", "On _line_ 2.", "On line number 2.")
+  expect prose_after(prose, "a|b", "x|a|b") == prose.replace("2", "3")
+}
+
+test "a mention that's wrapped before its number isn't taken for a list" {
+  expect prose_after("See line\n2. Then go.", "a|b", "x|a|b")
+    == "See line\n2<!-- check line -->. Then go."
+}
+
+test "a list of lines isn't taken for one large number" {
+  code = List.filled_by(100, at => "call_{at}()").join("|")
+  expect prose_after("See lines 99,100.", code, "x|{code}") == "See lines 100,101."
+}
+
 test "a lost mention stays put, and is reported until its flag is removed" {
   (flagged_page, problems) = outcome(block("", "a|b") + "See line 2.", "x|y|a")
   request = `check "line 2", and then remove its <!-- check line -->`
