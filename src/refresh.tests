@@ -331,6 +331,46 @@ test "however its comment is spelled, a sample is refreshed or reported" (a: Spa
     or (refreshed == page and problems.starts_with("1: "))
 }
 
+table Style | before: Str | after: Str {
+  plain     | ""          | ""
+  bold      | "**"        | "**"
+  italic    | "_"         | "_"
+  code      | "`"         | "`"
+  hash      | "#"         | ""
+}
+
+table Link | text: Str {
+  space    | " "
+  wrap     | " \n"
+  hyphen   | "-"
+  em_dash  | "—"
+  entity   | "&mdash;"
+  escaped  | "\\-"
+  dots     | "..."
+  slash    | "/"
+  plus     | "+"
+  comma    | ","
+  and_word | " and "
+  up_to    | " up to "
+  thru     | " thru "
+}
+
+test "however its numbers are joined, a mention moves whole or is reported" (
+  style: Style,
+  first: Link,
+  rest: List<Link>,
+) {
+  joint = each("", " (setup) ") + first.text + rest.first_items(2).map(link => link.text).join("")
+  lead = each("Line ", "Lines ", "Lines 1 and ")
+  (two, three) = ("{style.before}2{style.after}", "{style.before}3{style.after}")
+  (page, problems) = outcome(block("", "a|b|c") + "{lead}{two}{joint}{three}. Next.", "a|b|x|c")
+
+  // These start a new sentence, list or paragraph.
+  is_one_phrase =
+    not [". ", "\n- ", "\n+ "].any(sign => joint.contains(sign)) and joint.count("\n") < 2
+  if is_one_phrase { expect not page.has('3') or problems.contains("check") }
+}
+
 table Scrap       | text: Str {
   whole_sample    | "\n<!-- sample: a#b -->\n```js \{1-2}\na\nb\n```\n"
   comment         | "<!-- sample: a#b -->\n"
