@@ -81,4 +81,8 @@
     paragraph just above that block or its sentence has one of those words;
   - two or more headings after the last block;
   - in "line 6 of your config" or "line 6 in `other.py`", though not "line 6 of the sample".
-- It's unclear which numbers are lines in "line 3 to 5" and "lines 3-5, 2 files".
+- A mention's number may be emphasized, or be all that's in some backticks, or follow `#` or "number".
+- It's unclear which numbers are lines:
+  - in "line 3 to 5" and "lines 3-5, 2 files";
+  - if they're joined in an unknown way, as in "lines 2/3", "lines 2—4" and "lines 1 (setup) and 3";
+  - if one is wrapped to the start of a row and looks like a list's number.

@@ -29,26 +29,35 @@ spec fn Mention.has_digits(self, number: Number, page: [u8]) -> Bool {
 
 const word_signs = ascii_set_where(byte => byte.is_letter() or byte.is_digit() or byte is '_' | '-')
 
-// Skips spaces, emphasis, and a line break with the margin after it.
+const list_signs = ascii_set("0123456789-, ")
+
+// Whether the backtick at `at` opens inline code that has only numbers, or follows a number.
+fn is_around_numbers(text: [u8], at: Size) -> Bool {
+  (text.get(at - 1)?.is_digit() else false) or text.get(text.skip(at + 1, list_signs)) == '`'
+}
+
+// Skips spaces, the signs that style a number, and a line break with the margin after it.
 pub fn skip_gap(text: [u8], start: Size) -> Size {
   var at = start
   loop {
     match text[at..] {
       ['\n', ..] => at = text.skip(at + 1, rows.margin_signs)
-      [' ' | '\t' | '\r' | '*', ..] => at += 1
-      [0xc2, 0xa0, ..] => at += 2  // a no-break space
+      [' ' | '\t' | '\r' | '*' | '_' | '#', ..] => at += 1
+      ['`', ..] if is_around_numbers(text, at) => at += 1
+      [0xc2, 0xa0, ..] => at += 2        // a no-break space
+      [0xe2, 0x80, 0xaf, ..] => at += 3  // a narrow one
       else => if text[at..].starts_with("&nbsp;") { at += 6 } else { return at }
     }
   }
 }
 
-// Numbers such as 3rd, 3%, 3.5 and 3,000 aren't lines.
-fn number_at(text: [u8], start: Size) -> Number? {
+// Numbers such as 3rd, 3% and 3.5 aren't lines. Nor is 3,000, unless it may be a list.
+fn number_at(text: [u8], start: Size, is_plural: Bool) -> Number? {
   end = text.skip(start, digits)
   value = try text[start..end].parse_digits(10)
   goes_on = match text[end..] {
     ['.', next, ..] => next.is_digit()
-    [',', ..] => text.skip(end + 1, digits) == end + 4
+    [',', ..] => not is_plural and text.skip(end + 1, digits) == end + 4
     [next, ..] => next.is_letter() or next == '%'
     [] => false
   }
@@ -56,7 +65,7 @@ fn number_at(text: [u8], start: Size) -> Number? {
   if goes_on { none } else { Number { value, span: Span { start, end } } }
 }
 
-type Joiner = dash | range_word | comma | conjunction
+type Joiner = dash | range_word | comma | conjunction | unknown
 
 const joiners: List<(Text, Joiner)> = [
   ("--", :dash),
@@ -78,10 +87,65 @@ fn joiner_at(text: [u8], start: Size) -> (Joiner, Size)? {
 }
 
 // The next number of a list or a range, and what joins it on.
-fn continuation(text: [u8], start: Size) -> (Joiner, Number)? {
+fn known_continuation(text: [u8], start: Size, is_plural: Bool) -> (Joiner, Number)? {
   first = try joiner_at(text, start)
   (joiner, end) = if first.0 is :comma { joiner_at(text, first.1) else first } else { first }
-  (joiner, try number_at(text, skip_gap(text, end)))
+  (joiner, try number_at(text, skip_gap(text, end), is_plural))
+}
+
+const letters_and_digits = ascii_set_where(byte => byte.is_letter() or byte.is_digit())
+
+const joining_words: List<Text> = [
+  "and", "or", "to", "through", "thru", "until", "till", "up", "then", "also", "plus", "as", "well",
+  "amp", "ndash", "mdash",
+]
+
+pub fn ends_sentence(text: [u8], at: Size) -> Bool {
+  text[at] is '.' | '!' | '?' and (text.get(at + 1)?.is_space() else true)
+}
+
+// Where the next number starts, if only an aside in brackets and then signs and joining words lead
+// to it. If `is_owed`, as after "lines 2", other words of the sentence may too.
+fn next_number(text: [u8], start: Size, is_owed: Bool) -> Size? {
+  claim if result is some(found) { start <= found < text.size }
+
+  var at = skip_gap(text, start)
+  if text.get(at) == '(' { at = try markup.size_through(text, at, ")") }
+  loop {
+    invariant start <= at <= text.size
+
+    at = skip_gap(text, at)
+    sign = try text.get(at)
+    if sign.is_digit() { return at }
+    if sign is ':' | '|' | '(' | ')' | '[' | '<' | '`' or ends_sentence(text, at) { return none }
+    word = text[at..text.skip(at, letters_and_digits)]
+    is_joining = word.is_empty() or joining_words.any(known => word.equals_no_case_ascii(known))
+    if not is_joining and (not is_owed or word.starts_with_no_case_ascii("line")) { return none }
+    at += max(word.size, 1)
+  }
+}
+
+fn continuation(text: [u8], start: Size, is_plural: Bool, is_owed: Bool) -> (Joiner, Number)? {
+  known_continuation(text, start, is_plural)
+    else (:unknown, try number_at(text, try next_number(text, start, is_owed), is_plural))
+}
+
+// Whether the number starts its row as a list's would. If it became 1, Markdown would start a list.
+fn looks_like_bullet(text: [u8], number: Span) -> Bool {
+  text[..number.start].trim_end_chars(rows.margin_signs).ends_with("\n")
+    and text[number.end..] is ['.' | ')', ' ' | '\t', ..]
+}
+
+// Where the word "line" or "lines" ends, with any "number" or "numbers" after it.
+fn after_label(text: [u8], start: Size) -> Size {
+  at = skip_gap(text, start)
+  end = text.skip(at, letters_and_digits)
+  word = text[at..end]
+  if word.equals_no_case_ascii("number") or word.equals_no_case_ascii("numbers") {
+    end
+  } else {
+    start
+  }
 }
 
 fn mention_at(text: [u8], word: Span, is_plural: Bool) -> Mention? {
@@ -91,10 +155,12 @@ fn mention_at(text: [u8], word: Span, is_plural: Bool) -> Mention? {
       and mention.has_its_digits(text)
   }
 
-  first = try number_at(text, skip_gap(text, word.end))
+  first = try number_at(text, skip_gap(text, after_label(text, word.end)), is_plural)
   var items: List<Item> = [Item { first }], end = first.span.end
-  var is_doubtful = false, last_listed: Joiner? = none
-  while continuation(text, end) is some((joiner, number)) {
+  var is_doubtful = looks_like_bullet(text, first.span), last_listed: Joiner? = none
+  while continuation(text, end, is_plural, is_plural and end == first.span.end)
+      is some((joiner, number)) {
+    if joiner is :unknown or looks_like_bullet(text, number.span) { is_doubtful = true }
     if not is_plural and joiner is not :dash { is_doubtful = true }
     if joiner is :dash | :range_word {
       edit item = items[items.size - 1]
@@ -114,6 +180,11 @@ fn mention_at(text: [u8], word: Span, is_plural: Bool) -> Mention? {
     is_doubtful = true
   }
 
+  // A flag has to come after any inline code that the numbers are in.
+  if text[word.end..end].count(byte => byte == '`') % 2 == 1 {
+    end = markup.size_through(text, end, "`") else end
+  }
+
   Mention { span: Span { start: word.start, end }, items, is_doubtful }
 }
 
@@ -131,11 +202,11 @@ pub fn find(page: Str, paragraph: Span) -> List<Mention> {
       continue
     }
 
-    word = text[at..end].trim_start_chars("_")
+    start = text.skip(at, "_")
+    word = text[start..end].trim_end_chars("_")
     is_plural = word.equals_no_case_ascii("lines")
     is_line = (is_plural or word.equals_no_case_ascii("line")) and not follows_command
-    if is_line
-        and mention_at(text, Span { start: end - word.size, end }, is_plural) is some(mention) {
+    if is_line and mention_at(text, Span { start, end }, is_plural) is some(mention) {
       mentions.push(mention)
     }
 

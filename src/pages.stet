@@ -110,8 +110,15 @@ fn raw_element(row: Row) -> Str? {
   }
 }
 
-fn continues_paragraph(row: Row) -> Bool {
-  starts_block = row.starts_item()
+// Inside a paragraph, only a 1 starts a numbered list. Any other number is part of its text.
+fn is_wrapped_number(row: Row, first: Row) -> Bool {
+  bullet = row.margin().trim_start_chars(rows.margin_signs)
+  number = bullet.bytes.span(ascii_set("0123456789")).parse_digits(10) else return false
+  number != 1 and row.indent() >= rows.columns(first.margins().last() else "")
+}
+
+fn continues_paragraph(row: Row, first: Row) -> Bool {
+  starts_block = (row.starts_item() and not is_wrapped_number(row, first))
     or is_heading(row)
     or is_rule(row)
     or raw_element(row) is not none
@@ -171,7 +178,12 @@ fn read_block(page: [Row], level: Level) -> (Block?, Size) {
   if is_filler(row) or is_rule(row) { return (none, 1) }
   if is_indented_code(row, level) { return (:code, 1) }
 
-  size = if is_heading(row) { 1 } else { 1 + run_size(page[1..], continues_paragraph) }
+  size = if is_heading(row) {
+    1
+  } else {
+    1 + run_size(page[1..], next => continues_paragraph(next, row))
+  }
+
   span = Span { start: row.content_span().start, end: page[size - 1].content_span().end }
   (:paragraph(span), size)
 }

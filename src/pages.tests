@@ -45,6 +45,10 @@ test "prose is split into sections and paragraphs" {
     == "section|(# A)|(b\nc)|(#d)|(e)|(f)|code|section"
 }
 
+test "a number only starts an item if it's 1, or follows another item" {
+  expect outline("a\n2. b\n1. c\n2. d\n   3) e") == "(a\n2. b)|(c)|(d\n   3) e)"
+}
+
 test "indented text is code, except in a list or a note" {
   expect outline("a\n\n    b\n\n<pre>\nc\n\nd</pre>\ne") == "(a)|code|code|(e)"
   expect outline("1. a\n\n    b\n\nc\n\n    - d") == "(a)|(b)|(c)|code"

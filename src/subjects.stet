@@ -1,6 +1,6 @@
 // Decides which code block a mention of lines is about. Blocks are named by their positions.
 import ./edits { Span }
-import ./mentions { Mention }
+import ./mentions { Mention, ends_sentence }
 import ./pages { Block }
 
 pub type Subject =
@@ -16,10 +16,6 @@ const punctuation = ascii_set(".,:;!?()*_")
 fn plain_words(text: Str) -> List<Text> {
   words = text.words().filter(word => word != ">")
   words.map(word => word.trim_chars(punctuation).lower_ascii())
-}
-
-fn ends_sentence(text: Str, at: Size) -> Bool {
-  text[at] is '.' | '!' | '?' and (text.get(at + 1)?.is_space() else true)
 }
 
 // The words of the mention's sentence that come before it, and those that come after.
