@@ -168,6 +168,11 @@ test "a list of lines isn't taken for one large number" {
   expect prose_after("See lines 99,100.", code, "x|{code}") == "See lines 100,101."
 }
 
+test "a count beside the word line isn't renumbered" {
+  prose = each("Run this line 2 times.", "On line 1 - 2 retries.", "Lines 1 and 2 more.")
+  expect prose_after(prose, "a|b", "a|x|b") == prose.replace("2", "2<!-- check line -->")
+}
+
 test "a lost mention stays put, and is reported until its flag is removed" {
   (flagged_page, problems) = outcome(block("", "a|b") + "See line 2.", "x|y|a")
   request = `check "line 2", and then remove its <!-- check line -->`
