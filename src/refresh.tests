@@ -377,6 +377,17 @@ test "however its numbers are joined, a mention moves whole or is reported" (
   if is_one_phrase { expect not page.has('3') or problems.contains("check") }
 }
 
+test "a count is never changed, whichever sentence it's in" {
+  sentence = each(
+    "{each("Draw a", "Repeat this", "Indent each", "Move the", "Move the last")} line 2",
+    "{each("Repeat these", "Indent all", "Print")} lines 2",
+    "On line 1 {each("-", "--", "–", "—")} 2",
+    "On {each("line 1", "lines 1-1")}{each(",", ";", ":", ".")} 2",
+  )
+  prose = "{sentence} {each("times", "pixels wide", "spaces", "more")}."
+  expect prose_after(prose, "a|b", "a|x|b").replace("<!-- check line -->", "") == prose
+}
+
 table Scrap       | text: Str {
   whole_sample    | "\n<!-- sample: a#b -->\n```js \{1-2}\na\nb\n```\n"
   comment         | "<!-- sample: a#b -->\n"
