@@ -84,5 +84,7 @@
 - A mention's number may be emphasized, or be all that's in some backticks, or follow `#` or "number".
 - It's unclear which numbers are lines:
   - in "line 3 to 5" and "lines 3-5, 2 files";
+  - if one may count the next word, as in "a line 2 pixels wide", "line 2 - 3 retries" and "lines 1
+    and 2 more";
   - if they're joined in an unknown way, as in "lines 2/3", "lines 2—4" and "lines 1 (setup) and 3";
   - if one is wrapped to the start of a row and looks like a list's number.

@@ -119,7 +119,7 @@ fn next_number(text: [u8], start: Size, is_owed: Bool) -> Size? {
     if sign.is_digit() { return at }
     if sign is ':' | '|' | '(' | ')' | '[' | '<' | '`' or ends_sentence(text, at) { return none }
     word = text[at..text.skip(at, letters_and_digits)]
-    is_joining = word.is_empty() or joining_words.any(known => word.equals_no_case_ascii(known))
+    is_joining = word.is_empty() or is_among(word, joining_words)
     if not is_joining and (not is_owed or word.starts_with_no_case_ascii("line")) { return none }
     at += max(word.size, 1)
   }
@@ -146,6 +146,29 @@ fn after_label(text: [u8], start: Size) -> Size {
   } else {
     start
   }
+}
+
+fn is_among(word: [u8], words: [Text]) -> Bool {
+  words.any(known => word.equals_no_case_ascii(known))
+}
+
+const counted_words: List<Text> = ["times", "more", "other", "others"]
+
+const determiners: List<Text> = [
+  "a", "an", "the", "this", "each", "every", "any", "one", "same", "new", "first", "last", "next",
+]
+
+// Whether the last number may count the word after it, as in "draw a line 2 pixels wide".
+fn may_count(text: [u8], mention: Mention, previous_word: [u8], is_plural: Bool) -> Bool {
+  at = skip_gap(text, mention.span.end)
+  next_word = text[at..text.skip(at, letters_and_digits)]
+  if next_word.is_empty() { return false }
+  if is_among(next_word, counted_words) { return true }
+  [item] = mention.items else return false
+  last = item.last else return is_plural or is_among(previous_word, determiners)
+
+  // A dash with a space before it may start a clause.
+  not is_plural and text[item.first.span.end..last.span.start].has(' ')
 }
 
 fn mention_at(text: [u8], word: Span, is_plural: Bool) -> Mention? {
@@ -194,7 +217,7 @@ pub fn find(page: Str, paragraph: Span) -> List<Mention> {
   }
 
   text = page.bytes[..paragraph.end]
-  var mentions = List<Mention>(), at = paragraph.start, follows_command = false
+  var mentions = List<Mention>(), at = paragraph.start, previous_word = text[..0]
   while at < text.size {
     end = text.skip(at, word_signs)
     if end == at {
@@ -205,12 +228,14 @@ pub fn find(page: Str, paragraph: Span) -> List<Mention> {
     start = text.skip(at, "_")
     word = text[start..end].trim_end_chars("_")
     is_plural = word.equals_no_case_ascii("lines")
+    follows_command = previous_word.equals_no_case_ascii("command")
     is_line = (is_plural or word.equals_no_case_ascii("line")) and not follows_command
     if is_line and mention_at(text, Span { start, end }, is_plural) is some(mention) {
-      mentions.push(mention)
+      is_doubtful = mention.is_doubtful or may_count(text, mention, previous_word, is_plural)
+      mentions.push(Mention { ..mention, is_doubtful })
     }
 
-    follows_command = word.equals_no_case_ascii("command") and text.get(end) == ' '
+    previous_word = if text.get(end)?.is_space() else false { word } else { text[..0] }
     at = end
   }
 

@@ -25,10 +25,12 @@ test found_in {
   "<!-- line 1 --> [line 2](a) [line 3][b]"         => ""
   "a < b \\` [line 4] `"                            => "4"
   "lines `2-4`, line `5`, the line `6 + x`"         => "2-4 5"
-  "lines 2 until line 4"                            => "2 4"
+  "lines 2 until line 4"                            => "2? 4"
   "Lines 2-4 set it to 80"                          => "2-4"
   "line 2 (3 args), (line 4), 5 | line 6 | 7"       => "2 4 6"
   "lines 1 (a), 3 (b) and 5 (c)"                    => "1+3+5?"
+  "Note that line 2 runs the line 3."               => "2 3"
+  "this line 2 times, lines 3 at once"              => "2? 3?"
   "change line 3 to 5"                              => "3-5?"
   "on lines 3-5, 2 files are opened"                => "3-5+2?"
   "lines 1 and 2 and 3 more"                        => "1+2+3?"
