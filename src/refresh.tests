@@ -184,6 +184,11 @@ test "a lost mention stays put, and is reported until its flag is removed" {
     )
 }
 
+test "a flag still counts after its paragraph is wrapped" {
+  prose = "See line 2<!-- check\nline -->."
+  expect prose_after(prose, "a|b", "x|a|b") == prose
+}
+
 test "each mention follows its own sample" {
   page = block("", "a|b") + "See line 1. See line 1 below.\n" + block("", "b|c")
   expect outcome(page, "x|a|b|c").0.contains("See line 2. See line 3 below.")
