@@ -393,6 +393,18 @@ test "a count is never changed, whichever sentence it's in" {
   expect prose_after(prose, "a|b", "a|x|b").replace("<!-- check line -->", "") == prose
 }
 
+test "however a flag is spaced, its mention stays put and is reported" (
+  spaces: [Space; 4],
+  layout: Layout,
+) {
+  [a, b, c, d] = spaces.map(space => space.text)[..] else panic("there are four")
+  prose = "See line 2{a.replace("\n", " ")}<!--{b}check {c}line{d}-->."
+  rows = prose.split('\n').map(row => Text(row))
+  (page, problems) = outcome(model_page(layout, ["a", "b"], [], rows), "x|a|b")
+  expect page == model_page(layout, ["x", "a", "b"], [], rows)
+  expect problems.ends_with("an earlier run couldn't follow it")
+}
+
 table Scrap       | text: Str {
   whole_sample    | "\n<!-- sample: a#b -->\n```js \{1-2}\na\nb\n```\n"
   comment         | "<!-- sample: a#b -->\n"
