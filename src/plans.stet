@@ -174,6 +174,18 @@ fn plan_sample(page: Str, sample: Sample, lookup: Lookup) -> Plan {
 // stale number to be right, and would keep it on the wrong code from then on.
 const flag = "<!-- check line -->"
 
+// An editor may have wrapped or respaced the flag since it was written.
+fn is_flagged(page: Str, mention: Mention) -> Bool {
+  var at = mention.span.end
+  for word in flag.words() {
+    at = mentions.skip_gap(page, at)
+    if not page.bytes[at..].starts_with(word) { return false }
+    at += word.size
+  }
+
+  true
+}
+
 fn mention_note(page: Str, mention: Mention, reason: Str) -> Note {
   phrase = mention.span.of(page).words().filter(word => word != ">").join(" ")
   Note {
@@ -221,7 +233,7 @@ fn plan_mention(page: Str, mention: Mention, subject: Subject, samples: [Plan]) 
     }
   }
 
-  if page[mention.span.end..].starts_with(flag) {
+  if is_flagged(page, mention) {
     return Plan { notes: [mention_note(page, mention, "an earlier run couldn't follow it")] }
   }
 
