@@ -194,6 +194,19 @@ test "each mention follows its own sample" {
   expect outcome(page, "x|a|b|c").0.contains("See line 2. See line 3 below.")
 }
 
+test "a mention of an earlier sample isn't left stale" {
+  between = each("", "# Next\n")
+  prose = each("Line 2 of the first example.", "In the first example, line 2.")
+  page = block("", "a|b") + between + block("", "x|a|b") + prose
+  expect outcome(page, "x|a|b").0.contains("2<!-- check line -->")
+}
+
+test "a mention isn't moved with the sample below if its sentence points elsewhere" {
+  prose = each("# Next\nIn the code above, line 2 did it.\n", "It's on line 2 below the loop.\n")
+  page = block("", "x|a|b") + prose + block("", "a|b")
+  expect outcome(page, "x|a|b").0.contains("line 2<!-- check line -->")
+}
+
 test "mentions count from the number that the first line is given" {
   info = `py linenums="10" hl_lines="2"`
   expect outcome(block(info, "a|b") + "Line 11, not line 2.", "x|a|b").0
