@@ -42,3 +42,48 @@ test subject_in {
   "A|# Notes|# Errors|See line 1."            => "A?"
   "See line 1.|# Step 1|A"                    => "?"
 }
+
+// Each of these is about A, and says so.
+const pointing_back: List<Text> = [
+  "In the first example, line 1 is new.",
+  "Line 1 of the first example is new.",
+  "Line 1 in the first snippet is new.",
+  "In `a.py`, line 1 is new.",
+  "Line 1 of `a.py` is new.",
+  "Line 1 in your config is new.",
+  "Back in step 1, line 1 was new.",
+  "Recall line 1 from the earlier listing.",
+]
+
+// These are only about A if it's the last block before them.
+const pointing_above: List<Text> = [
+  "In the code above, line 1 is new.",
+  "Above, line 1 is new.",
+  "In the previous example, line 1 is new.",
+  "Line 1 in the previous section is new.",
+  "We saw line 1 earlier.",
+]
+
+type Part = heading | prose | sample | output
+
+fn layout_of(parts: [Part]) -> Text {
+  names = parts.map(part => match part {
+    :heading => "|# Next"
+    :prose => "|Text."
+    :sample => "|B"
+    :output => "|OUT"
+  })
+
+  names.join("")
+}
+
+test "the sample that a sentence points to is never ruled out" (
+  between: List<Part>,
+  after: List<Part>,
+) {
+  is_adjacent = between.all(part => part is :heading | :prose)
+  for sentence in if is_adjacent { pointing_back + pointing_above } else { pointing_back } {
+    subject = subject_in("A{layout_of(between)}|{sentence}{layout_of(after)}")
+    expect subject.contains("A")
+  }
+}
