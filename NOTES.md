@@ -78,9 +78,13 @@
     "following" or "next" elsewhere in it;
   - after a sample's output, or any other plain block that follows a sample in its section;
   - before its section's first block, if there's code earlier in the page, unless it's in the
-    paragraph just above that block or its sentence has one of those words;
+    paragraph just above that block or its sentence has one of those words. Even then it's unclear
+    if the sentence also has "above", "previous", "preceding" or "earlier";
   - two or more headings after the last block;
-  - in "line 6 of your config" or "line 6 in `other.py`", though not "line 6 of the sample".
+  - in "line 6 of your config" or "line 6 in `other.py`", though not "line 6 of the sample". So it is
+    after "In `other.py`", and in a sentence with "first example" or "step 2", or one that points
+    both ways. Such a mention is flagged if it would move in any sample of the page.
+- "Line 6 below the loop" and "line 6 above it" don't say which block they're about.
 - A mention's number may be emphasized, or be all that's in some backticks, or follow `#` or "number".
 - It's unclear which numbers are lines:
   - in "line 3 to 5" and "lines 3-5, 2 files";

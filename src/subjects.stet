@@ -8,7 +8,7 @@ pub type Subject =
   | unclear(List<Size>)  // it may be about any of these, or none
 
 // What a mention's sentence says about where its lines are.
-type Hint = above | below | elsewhere | maybe_ahead | nothing
+type Hint = above | below | elsewhere | maybe_ahead | maybe_behind | nothing
 
 const sample_words: List<Text> = ["sample", "example", "listing", "snippet", "excerpt", "code"]
 const punctuation = ascii_set(".,:;!?()*_")
@@ -30,31 +30,57 @@ fn hint_in(following: [Text]) -> Hint? {
   match following {
     ["above", ..] => :above
     ["below", ..] => :below
-    ["of" | "in", "the" | "this", noun, ..] if sample_words.has(noun) => {
-      match following[3..] {
-        ["above", ..] => :above
-        ["below", ..] => :below
-        else => none
-      }
-    }
+    ["of" | "in", "the" | "this", noun, ..] if sample_words.has(noun) => hint_in(following[3..])
     ["of" | "in", "the", "following" | "next", noun, ..] if sample_words.has(noun) => :below
     ["of" | "in", "the", "previous" | "above", noun, ..] if sample_words.has(noun) => :above
-    ["of", ..] => :elsewhere
-    ["in", name, ..] if name.has('.') or name.has('/') => :elsewhere
+    ["of", ..] | ["in", "your", ..] => :elsewhere
+    ["in", name, ..] if is_file_name(name) => :elsewhere
     else => none
   }
+}
+
+fn is_file_name(word: Str) -> Bool { word.has('.') or word.has('/') }
+
+// In "line 6 below the loop", the word may place the line in its sample, and not on the page.
+fn starts_with_preposition(text: Str) -> Bool {
+  ["above" | "below", next, ..] = text.words().filter(word => word != ">") else return false
+  next is "the" | "a" | "an" | "it" | "its" | "this" | "that" | "your" or next.starts_with("`")
+}
+
+fn has_pair(words: [Text], matches: fn(Str, Str) -> Bool) -> Bool {
+  any at in 1..words.size { matches(words[at - 1], words[at]) }
+}
+
+// Whether the two words pick out some code on the page, as "first example" and "step 2" do.
+fn names_code(first: Str, second: Str) -> Bool {
+  is_pick = first is "first" | "second" | "third" | "earlier" | "original" | "other"
+  (is_pick and sample_words.has(second)) or (first == "step" and second.to_int() is not none)
 }
 
 fn hint_for(page: Str, paragraph: Span, mention: Mention, leads_into_code: Bool) -> Hint {
   (before, after) = sentence_around(page, paragraph, mention.span)
   following = plain_words(after.of(page))
-  if hint_in(following) is some(hint) { return hint }
+  if not starts_with_preposition(after.of(page)) and hint_in(following) is some(hint) {
+    return hint
+  }
+
+  preceding = plain_words(before.of(page))
+  sentence = preceding + following
+  if has_pair(sentence, names_code)
+      or has_pair(preceding, (word, name) => word == "in" and is_file_name(name)) {
+    return :elsewhere
+  }
 
   introduces_code =
     leads_into_code and after.end == paragraph.end and after.of(page).trim_end().ends_with(":")
-  looks_ahead =
-    (plain_words(before.of(page)) + following).any(word => word is "below" | "following" | "next")
-  if introduces_code or looks_ahead { :maybe_ahead } else { :nothing }
+  looks_ahead = introduces_code or sentence.any(word => word is "below" | "following" | "next")
+  looks_back = sentence.any(word => word is "above" | "previous" | "preceding" | "earlier")
+  match (looks_ahead, looks_back) {
+    (true, true) => :elsewhere
+    (true, false) => :maybe_ahead
+    (false, true) => :maybe_behind
+    (false, false) => :nothing
+  }
 }
 
 fn is_code(block: Block) -> Bool { block is :sample(_) | :code }
@@ -71,6 +97,8 @@ fn certain(candidate: Size?) -> Subject {
 
 // The subject of a mention in the paragraph that's block `at`, going by the page's layout.
 fn subject_at(blocks: [Block], at: Size, hint: Hint) -> Subject {
+  if hint is :elsewhere { return :unclear(samples_in(blocks)) }
+
   above = blocks[..at].find_last_where(is_code)
   below = blocks[at..].find_where(is_code).map(distance => Size(at + distance))
   headings_above = above.map(found => sections_between(blocks, found, at))
@@ -88,7 +116,6 @@ fn subject_at(blocks: [Block], at: Size, hint: Hint) -> Subject {
   }
 
   if hint is :below { return certain(below) }
-  if hint is :elsewhere { return unclear([above, behind_output, below_here]) }
   if hint is :above or headings_above == 0 {
     ahead = if hint is :maybe_ahead { below_here } else { none }
     if behind_output is none and ahead is none { return certain(above) }
@@ -97,13 +124,23 @@ fn subject_at(blocks: [Block], at: Size, hint: Hint) -> Subject {
 
   // The mention comes before any code in its section.
   if below_here is some(found) {
-    is_introduction = found == at + 1 or hint is :maybe_ahead or above is none
+    is_introduction =
+      (found == at + 1 and hint is :nothing) or hint is :maybe_ahead or above is none
     return if is_introduction { :block(found) } else { unclear([above, behind_output, found]) }
   }
 
   // A section with no code, such as "How it works", explains the code just before it.
-  is_explanation = headings_above == 1 and behind_output is none and hint is :nothing
+  is_explanation = headings_above == 1 and behind_output is none and hint is not :maybe_ahead
   if is_explanation { certain(above) } else { unclear([above, behind_output]) }
+}
+
+fn samples_in(blocks: [Block]) -> List<Size> {
+  var found = List<Size>()
+  for at, block in blocks {
+    if block is :sample(_) { found.push(at) }
+  }
+
+  found
 }
 
 // The last sample before this block, in the same section.

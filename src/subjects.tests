@@ -33,6 +33,10 @@ test subject_in {
   "A|See line 1 of your config."              => "A?"
   "A|See line 1 in `b.py`."                   => "A?"
   "A|See line 1 in particular."               => "A"
+  "A|See line 1 below the loop.|B"            => "A or B?"
+  "A|On line 1 below, the loop ends.|B"       => "B"
+  "A|In the code above, line 1 is new.|B"     => "A"
+  "A|B|See line 1 of the code in a.py."       => "A or B?"
   "A|OUT|See line 1."                         => "OUT or A?"
   "A|# Next|OUT|See line 1."                  => "OUT"
   "See line 1.|Text.|A"                       => "A"
