@@ -41,6 +41,10 @@ test "a list with no lines left is removed" {
   expect rewritten(`js {1} title="a"`, []) == `js title="a"`
 }
 
+test "the language isn't joined to what followed a removed list" {
+  expect rewritten(`js {1}title="a"`, []) == `js title="a"`
+}
+
 type Position = Int where 0 <= it < 8
 
 test "a rewritten list has exactly its lines" (drawn: List<Position>) {
