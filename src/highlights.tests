@@ -45,6 +45,13 @@ test "the language isn't joined to what followed a removed list" {
   expect rewritten(`js {1}title="a"`, []) == `js title="a"`
 }
 
+test "removing a list leaves the other words of its line as they were" {
+  list = each(`{1}`, `mark={1}`, `hl_lines="1"`, `{1}{2}`, `{1} {2}`)
+  rest = each("", " ", "  ") + each("", `title="a"`, `{lines:true}`, "[a.js]", "#id")
+  lead = each("js", `js title="b"`)
+  expect rewritten("{lead} {list}{rest}", []).words().list() == "{lead} {rest}".words().list()
+}
+
 type Position = Int where 0 <= it < 8
 
 test "a rewritten list has exactly its lines" (drawn: List<Position>) {
