@@ -43,15 +43,17 @@ fn separator_after(lead: Str, opener: u8) -> Str? {
   if opener == '{' { "," } else if lead.ends_with("hl_lines=") { " " } else { none }
 }
 
-// A list takes its name with it, as in mark={2}, but not the language, as in js{2}.
-fn attribute_start(lead: Str) -> Size {
+// A list takes its name with it, as in mark={2}, but not the language, as in js{2}. It takes the
+// space before it too, unless that's all that would part its neighbors.
+fn attribute_start(lead: Str, rest: Str) -> Size {
   name_size = if lead.ends_with("=") and options.name_before(lead) is some(name) {
     name.size + 1
   } else {
     0
   }
 
-  lead[..lead.size - name_size].trim_end().size
+  kept = lead[..lead.size - name_size]
+  if rest.get(0) is none | some(' ' | '\t' | '}') { kept.trim_end().size } else { kept.size }
 }
 
 // The list is on the opening line, has only numbers in it, and ends with its brace or quote.
@@ -84,7 +86,7 @@ pub fn read(page: Str, info: Span) -> List<Highlights> {
         ranges: read_ranges(numbers, separator),
         numbers: Span { start: info.start + at + 1, end: info.start + next - 1 },
         attribute: Span {
-          start: info.start + free + attribute_start(lead),
+          start: info.start + free + attribute_start(lead, text[next..]),
           end: info.start + next,
         },
         separator,
