@@ -38,6 +38,16 @@ test "a line that was copied and then edited isn't followed to its copy" {
   expect moves("f:| a| timeout = 30", "g:| a| timeout = 30|f:| timeout = 60") == "4 - 5"
 }
 
+test "a line that was edited where it stands doesn't jump to one that now has its old text" {
+  expect moves("[dev]|debug = true|[prod]|debug = false", "[dev]|debug = false|[prod]|debug = true")
+    == "1 - 3 -"
+  expect moves("[dev]|port = 80|[prod]|port = 81", "[dev]|port = 81|[prod]|port = 82") == "1 2 3 -"
+}
+
+test "a line that was wrapped where it stands doesn't jump to a new twin" {
+  expect moves("a|save()|b", "a|try:| save()|except:| pass|b|save()") == "1 3 6"
+}
+
 test "a line that has gained or lost a twin is lost" {
   expect moves("a|x|b", "a|x|x|b") == "1 - 4"
   expect moves("a|x|x|b", "a|x|b") == "1 - - 3"
