@@ -248,3 +248,29 @@ test "a line among its twins is only followed if every history agrees" {
     for added in 0..longer.size { expect wrong_pairs(longer, added) == [] }
   }
 }
+
+table Value | text: Str {
+  one       | "1"
+  two       | "2"
+  yes       | "true"
+  no        | "false"
+}
+
+data Setting { before: Value, after: Value, is_wrapped: Bool }
+
+// Each setting has a section of its own, but nothing is indented to show that.
+test "a line whose neighbors stay put never leaves them" (settings: List<Setting>) {
+  var before = List<Text>(), after = List<Text>(), partners = List<Size>()
+  for at, setting in settings {
+    before.extend(["[section_{at}]", "level = {setting.before.text}"])
+    partners.push(after.size)
+    after.push("[section_{at}]")
+    if setting.is_wrapped { after.push("if ready_{at}:") }
+    partners.push(after.size)
+    after.push("{if setting.is_wrapped { "  " } else { "" }}level = {setting.after.text}")
+  }
+
+  for from, found in align(before, after).forward {
+    expect found == partners[from] or (found is none and from % 2 == 1)
+  }
+}
