@@ -62,6 +62,8 @@
 - A line isn't followed into or out of a comment or a string of several lines.
 - A line is only followed out of its block with a neighbor that came along, and not if that block
   has what may be an edit of it.
+- A line isn't followed away from its neighbors if a line between them looks like it, or sets or
+  calls the same name.
 - A line with no words, such as `}`, is only followed with its block or its surroundings.
 - A line that's added among highlighted lines isn't highlighted, but does join a mentioned range.
 

@@ -54,6 +54,40 @@ fn sole_lines(before: [Line], after: [Line]) -> List<Size?> {
   matches
 }
 
+// The new lines that lie where an old line stood, between the nearest landmarks around it. There
+// are none if those two have changed places.
+data Place { start: Size, end: Size }
+
+// A landmark is a line with words that occurs once in each sample, under the same heading.
+fn places_of(before: [Line], after: [Line], matches: [Size?]) -> List<Place> {
+  landmarks = List.filled_by(before.size, from => {
+    to = try matches[from]
+    is_landmark = before[from].has_words() and heading_of(before, from) == heading_of(after, to)
+    if is_landmark { to } else { none }
+  })
+
+  var places = List<Place>(), start = 0, end = after.size
+  for landmark in landmarks {
+    places.push(Place { start, end })
+    if landmark is some(to) { start = to + 1 }
+  }
+
+  for from, landmark in reverse landmarks {
+    places[from].end = end
+    if landmark is some(to) { end = to }
+  }
+
+  places
+}
+
+// Whether the old line would have to leave its place, though a line there may be what it became.
+fn has_rival(pairs: Alignment, place: Place, from: Size, to: Size) -> Bool {
+  line = pairs.before[from]
+  line.has_words()
+    and not (place.start <= to < place.end)
+    and any at in place.start..place.end { outline.may_have_become(line, pairs.after[at]) }
+}
+
 // Whether the line at `next` is below the end of the block that the one at `at` is in.
 fn is_past_block(lines: [Line], at: Size, next: Size) -> Bool {
   next > at and (lines[next].parent else -1) < (lines[at].parent else -1)
@@ -62,8 +96,7 @@ fn is_past_block(lines: [Line], at: Size, next: Size) -> Bool {
 // A line that occurs once in each sample is the same line, however far it has moved, if it still
 // has a neighbor. Without one, it may be a common statement that left one place and came to
 // another.
-fn pair_by_neighbor(edit pairs: Alignment) {
-  matches = sole_lines(pairs.before, pairs.after)
+fn pair_by_neighbor(edit pairs: Alignment, matches: [Size?], places: [Place]) {
   for from, found in matches {
     to = found else continue
     if not pairs.before[from].has_words() { continue }
@@ -79,19 +112,22 @@ fn pair_by_neighbor(edit pairs: Alignment) {
         and not (is_past_block(pairs.before, from, was) and is_past_block(pairs.after, to, now))
     })
 
-    if keeps_neighbor { pairs.pair(from, to) }
+    if keeps_neighbor and not has_rival(pairs, places[from], from, to) { pairs.pair(from, to) }
   }
 }
 
 // A line that occurs once in its block is the same line as one that does in that block's partner.
-fn pair_by_block(edit pairs: Alignment) {
+fn pair_by_block(edit pairs: Alignment, places: [Place]) {
   in_before = sole_positions(pairs.before.map(line => (line.parent, line.text)))
   in_after = sole_positions(pairs.after.map(line => (line.parent, line.text)))
   for (parent, text), position in in_before {
     from = position else continue
     if parent is none and not pairs.before[from].has_words() { continue }
     new_parent: Size? = if parent is some(at) { pairs.forward[at] else continue } else { none }
-    if in_after.get((new_parent, text)) is some(some(to)) { pairs.pair(from, to) }
+    if in_after.get((new_parent, text)) is some(some(to))
+        and not has_rival(pairs, places[from], from, to) {
+      pairs.pair(from, to)
+    }
   }
 }
 
@@ -186,8 +222,11 @@ fn has_known_parent(pairs: Alignment, from: Size, to: Size) -> Bool {
 }
 
 // An edited line is the same line if it's in the same gap, and neither version has another match.
-fn pair_lookalikes(edit pairs: Alignment, gap: Gap) {
+fn pair_lookalikes(edit pairs: Alignment, gap: Gap, matches: [Size?], places: [Place]) {
   for from in gap.old_start..gap.old_end {
+    // With its old text elsewhere, there's no telling whether it was edited or moved.
+    if matches[from] is some(twin) and has_rival(pairs, places[from], from, twin) { continue }
+
     to = sole_match(gap.new_start, gap.new_end, at => {
       outline.is_light_edit(pairs.before[from], pairs.after[at])
     }) else continue
@@ -203,12 +242,14 @@ fn pair_lookalikes(edit pairs: Alignment, gap: Gap) {
 
 // Strong evidence comes first. Each new pair may settle its block, or split a gap.
 fn search(edit pairs: Alignment) {
-  pair_by_neighbor(edit pairs)
+  matches = sole_lines(pairs.before, pairs.after)
+  places = places_of(pairs.before, pairs.after, matches)
+  pair_by_neighbor(edit pairs, matches, places)
   loop {
     count = pairs.pair_count()
-    pair_by_block(edit pairs)
+    pair_by_block(edit pairs, places)
     for gap in gaps_in(pairs) { pair_intact_run(edit pairs, gap) }
-    for gap in gaps_in(pairs) { pair_lookalikes(edit pairs, gap) }
+    for gap in gaps_in(pairs) { pair_lookalikes(edit pairs, gap, matches, places) }
     if pairs.pair_count() == count { return }
   }
 }

@@ -84,6 +84,15 @@ pub fn are_alike(first: Line, second: Line) -> Bool {
     or is_light_edit(first, second)
 }
 
+// What the line sets or calls, such as `debug` in `debug = true`.
+fn subject_of(text: Str) -> Str? { text[..try text.find_in(ascii_set("=:("))].trim_end() }
+
+// Looser than `are_alike`: it's enough to cast doubt on another partner, but not to pair two lines.
+pub fn may_have_become(before: Line, after: Line) -> Bool {
+  are_alike(before, after)
+    or (subject_of(before.text) is some(subject) and subject_of(after.text) == subject)
+}
+
 const long_comments: List<(Text, Text)> = [("/*", "*/"), (`{/*`, "*/"), ("<!--", "-->")]
 const long_quotes: List<Text> = [`"""`, "'''"]
 
