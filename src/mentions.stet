@@ -126,6 +126,10 @@ fn next_number(text: [u8], start: Size, is_owed: Bool) -> Size? {
 }
 
 fn continuation(text: [u8], start: Size, is_plural: Bool, is_owed: Bool) -> (Joiner, Number)? {
+  claim if result is some((_, number)) {
+    start <= number.span.start and number.span.has_only(text, digits)
+  }
+
   known_continuation(text, start, is_plural)
     else (:unknown, try number_at(text, try next_number(text, start, is_owed), is_plural))
 }
@@ -183,6 +187,11 @@ fn mention_at(text: [u8], word: Span, is_plural: Bool) -> Mention? {
   var is_doubtful = looks_like_bullet(text, first.span), last_listed: Joiner? = none
   while continuation(text, end, is_plural, is_plural and end == first.span.end)
       is some((joiner, number)) {
+    invariant word.start <= end <= text.size
+    invariant Mention { span: Span { start: word.start, end }, items, is_doubtful }.has_its_digits(
+      text
+    )
+
     if joiner is :unknown or looks_like_bullet(text, number.span) { is_doubtful = true }
     if not is_plural and joiner is not :dash { is_doubtful = true }
     if joiner is :dash | :range_word {
