@@ -52,10 +52,25 @@ pub spec fn renumbers(change: Edit, mention: Mention) -> Bool {
   }
 }
 
+// The number's line has a partner, whose number it either is already or is given by an edit.
+spec fn Numbering.keeps_on_code(self, number: Number, changes: [Edit]) -> Bool {
+  @pairs.forward.get(number.value - @first_line) is some(some(to))
+    and (to + @first_line == number.value
+      or changes.has(Edit { span: number.span, text: "{to + @first_line}" }))
+}
+
 // Returns the edits that keep the mention on its code, or none if any of its lines is lost.
 pub fn Numbering.follow(self, mention: Mention) -> List<Edit>? {
   claim if result is some(changes) {
     every change in changes { renumbers(change, mention) }
+  }
+
+  // If a mention names any of the old sample's lines, none of its numbers is left on other code.
+  claim if result is some(changes)
+      and mention.items.any(item => 0 <= item.first.value - @first_line < @pairs.before.size) {
+    every item in mention.items {
+      @keeps_on_code(item.first, changes) and @keeps_on_code(item.last else item.first, changes)
+    }
   }
 
   // If the old sample had none of these lines, the mention is about something else.

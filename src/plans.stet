@@ -208,6 +208,12 @@ spec fn keeps_to_mention(change: Edit, mention: Mention) -> Bool {
     or (change.text == flag and change.span.start == mention.span.end == change.span.end)
 }
 
+// The plan has every edit that following the mention takes, or else reports the mention.
+spec fn Plan.looks_after(self, mention: Mention, sample: Numbering) -> Bool {
+  has_problem_at(@notes, mention.span.start)
+    or (sample.follow(mention) is some(changes) and changes.all(change => @edits.has(change)))
+}
+
 // `samples` has a plan for each of the page's blocks.
 fn plan_mention(page: Str, mention: Mention, subject: Subject, samples: [Plan]) -> Plan {
   claim every change in result.edits { keeps_to_mention(change, mention) }
@@ -217,9 +223,9 @@ fn plan_mention(page: Str, mention: Mention, subject: Subject, samples: [Plan]) 
     result.edits.is_empty()
   }
 
-  // A mention whose lines are lost is always reported.
+  // A mention is either followed or reported, so one whose lines are lost is always reported.
   claim if subject is :block(at) and at < samples.size and samples[at].numbering is some(sample) {
-    if sample.follow(mention) is none { has_problem_at(result.notes, mention.span.start) }
+    result.looks_after(mention, sample)
   }
 
   // So is one that may be about a sample in which it would have to change.
@@ -298,12 +304,12 @@ pub fn plan_page(page: Str, blocks: [Block], lookups: [Lookup?]) -> Plan {
   // No sample's edit or note is left out.
   claim every at, block in blocks { result.includes(plan_block(page, block, lookups[at])) }
 
-  // Each mention that can't be followed in its sample is reported.
+  // Each mention is followed in its sample, or else is reported.
   claim every (mention, subject) in subjects.find(page, blocks) {
     if subject is :block(at)
         and at < blocks.size
         and plan_block(page, blocks[at], lookups[at]).numbering is some(sample) {
-      if sample.follow(mention) is none { has_problem_at(result.notes, mention.span.start) }
+      result.looks_after(mention, sample)
     }
   }
 
