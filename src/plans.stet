@@ -55,7 +55,16 @@ spec fn reports_losses(notes: [Note], list: Highlights, pairs: Alignment) -> Boo
 
 const past_the_end = "dropped a highlight that was past the sample's last line"
 
+// If the list doesn't have just its lines' partners already, the edit that rewrites it is planned.
+spec fn rewrites(changes: [Edit], list: Highlights, pairs: Alignment) -> Bool {
+  if list.rewrite(highlights.follow(list.ranges, pairs).kept) is some(change) {
+    changes.has(change)
+  }
+}
+
 fn Plan.move_highlights(edit self, list: Highlights, pairs: Alignment) {
+  claim rewrites(@edits, list, pairs)
+  claim every change in old @edits { @edits.has(change) }
   claim reports_losses(@notes, list, pairs)
   claim every note in old @notes { @notes.has(note) }
   claim every change in @edits { (old @edits).has(change) or list.allows(change) }
@@ -98,7 +107,7 @@ fn plan_sample(page: Str, sample: Sample, lookup: Lookup) -> Plan {
     result.edits.is_empty() and result.numbering is none and has_problem_at(result.notes, sample.at)
   }
 
-  // If code is replaced, its lines are aligned, and the losses in every list are reported.
+  // If code is replaced, its lines are aligned, and every list is moved and its losses reported.
   claim if not result.edits.is_empty() {
     sample.fence is some(fence)
       and lookup is :found(excerpt)
@@ -107,7 +116,8 @@ fn plan_sample(page: Str, sample: Sample, lookup: Lookup) -> Plan {
         result.numbering is some(moved)
           and moved.pairs == align.align(old_code, excerpt.lines)
           and every list in highlights.read(page, fence.info) {
-            reports_losses(result.notes, list, moved.pairs)
+            rewrites(result.edits, list, moved.pairs)
+              and reports_losses(result.notes, list, moved.pairs)
           }
       }
   }
@@ -161,7 +171,9 @@ fn plan_sample(page: Str, sample: Sample, lookup: Lookup) -> Plan {
 
   for at, list in lists {
     // This keeps the search for the proof short.
-    invariant every done in lists[..at] { reports_losses(plan.notes, done, pairs) }
+    invariant every done in lists[..at] {
+      rewrites(plan.edits, done, pairs) and reports_losses(plan.notes, done, pairs)
+    }
 
     plan.move_highlights(list, pairs)
   }
