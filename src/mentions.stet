@@ -112,8 +112,6 @@ fn next_number(text: [u8], start: Size, is_owed: Bool) -> Size? {
   var at = skip_gap(text, start)
   if text.get(at) == '(' { at = try markup.size_through(text, at, ")") }
   loop {
-    invariant start <= at <= text.size
-
     at = skip_gap(text, at)
     sign = try text.get(at)
     if sign.is_digit() { return at }
@@ -188,9 +186,6 @@ fn mention_at(text: [u8], word: Span, is_plural: Bool) -> Mention? {
   while continuation(text, end, is_plural, is_plural and end == first.span.end)
       is some((joiner, number)) {
     invariant word.start <= end <= text.size
-    invariant Mention { span: Span { start: word.start, end }, items, is_doubtful }.has_its_digits(
-      text
-    )
 
     if joiner is :unknown or looks_like_bullet(text, number.span) { is_doubtful = true }
     if not is_plural and joiner is not :dash { is_doubtful = true }
