@@ -189,6 +189,11 @@ test "a flag still counts after its paragraph is wrapped" {
   expect prose_after(prose, "a|b", "x|a|b") == prose
 }
 
+test "a flag isn't taken for the end of a tag" {
+  (flagged_page, _) = outcome(block("", "a|b") + "If a<b then line 2 runs.", "a")
+  expect outcome(flagged_page, "a").1.ends_with("an earlier run couldn't follow it")
+}
+
 test "each mention follows its own sample" {
   page = block("", "a|b") + "See line 1. See line 1 below.\n" + block("", "b|c")
   expect outcome(page, "x|a|b|c").0.contains("See line 2. See line 3 below.")
