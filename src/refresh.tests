@@ -442,6 +442,7 @@ table Scrap       | text: Str {
   escape          | "\\"
   tick            | "`"
   open_comment    | "<!--"
+  open_tag        | "<b "
   letter          | "é"
 }
 
@@ -453,6 +454,14 @@ test "whatever a page holds, a second run changes nothing" (scraps: List<Scrap>)
   expect outcome(once, code).0 == once
   expect refresh(once, _ => found(code)).notes.all(note => note.is_problem)
   expect refresh(page, _ => :unavailable("gone")).text == page
+}
+
+test "whatever a page holds, each flag that a run adds is reported by the next" (
+  scraps: List<Scrap>,
+) {
+  page = block("", "a|b") + scraps.map(scrap => scrap.text).join("") + " line 2"
+  (once, _) = outcome(page, "a")
+  expect outcome(once, "a").1.count("an earlier run") == once.count("<!-- check line -->")
 }
 
 test "a line with a carriage return leaves the sample standing" {
