@@ -17,12 +17,19 @@ pub fn tag_name(text: [u8]) -> [u8]? {
   if (try name.get(0)).is_letter() and (next.is_space() or next is '>' | '/') { name } else { none }
 }
 
+// The size of a tag or a comment. A comment that starts inside it doesn't end it, so that adding
+// one to a paragraph can't turn the prose before it into markup.
+fn tag_size(text: [u8], start: Size, closer: [u8]) -> Size? {
+  size = try size_through(text, start, closer)
+  if text[start..size].contains("<!--") { none } else { size }
+}
+
 // An element that holds code goes on through its closing tag.
 fn html_size(text: [u8]) -> Size? {
   name = try tag_name(text)
-  tag_size = try size_through(text, 1, ">")
-  if not code_elements.any(element => name.equals_no_case_ascii(element)) { return tag_size }
-  size_through(text, tag_size, concat(["</", name])) else tag_size
+  size = try tag_size(text, 1, ">")
+  if not code_elements.any(element => name.equals_no_case_ascii(element)) { return size }
+  size_through(text, size, concat(["</", name])) else size
 }
 
 // Inline code ends at a run of just as many backticks. Without one, they're only backticks.
@@ -54,7 +61,7 @@ pub fn size_of(text: [u8]) -> Size? {
   match text {
     ['\\', _, ..] => 2
     ['`', ..] => code_size(text)
-    ['<', '!', '-', '-', ..] => size_through(text, 4, "-->")
+    ['<', '!', '-', '-', ..] => tag_size(text, 4, "-->")
     ['<', ..] => html_size(text)
     ['[', ..] => link_size(text)
     else => none

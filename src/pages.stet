@@ -42,16 +42,21 @@ fn intended_target(text: [u8]) -> Text? {
   if target.trim_chars("#").has('#') { target.utf8_lossy() } else { none }
 }
 
-// The comments in these rows that seem meant to name samples. One in inline code is only text.
-fn garbled_samples(text: Str, block: [Row]) -> List<Block> {
-  bytes = text.bytes[..block[block.size - 1].content_span().end]
-  var found = List<Block>(), at = block[0].start
-  while at < bytes.size {
-    if intended_target(text.bytes[at..]) is some(target) {
-      found.push(:sample(Sample { at, target, fence: none, is_garbled: true }))
-    }
+fn garbled_at(text: Str, at: Size) -> Block? {
+  :sample(Sample {
+    at,
+    target: try intended_target(text.bytes[at..]),
+    fence: none,
+    is_garbled: true,
+  })
+}
 
-    at += markup.size_of(bytes[at..]) else 1
+// The comments in a paragraph that seem meant to name samples. One in inline code is only text.
+fn garbled_in(text: Str, paragraph: Span) -> List<Block> {
+  var found = List<Block>(), at = paragraph.start
+  while at < paragraph.end {
+    if garbled_at(text, at) is some(block) { found.push(block) }
+    at += markup.size_of(text.bytes[at..paragraph.end]) else 1
   }
 
   found
@@ -200,8 +205,9 @@ pub fn read(text: Str) -> List<Block> {
 
     if found is not some(:code) and (is_heading(row) or is_rule(row)) { blocks.push(:new_section) }
     if found is some(block) { blocks.push(block) }
-    if found is none | some(:paragraph(_)) {
-      blocks.extend(garbled_samples(text, page[at..at + size]))
+    if found is some(:paragraph(span)) { blocks.extend(garbled_in(text, span)) }
+    if found is none and garbled_at(text, row.content_span().start) is some(block) {
+      blocks.push(block)
     }
 
     at += size
