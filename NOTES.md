@@ -9,6 +9,19 @@
   `<!-- check line -->` comment, since a later run couldn't otherwise tell that it's stale.
 - SPEC.md names no notation for highlights. One that can't be rewritten, such as Hugo's or Slidev's,
   holds its sample back when lines move, since refreshing would put it on the wrong code.
+- Should highlights that aren't on a block's opening line be followed? Today a `// [!code highlight]`
+  that's only in the page goes with the old code, and a `{: data-line="2"}` below the block stays as
+  it is. Neither is reported.
+- Should more ways of naming a line count? "L6", "line: 6", "line <b>6</b>" and "the sixth line"
+  aren't mentions, and Pandoc's `startFrom` isn't read, so those numbers can go stale unreported.
+- Should samples have a comment for MDX 2, which refuses `<!-- -->`? `{/* sample: ... */}` is
+  reported and not refreshed, and the flag is an HTML comment too.
+- May a region be in a page that the same run refreshes? Its samples get the text that was first
+  read, so they can need a second run, which only `--check` tells you. A sample of a region that it's
+  in grows on every run. The alternative is to refuse such regions.
+- Sources are read without knowing their language. So a line that looks like a marker is one, even
+  in a string of several lines, or as the CSS `#sample-end {`, and it's left out of the sample.
+  Should an unknown region's marker be reported?
 
 ## Rules that must always hold
 1. Every visible line of a sample equals its source line, apart from the indentation that they share.
@@ -17,14 +30,15 @@
 4. No highlight or mention is lost without my being told.
 5. A missing or ambiguous region leaves the old sample standing, with its highlights and mentions.
 6. The rest of my page never changes, and a page is never left half written.
-7. A second run changes nothing.
+7. A second run changes nothing, unless the first changed a source.
 
 ## Other rules
 ### Sources
 - A source file is UTF-8, and is below the root folder. Neither `..` nor a link leads out of that.
 - A marker's comment starts with any of `/ # - * ; % ! < ( {`, or is `@* *@` or `<?php /* */ ?>`. One
   that has a closer, such as `*/`, has to end its line with it. Spaces inside it are optional.
-- A marker in quotes on its own line is only code. So is a region's marker after a word of code.
+- A marker is only code if it's in quotes that open and close on its line. So is a region's marker
+  after a word of code.
 - A sample stands if a line of its region looks like a marker but isn't one, as with
   `/* sample-show */ run()`, `run()  // sample-hide`, `# SAMPLE-HIDE` or a `sample-end` with no name.
 - A region's name is the word after its marker, so it can't have a space or a `#`.
@@ -59,7 +73,8 @@
 - A light edit keeps more than three quarters of the two lines' words, weighed by length. A number
   weighs as one letter. That has to hold without any comments at the lines' ends, too, and both
   lines have to start with the same signs.
-- A line isn't followed into or out of a comment or a string of several lines.
+- A line isn't followed into or out of a string of several lines in triple quotes, or a `/*` or
+  `<!--` comment that starts its line. Other kinds aren't noticed.
 - A line is only followed out of its block with a neighbor that came along, and not if that block
   has what may be an edit of it.
 - A line isn't followed away from its neighbors if a line between them looks like it, or sets or
