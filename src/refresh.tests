@@ -190,7 +190,8 @@ test "a flag still counts after its paragraph is wrapped" {
 }
 
 test "a flag isn't taken for the end of a tag" {
-  (flagged_page, _) = outcome(block("", "a|b") + "If a<b then line 2 runs.", "a")
+  (flagged_page, _) =
+    outcome(block("", "a|b") + each("If a<b then line 2 runs.", "<!--> line 2"), "a")
   expect outcome(flagged_page, "a").1.ends_with("an earlier run couldn't follow it")
 }
 
