@@ -61,7 +61,7 @@ pub fn size_of(text: [u8]) -> Size? {
   match text {
     ['\\', _, ..] => 2
     ['`', ..] => code_size(text)
-    ['<', '!', '-', '-', ..] => tag_size(text, 4, "-->")
+    ['<', '!', '-', '-', ..] => tag_size(text, 2, "-->")
     ['<', ..] => html_size(text)
     ['[', ..] => link_size(text)
     else => none

@@ -20,8 +20,9 @@ pub type Block =
 
 // The text inside the row's comment, if that's all it has.
 fn comment_in(row: Row) -> Str? {
-  (comment, rest) = (try row.content().strip_prefix("<!--")).cut_text("-->")
-  if (try rest).is_blank() { comment.trim() } else { none }
+  // The opener and the closer may share their dashes, as in <!-->.
+  (comment, rest) = row.content().cut_text("-->")
+  if (try rest).is_blank() { comment.strip_prefix("<!--")?.trim() } else { none }
 }
 
 fn target_in(row: Row) -> Str? { (try comment_in(row)).strip_prefix("sample:")?.trim() }
