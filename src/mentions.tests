@@ -31,6 +31,7 @@ test found_in {
   "lines 1 (a), 3 (b) and 5 (c)"                    => "1+3+5?"
   "Note that line 2 runs the line 3."               => "2 3"
   "this line 2 times, lines 3 at once"              => "2? 3?"
+  "line 1`, 2 + x`"                                 => "1"
   "change line 3 to 5"                              => "3-5?"
   "on lines 3-5, 2 files are opened"                => "3-5+2?"
   "lines 1 and 2 and 3 more"                        => "1+2+3?"
