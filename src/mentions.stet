@@ -31,9 +31,14 @@ const word_signs = ascii_set_where(byte => byte.is_letter() or byte.is_digit() o
 
 const list_signs = ascii_set("0123456789-, ")
 
-// Whether the backtick at `at` opens inline code that has only numbers, or follows a number.
+// Whether the backtick at `at` opens or closes inline code that has only numbers.
 fn is_around_numbers(text: [u8], at: Size) -> Bool {
-  (text.get(at - 1)?.is_digit() else false) or text.get(text.skip(at + 1, list_signs)) == '`'
+  if text.get(at - 1)?.is_digit() else false {
+    return text[..at].trim_end_chars(list_signs).ends_with("`")
+  }
+
+  end = text.skip(at + 1, list_signs)
+  end > at + 1 and text.skip(end, "`") == end + 1
 }
 
 // Skips spaces, the signs that style a number, and a line break with the margin after it.
@@ -209,7 +214,7 @@ fn mention_at(text: [u8], word: Span, is_plural: Bool) -> Mention? {
 
   // A flag has to come after any inline code that the numbers are in.
   if text[word.end..end].count(byte => byte == '`') % 2 == 1 {
-    end = markup.size_through(text, end, "`") else end
+    end = text.skip(text.skip(end, list_signs), "`")
   }
 
   Mention { span: Span { start: word.start, end }, items, is_doubtful }
