@@ -64,12 +64,10 @@ fn hint_for(page: Str, paragraph: Span, mention: Mention, leads_into_code: Bool)
     return hint
   }
 
-  preceding = plain_words(before.of(page))
-  sentence = preceding + following
-  if has_pair(sentence, names_code)
-      or has_pair(preceding, (word, name) => word == "in" and is_file_name(name)) {
-    return :elsewhere
-  }
+  var sentence = plain_words(before.of(page))
+  follows_file = has_pair(sentence, (word, name) => word == "in" and is_file_name(name))
+  sentence.append(following)
+  if follows_file or has_pair(sentence, names_code) { return :elsewhere }
 
   introduces_code =
     leads_into_code and after.end == paragraph.end and after.of(page).trim_end().ends_with(":")
