@@ -61,6 +61,22 @@ test "highlights in another notation leave the sample standing if their lines mo
   expect outcome(block(info, ""), "a|b") == (block(info, "a|b"), "")
 }
 
+test "a highlight that's only in the page's code leaves the sample standing" {
+  page = each(
+    block("js", "connect()|send() // [!code highlight]"),
+    block("js", "connect()|// highlight-next-line|send()"),
+    block(`{code-block} js`, ":emphasize-lines: 2||connect()|send()"),
+  )
+  expect outcome(page, "setup()|connect()|send()")
+    == (page, "1: a#b: not refreshed: its code has highlights that the source doesn't")
+}
+
+test "a highlight that's in the source's code too doesn't hold the sample back" {
+  code = "setup()|connect()|send(data) // [!code highlight]"
+  expect outcome(block("js", "connect()|send() // [!code highlight]"), code)
+    == (block("js", code), "")
+}
+
 test "any other number that may be a line's is reported if that line moves" {
   info = each(`js spot=2`, `js 2-3`, `js:2`, `js tabSize={2}`, `js file=a.js#L2`)
   expect outcome(block(info, "a|b"), "x|a|b")
