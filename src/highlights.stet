@@ -1,4 +1,5 @@
-// The highlighted lines that a code block's opening line lists, as {2,4-5} or hl_lines="2 4-5".
+// The highlighted lines that a code block's opening line lists, as {2,4-5} or hl_lines="2 4-5",
+// and those that its code marks by itself.
 import ./alignment { Alignment }
 import ./edits { Edit, Span }
 import ./options
@@ -171,4 +172,13 @@ pub fn Highlights.rewrite(self, positions: [Size]) -> Edit? {
     )
   if is_right { return none }
   Edit { span: @numbers, text: ranges.map(range => range.written()).join(@separator) }
+}
+
+const inline_signs: List<Text> = [
+  "[!code ", "highlight-next-line", "highlight-line", "highlight-start", ":emphasize-lines:",
+]
+
+// How many lines of the code have a highlight written in them.
+pub fn inline_count(code: [Text]) -> Int {
+  code.count(line => inline_signs.any(sign => line.contains(sign)))
 }

@@ -122,6 +122,13 @@ fn plan_sample(page: Str, sample: Sample, lookup: Lookup) -> Plan {
       }
   }
 
+  // Code is never replaced by code that has fewer highlights written in it.
+  claim if not result.edits.is_empty() {
+    sample.fence?.code() is some(old_code)
+      and lookup is :found(excerpt)
+      and highlights.inline_count(old_code) <= highlights.inline_count(excerpt.lines)
+  }
+
   if sample.is_garbled {
     return left_standing(sample, "write <!-- sample: FILE#REGION --> on a line of its own")
   }

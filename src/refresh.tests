@@ -77,6 +77,35 @@ test "a highlight that's in the source's code too doesn't hold the sample back" 
     == (block("js", code), "")
 }
 
+// Written out from the tools that read them, and not from the list that the code has.
+table CodeLine | text: Str                              | is_highlight: Bool {
+  plain        | "run()"                                | false
+  lookalike    | "highlight(line) // [code] [!note]"    | false
+  vitepress    | "run() // [!code highlight]"           | true
+  diff         | "run() # [!code ++]"                   | true
+  next_line    | "// highlight-next-line"               | true
+  same_line    | "run() /* highlight-line */"           | true
+  stretch      | "<!-- highlight-start -->"             | true
+  myst         | ":emphasize-lines: 2"                  | true
+  two_in_one   | "run() // [!code focus] [!code error]" | true
+}
+
+test "a sample stands just if it would be left with fewer highlights in its code" (
+  before: List<CodeLine>,
+  after: List<CodeLine>,
+) {
+  old_code = "old()|" + before.map(line => line.text).join("|")
+  new_code = "new()|" + after.map(line => line.text).join("|")
+  page = block("js", old_code)
+  expected = if before.count(line => line.is_highlight) > after.count(line => line.is_highlight) {
+    (page, "1: a#b: not refreshed: its code has highlights that the source doesn't")
+  } else {
+    (block("js", new_code), "")
+  }
+
+  expect outcome(page, new_code) == expected
+}
+
 test "any other number that may be a line's is reported if that line moves" {
   info = each(`js spot=2`, `js 2-3`, `js:2`, `js tabSize={2}`, `js file=a.js#L2`)
   expect outcome(block(info, "a|b"), "x|a|b")
