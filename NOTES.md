@@ -9,9 +9,10 @@
   `<!-- check line -->` comment, since a later run couldn't otherwise tell that it's stale.
 - SPEC.md names no notation for highlights. One that can't be rewritten, such as Hugo's or Slidev's,
   holds its sample back when lines move, since refreshing would put it on the wrong code.
-- Should highlights that aren't on a block's opening line be followed? Today a `// [!code highlight]`
-  that's only in the page goes with the old code, and a `{: data-line="2"}` below the block stays as
-  it is. Neither is reported.
+- Should highlights inside the code be compared line by line? They're only counted, as the ticket
+  asks. So if the page marks `send()` and the source marks `connect()`, the source's highlight
+  replaces the page's, and the run exits with 0. That looks just like moving it in the source.
+- Should a `{: data-line="2"}` below a block be followed? Today it stays as it is, unreported.
 - Should more ways of naming a line count? "L6", "line: 6", "line <b>6</b>" and "the sixth line"
   aren't mentions, and Pandoc's `startFrom` isn't read, so those numbers can go stale unreported.
 - Should samples have a comment for MDX 2, which refuses `<!-- -->`? `{/* sample: ... */}` is

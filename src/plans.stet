@@ -148,6 +148,10 @@ fn plan_sample(page: Str, sample: Sample, lookup: Lookup) -> Plan {
     return left_standing(sample, "a line of the region has a carriage return in it")
   }
 
+  if highlights.inline_count(old_code) > highlights.inline_count(excerpt.lines) {
+    return left_standing(sample, "its code has highlights that the source doesn't")
+  }
+
   lists = highlights.read(page, fence.info) catch e {
     return left_standing(sample, "can't read the highlighted lines `{e.numbers}`")
   }
