@@ -61,6 +61,25 @@ test "highlights in another notation leave the sample standing if their lines mo
   expect outcome(block(info, ""), "a|b") == (block(info, "a|b"), "")
 }
 
+test "a highlight below the block leaves the sample standing if its line moves" {
+  row = `{: data-line="2"}`
+  page = block("js", "connect()|send()") + row
+  expect outcome(page, "setup()|connect()|send()")
+    == (page, "1: a#b: not refreshed: can't read the highlighted lines `{row}`")
+  longer = "connect()|send()|close()"
+  expect outcome(page, longer) == (block("js", longer) + row, "")
+}
+
+test "any other row below the block doesn't hold the sample back" {
+  row = each(
+    `{: .wide tabindex="2"}`,
+    `See {: data-line="2"}`,
+    "\n\{: hl_lines=2}",
+    `- {: hl_lines=2}`,
+  )
+  expect outcome(block("js", "a|b") + row, "x|a|b") == (block("js", "x|a|b") + row, "")
+}
+
 test "a highlight that's only in the page's code leaves the sample standing" {
   page = each(
     block("js", "connect()|send() // [!code highlight]"),
