@@ -366,6 +366,45 @@ test "a page agrees with the story of its source" (stories: List<Story>, layout:
   expect refresh(refreshed.text, _ => :found(excerpt)).text == refreshed.text
 }
 
+table Attribute | before: Str     | after: Str {
+  quoted        | `data-line="`   | `"`
+  single_quoted | `data-line='`   | `'`
+  bare          | `data-line=`    | ""
+  list          | `data-line="9,` | `"`
+  range         | `data-line="`   | `-9"`
+  pygments      | `hl_lines="9 `  | `"`
+  hugo          | `hl_lines=[`    | `]`
+}
+
+type LineNumber = Int where 1 <= it <= 4
+
+test "a highlight below a block holds it back just as data-line on its opening line does" (
+  attribute: Attribute,
+  number: LineNumber,
+  are_kept: [Bool; 4],
+  layout: Layout,
+) {
+  lead = each(`{:`, `{: `, `{: .wide title="Step 1" `)
+  row = "{lead}{attribute.before}{number}{attribute.after}{each("", " #id ")}}"
+  old_code: List<Text> = ["a", "b", "c", "d"]
+  var new_code: List<Text> = each([], ["x"])
+  for at, line in old_code {
+    if are_kept[at] { new_code.push(line) }
+  }
+
+  new_code.push("end")
+  code = new_code.join("|")
+  page = model_page(layout, old_code, [], [row])
+  (_, problems_on_top) = outcome(block("js data-line=\"{number}\"", "a|b|c|d"), code)
+  if problems_on_top.is_empty() {
+    expect new_code[number - 1] == old_code[number - 1]
+    expect outcome(page, code) == (model_page(layout, new_code, [], [row]), "")
+  } else {
+    expect outcome(page, code)
+      == (page, "2: a#b: not refreshed: can't read the highlighted lines `{row}`")
+  }
+}
+
 // `opener` starts something that holds other blocks, and `margin` starts each of their lines.
 table Container | opener: Str     | margin: Str {
   bullet        | "- Step"        | "  "
