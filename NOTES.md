@@ -12,7 +12,6 @@
 - Should highlights inside the code be compared line by line? They're only counted, as the ticket
   asks. So if the page marks `send()` and the source marks `connect()`, the source's highlight
   replaces the page's, and the run exits with 0. That looks just like moving it in the source.
-- Should a `{: data-line="2"}` below a block be followed? Today it stays as it is, unreported.
 - Should more ways of naming a line count? "L6", "line: 6", "line <b>6</b>" and "the sixth line"
   aren't mentions, and Pandoc's `startFrom` isn't read, so those numbers can go stale unreported.
 - Should samples have a comment for MDX 2, which refuses `<!-- -->`? `{/* sample: ... */}` is
@@ -64,6 +63,8 @@
   moves or is lost. The sample then stands if the number is plainly a highlight, as in `{1|2}` or
   `hl_lines=[2]`. If it only may be, as in `spot=2`, the sample is refreshed and that run reports it.
   Numbers inside a name or a title, as in `step-2.js` and `"Step 2"`, don't count.
+- The numbers in a `{:` row with `data-line` or `hl_lines` are judged in the same way, and are never
+  rewritten. A row that's any further from the closing fence isn't noticed.
 - An empty block's highlights and mentions are left for the code that fills it.
 - A report's line numbers are those of the page as it is after the run.
 - A page's report is printed before the page is saved. So it's printed even if the save then fails,

@@ -1,5 +1,5 @@
-// The options on a code block's opening line that have numbers, apart from the lists of highlights
-// that can be read (highlights.stet).
+// The options that have numbers, on a code block's opening line or in the row below the block,
+// apart from the lists of highlights that can be read (highlights.stet).
 import ./edits { Span }
 
 const first_line_options: List<Text> = [
@@ -44,6 +44,7 @@ pub fn is_measure(name: Str) -> Bool {
 pub data Stray {
   number: Int,
   is_highlight: Bool,  // it plainly is one, as in {1|2} or hl_lines=[2], and not tabs=2
+  row: Span,           // the options that it's among
 }
 
 const digits = ascii_set("0123456789")
@@ -60,7 +61,8 @@ fn is_in_title(lead: Str) -> Bool {
 }
 
 // Returns none for a number that's plainly not a line's.
-fn stray_at(info: Str, start: Size, end: Size) -> Stray? {
+fn stray_at(page: Str, row: Span, start: Size, end: Size) -> Stray? {
+  info = row.of(page)
   number = try info[start..end].parse_digits(10)
   word = info[info[..start].trim_end_chars(word_signs).size..info.bytes.skip(end, word_signs)]
   is_in_name = word.bytes.any(byte => byte.is_letter() and byte != 'L')
@@ -70,11 +72,15 @@ fn stray_at(info: Str, start: Size, end: Size) -> Stray? {
   name = name_before(lead.trim_end_chars(ascii_set("\{[("))) else ""
   if not name.is_empty() {
     is_about_lines = highlight_words.any(part => name.lower_ascii().contains(part))
-    return Stray { number, is_highlight: is_about_lines and not is_measure(name) }
+    return Stray { number, is_highlight: is_about_lines and not is_measure(name), row }
   }
 
   is_listed = lead.bytes.last() is some('{' | '[' | '|' | ':')
-  if is_listed or not is_in_title(lead) { Stray { number, is_highlight: is_listed } } else { none }
+  if is_listed or not is_in_title(lead) {
+    Stray { number, is_highlight: is_listed, row }
+  } else {
+    none
+  }
 }
 
 // The numbers in the page's span `info` that aren't in any of the `known` spans.
@@ -84,7 +90,10 @@ pub fn strays(page: Str, info: Span, known: [Span]) -> List<Stray> {
   while at < text.size {
     end = text.bytes.skip(at, digits)
     is_known = known.any(span => span.start <= info.start + at < span.end)
-    if end > at and not is_known and stray_at(text, at, end) is some(stray) { found.push(stray) }
+    if end > at and not is_known and stray_at(page, info, at, end) is some(stray) {
+      found.push(stray)
+    }
+
     at = end + 1
   }
 

@@ -10,6 +10,7 @@ pub data Sample {
   target: Text,
   fence: Fence?,             // none if something else follows the comment
   is_garbled: Bool = false,  // the comment only looks like a sample's, so it has no fence
+  attributes: Span? = none,  // the row below the block, if it's one such as {: data-line="2"}
 }
 
 pub type Block =
@@ -82,13 +83,26 @@ fn is_filler(row: Row) -> Bool {
   row.is_blank() or (comment_in(row) is not none and target_in(row) is none)
 }
 
+// Kramdown gives a block the attributes in the row below it. Only highlights matter here.
+fn attributes_in(row: Row) -> Span? {
+  text = row.content()
+  has_highlights = text.contains("data-line") or text.contains("hl_lines")
+  if text.starts_with(`{:`) and has_highlights and not row.starts_item() {
+    row.content_span()
+  } else {
+    none
+  }
+}
+
 // Reads the sample that the first row names, and says how many rows it takes.
 fn read_sample(page: [Row], target: Str) -> (Sample, Size) {
   at = page[0].start
   fence_row = 1 + run_size(page[1..], is_filler)
   if page.get(fence_row) is some(row) and fences.opening_bar(row) is some(bar) {
     fence = fences.read(page[fence_row..], bar)
-    return (Sample { at, target, fence }, fence_row + fence.row_count())
+    size = fence_row + fence.row_count()
+    attributes = if page.get(size) is some(below) { attributes_in(below) } else { none }
+    return (Sample { at, target, fence, attributes }, size)
   }
 
   (Sample { at, target, fence: none }, 1)

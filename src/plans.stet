@@ -168,15 +168,16 @@ fn plan_sample(page: Str, sample: Sample, lookup: Lookup) -> Plan {
   if old_code.all(line => line.is_blank()) { return plan }
 
   pairs = align.align(old_code, excerpt.lines)
-  info = fence.info.of(page).trim()
-  strays = options.strays(page, fence.info, lists.map(list => list.numbers))
-    .filter(stray => pairs.disturbs(stray.number))
-  if strays.any(stray => stray.is_highlight) {
-    return left_standing(sample, "can't read the highlighted lines `{info}`")
+  var strays = options.strays(page, fence.info, lists.map(list => list.numbers))
+  if sample.attributes is some(row) { strays.append(options.strays(page, row, [])) }
+  strays.retain(stray => pairs.disturbs(stray.number))
+  if strays.first_where(stray => stray.is_highlight) is some(stray) {
+    return left_standing(sample, "can't read the highlighted lines `{stray.row.of(page).trim()}`")
   }
 
-  if not strays.is_empty() {
-    message = "lines have moved, so check that no number in `{info}` is a line's"
+  if strays.first() is some(stray) {
+    message =
+      "lines have moved, so check that no number in `{stray.row.of(page).trim()}` is a line's"
     plan.notes.push(Note { at: sample.at, message })
   }
 
@@ -189,7 +190,7 @@ fn plan_sample(page: Str, sample: Sample, lookup: Lookup) -> Plan {
     plan.move_highlights(list, pairs)
   }
 
-  plan.numbering = Numbering { pairs, first_line: options.first_line_in(info) }
+  plan.numbering = Numbering { pairs, first_line: options.first_line_in(fence.info.of(page)) }
   plan
 }
 
