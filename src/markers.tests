@@ -21,6 +21,12 @@ test role_of {
   `"// sample-begin setup",`      => :code
   `{ "sample-hide": true }`       => :code
   ".sample-hide \{"               => :code
+  "REM sample-begin a"            => :code
+  "REM use sample-hide here"      => :code
+  "dnl sample-hide-all"           => :code
+  "cat sample-hide.txt"           => :code
+  `echo "sample-hide"`            => :code
+  `print("a sample-hide b")`      => :code
 }
 
 test "a line that looks like a marker and isn't one is garbled" {
@@ -39,6 +45,10 @@ test "a line that looks like a marker and isn't one is garbled" {
     "--[[sample-hide]]",
     "' sample-hide",
     "<?php // sample-hide ?>",
+    "REM sample-hide",
+    "@rem sample-show",
+    "  dnl\tsample-hide the key",
+    "REM SAMPLE-HIDE: the key",
   )
   expect role_of(line) == :garbled
 }
