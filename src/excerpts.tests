@@ -133,3 +133,29 @@ test "code that's marked as hidden is never shown, whatever comes before the mar
   region = "{code}{hide.around("sample-hide")}|secret|{code}{show.around("sample-show")}"
   expect not (excerpt_of(region) catch regions.Problem(_) { "" }).contains("secret")
 }
+
+table WordPart | text: Str {
+  batch        | "REM"
+  m4           | "dnl"
+  fortran      | "C"
+  j            | "NB."
+  apl          | "⍝"
+  digit        | "9"
+  at           | "@"
+  dollar       | "$"
+  dash         | "-"
+  apostrophe   | "'"
+}
+
+test "code that's marked as hidden is never shown, whatever word starts the markers' comments" (
+  first: WordPart,
+  rest: List<WordPart>,
+  indent: Gap,
+  gap: Gap,
+) {
+  word = first.text + rest.map(part => part.text).join("")
+  lead = "{indent.text}{word}{each(" ", "\t")}{gap.text}"
+  label = each("", " ", " the key", ": the key")
+  region = "a|{lead}sample-hide{label}|secret|{lead}sample-show{label}|b"
+  expect not (excerpt_of(region) catch regions.Problem(_) { "" }).contains("secret")
+}
