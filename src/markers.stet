@@ -69,13 +69,21 @@ fn is_in_string(lead: Str, rest: Str) -> Bool {
 
 const signs_and_spaces = ascii_set_where(byte => comment_signs.has(byte) or byte is ' ' | '\t')
 
+// Whether what's between these is a line's second word, as after REM, and isn't part of a name.
+fn is_second_word(lead: Str, rest: Str) -> Bool {
+  lead.words().count() == 1
+    and lead.trim_end() != lead
+    and (rest.trim_start_chars(ascii_set(".,:;")).get(0) else ' ').is_space()
+}
+
 // Whether a comment further along the line starts with this word.
 fn has_comment_on(line: Str, word: Str) -> Bool {
   line.bytes.lower_ascii().find_all_bytes(word).any(at => {
     (lead, rest) = (line[..at], line[at + word.size..])
     signs = lead[lead.trim_end_chars(signs_and_spaces).size..]
     is_in_name = signs is "-" | "/" or not rest.bytes.span(word_signs).all(byte => byte == '-')
-    not signs.is_blank() and not is_in_name and not is_in_string(lead, rest)
+    starts_comment = (not signs.is_blank() and not is_in_name) or is_second_word(lead, rest)
+    starts_comment and not is_in_string(lead, rest)
   })
 }
 
