@@ -14,6 +14,10 @@ test excerpt_of {
   "# sample-begin inner"                            => ""
 }
 
+test "code that looks like a marker of no region isn't dropped" {
+  expect excerpt_of("#sample-end \{|  color: red;|}") fails regions.Problem.garbled
+}
+
 test "a hidden stretch becomes one ellipsis, in its marker's comment" {
   expect excerpt_of("  f(|    /* sample-hide */|    x|    /* sample-show */|  )")
     == "f(|  /* ... */|)"
