@@ -73,6 +73,19 @@ pub fn extract(source: [Line], region: Text) -> Excerpt {
       and every line in source[bounds.begin + 1..bounds.end] { line.role is not :garbled }
   }
 
+  // A line is only left out as a region's marker if the file has that region's other marker.
+  claim if succeeds {
+    bounds = regions.find(source, region)
+    every line in source[bounds.begin + 1..bounds.end] {
+      (if line.role is :begin(name) {
+        any other in source { other.role == :end(name) }
+      })
+        and if line.role is :end(name) {
+          any other in source { other.role == :begin(name) }
+        }
+    }
+  }
+
   bounds = regions.find(source, region)
   lines = regions.unhidden(source[bounds.begin + 1..bounds.end])
   indent = shared_indent(lines)

@@ -29,6 +29,31 @@ test "hidden lines and markers don't hold the indentation back" {
   expect excerpt_of("\t# sample-hide|\ta|\t# sample-show") == "# ..."
 }
 
+type Name = a | b | c
+
+data Marker { is_begin: Bool, name: Name }
+
+fn written(list: [Marker]) -> Text {
+  list
+    .map(marker => "# sample-{if marker.is_begin { "begin" } else { "end" }} {marker.name}\n")
+    .join("")
+}
+
+test "regions may nest and overlap, so long as each marker has its opposite" (
+  above: List<Marker>,
+  inside: List<Marker>,
+  below: List<Marker>,
+) {
+  text =
+    "{written(above)}# sample-begin r\nrun()\n{written(inside)}# sample-end r\n{written(below)}"
+  in_file = above + inside + below
+  if inside.all(marker => in_file.has(Marker { ..marker, is_begin: not marker.is_begin })) {
+    expect extract(markers.read_lines(text), "r").lines == ["run()"]
+  } else {
+    expect extract(markers.read_lines(text), "r") fails regions.Problem.garbled
+  }
+}
+
 type Small = Int where 0 <= it <= 5
 
 test "all of the shared indentation is removed" (first: Small, rest: List<Small>) {
