@@ -19,9 +19,9 @@
 - May a region be in a page that the same run refreshes? Its samples get the text that was first
   read, so they can need a second run, which only `--check` tells you. A sample of a region that it's
   in grows on every run. The alternative is to refuse such regions.
-- Sources are read without knowing their language. So a line that looks like a marker is one, even
-  in a string of several lines, or as the CSS `#sample-end {`, and it's left out of the sample.
-  Should an unknown region's marker be reported?
+- Sources are read without knowing their language. So a CSS file with both `#sample-begin {` and
+  `#sample-end {` has a region named `{`, and those lines are left out of a sample, unreported.
+  Should a region's name need a letter or a digit?
 
 ## Rules that must always hold
 1. Every visible line of a sample equals its source line, apart from the indentation that they share.

@@ -87,7 +87,9 @@ pub fn extract(source: [Line], region: Text) -> Excerpt {
   }
 
   bounds = regions.find(source, region)
-  lines = regions.unhidden(source[bounds.begin + 1..bounds.end])
+  inside = source[bounds.begin + 1..bounds.end]
+  if regions.has_lone_marker(source, inside) { fail regions.Problem.garbled }
+  lines = regions.unhidden(inside)
   indent = shared_indent(lines)
   Excerpt { indent, lines: lines.map(line => dedent(line, indent)) }
 }

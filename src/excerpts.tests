@@ -11,11 +11,12 @@ test excerpt_of {
   "\ta|    b"                                       => "\ta|    b"
   "    a  ||  |      |    é"                        => "a  |||  |é"
   "  a|# sample-begin inner|  b|# sample-end inner" => "a|b"
-  "# sample-begin inner"                            => ""
+  "# sample-begin inner|# sample-end inner"         => ""
 }
 
 test "code that looks like a marker of no region isn't dropped" {
   expect excerpt_of("#sample-end \{|  color: red;|}") fails regions.Problem.garbled
+  expect excerpt_of("# sample-begin inner") fails regions.Problem.garbled
 }
 
 test "a hidden stretch becomes one ellipsis, in its marker's comment" {
@@ -132,6 +133,7 @@ test "markers work however they're spelled" (begin: Spelling, steps: List<Step>,
 
   for _ in 0..depth { source.push(end.around("sample-show")) }
   source.push(end.around("sample-end nav-bar"))
+  source.push(end.around("sample-end nav"))
   text = source.map(line => "  {line}\n").join("")
   expect extract(markers.read_lines(text), "nav-bar").lines == expected
 }

@@ -1,5 +1,5 @@
 // Finds a named region of a source file, and picks the lines of it that a sample shows.
-import ./markers { Line }
+import ./markers { Line, Role }
 
 pub table Problem | message: Str {
   missing         | "no such region"
@@ -40,6 +40,35 @@ pub fn find(lines: [Line], name: Text) -> Bounds {
   end = lines.find_where(line => line.role == :end(name)) else fail Problem.unpaired
   if end <= begin { fail Problem.unpaired }
   Bounds { begin, end }
+}
+
+fn opposite(role: Role) -> Role? {
+  match role {
+    :begin(name) => :end(name)
+    :end(name) => :begin(name)
+    else => none
+  }
+}
+
+// Whether a begin or end marker in the region has no opposite in its file. It may then be code that
+// only looks like a marker, as the CSS `#sample-end {` does.
+pub fn has_lone_marker(source: [Line], region: [Line]) -> Bool {
+  claim result == any line in region {
+    opposite(line.role) is some(role) and every other in source { other.role != role }
+  }
+
+  if region.all(line => opposite(line.role) is none) { return false }
+  var in_file = Set<Role>()
+  for at, line in source {
+    invariant every role: Role {
+      in_file.has(role)
+        == (role is :begin(_) | :end(_) and any seen in source[..at] { seen.role == role })
+    }
+
+    if line.role is :begin(_) | :end(_) { in_file.add(line.role) }
+  }
+
+  region.any(line => opposite(line.role) is some(role) and not in_file.has(role))
 }
 
 // How many hidden stretches are open after these lines.
