@@ -154,6 +154,46 @@ test "a folder stands for the Markdown pages below it" with scenarios {
   })
 }
 
+fn region(text: Str) -> Text { "<!-- sample-begin q -->\n{text}\n<!-- sample-end q -->\n" }
+
+const source_is_page = "not refreshed: the source is a page that this run refreshes"
+
+test "a sample of a region that it's in stands" with scenarios {
+  (option, name) = (each("", "--check "), each("a.md", "./a.md"))
+  with_tool(() => {
+    page = region("Hello\n\n" + sample("a.md#q", ""))
+    write_file("a.md", page)
+    expect run_command("{option}{name}")
+      == CommandResult { exit_code: 1, stdout: "{name}:4: a.md#q: {source_is_page}\n" }
+    expect read_file("a.md") == page
+  })
+}
+
+test "a sample of another page's sample stands, unless that page is outside the run"
+    with scenarios {
+  with_tool(() => {
+    write_file("a.md", region(stale_page()))
+    write_file("b.md", sample("a.md#q", "stale\n"))
+    stdout = "b.md:1: a.md#q: {source_is_page}\na.md:3: app.py#greet: the source has changed\n"
+    expect run_command("b.md a.md") == CommandResult { exit_code: 1, stdout }
+    expect read_file("a.md") == region(fresh_page())
+    expect read_file("b.md") == sample("a.md#q", "stale\n")
+
+    expect run_command("b.md")
+      == CommandResult { stdout: "b.md:1: a.md#q: the source has changed\n" }
+    expect read_file("b.md") == "<!-- sample: a.md#q -->\n````py\n{fresh_page()}\n````\n"
+  })
+}
+
+test "a page that only quotes a sample is a source like any other" with scenarios {
+  with_tool(() => {
+    write_file("a.md", region("~~~\n{stale_page()}\n~~~"))
+    write_file("b.md", sample("a.md#q", ""))
+    expect run_command(".")
+      == CommandResult { stdout: "./b.md:1: a.md#q: the source has changed\n" }
+  })
+}
+
 test "two runs at once act as if one ran after the other" with scenarios {
   second = each("a.md", "--check a.md", ".")
   with_tool(() => check_concurrent("a.md", second))
