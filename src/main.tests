@@ -194,6 +194,58 @@ test "a page that only quotes a sample is a source like any other" with scenario
   })
 }
 
+type PageNumber = Int where 0 <= it < 3
+
+type Source = no_sample | program | page(PageNumber)
+
+table Spelling | before: Str {
+  plain        | "docs/"
+  dotted       | "./docs/./"
+  roundabout   | "docs/../docs//"
+  absolute     | "/here/docs/"
+  other_case   | "DOCS/"
+}
+
+data Operand { page: PageNumber, spelling: Spelling }
+
+test "whichever pages are each other's sources, a second run changes nothing" (
+  sources: [Source; 3],
+  first: Operand,
+  rest: List<Operand>,
+  is_check: Bool,
+) with scenarios {
+  operands = [first][..] + rest.first_items(3)
+  names = operands.map(operand => "{operand.spelling.before}{operand.page}.md").join(" ")
+  texts = sources.map(source => region(match source {
+    :no_sample => "Text"
+    :program => sample("app.py#greet", "stale\n")
+    :page(number) => sample("./docs/{number}.md#q", "stale\n")
+  }))
+
+  is_in_run = [0, 1, 2].map(number => operands.any(operand => operand.page == number))
+  with_tool(() => {
+    scenarios.main_host().edit_disk(disk => { disk.ignores_case = true })
+    for at, text in texts { write_file("docs/{at}.md", text) }
+    first_run = run_command(if is_check { "--check {names}" } else { names })
+    once = [0, 1, 2].map(at => read_file("docs/{at}.md"))
+    for at, source in sources {
+      stands = source is :page(number) and is_in_run[number] and sources[number] is not :no_sample
+      is_refreshed = is_in_run[at] and source is not :no_sample and not stands and not is_check
+      expect (once[at] != texts[at]) == is_refreshed
+      expect first_run.stdout.lines()
+          .any(line => line.contains("{at}.md:") and line.ends_with(source_is_page))
+        == (is_in_run[at] and stands)
+    }
+
+    if is_check { return }
+    second_run = run_command(names)
+    expect [0, 1, 2].map(at => read_file("docs/{at}.md")) == once
+    expect second_run.stdout.lines()
+      == first_run.stdout.lines().filter(line => line.ends_with(source_is_page))
+    expect second_run.exit_code == first_run.exit_code
+  })
+}
+
 test "two runs at once act as if one ran after the other" with scenarios {
   second = each("a.md", "--check a.md", ".")
   with_tool(() => check_concurrent("a.md", second))

@@ -19,6 +19,26 @@ code=0
 test "$code" = 1
 if grep -q run page.md; then exit 1; fi
 
+# A symbolic link to a page is that page, whether it's named as the page or as the source.
+printf '<!-- sample-begin a -->\n<!-- sample: %s#a -->\n```\n```\n<!-- sample-end a -->\n' link.md > own.md
+ln -s own.md link.md
+ln -s . here
+cp own.md expected.md
+for name in own.md link.md here/own.md; do
+  code=0
+  "$PROGRAM" --root here "$name" > report || code=$?
+  test "$code" = 1
+  grep -q 'the source is a page that this run refreshes' report
+  diff expected.md own.md
+done
+
+# A hard link isn't, since it keeps the old text when the page is saved.
+rm link.md
+ln own.md link.md
+"$PROGRAM" own.md
+diff expected.md link.md
+"$PROGRAM" --check own.md
+
 # A lost highlight is reported before it's dropped, so nothing is saved if nobody is reading.
 printf '<!-- sample: app.js#a -->\n```js {1}\ngone()\n```\n' > page.md
 cp page.md expected.md
