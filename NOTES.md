@@ -16,9 +16,6 @@
   aren't mentions, and Pandoc's `startFrom` isn't read, so those numbers can go stale unreported.
 - Should samples have a comment for MDX 2, which refuses `<!-- -->`? `{/* sample: ... */}` is
   reported and not refreshed, and the flag is an HTML comment too.
-- May a region be in a page that the same run refreshes? Its samples get the text that was first
-  read, so they can need a second run, which only `--check` tells you. A sample of a region that it's
-  in grows on every run. The alternative is to refuse such regions.
 - Sources are read without knowing their language. So a CSS file with both `#sample-begin {` and
   `#sample-end {` has a region named `{`, and those lines are left out of a sample, unreported.
   Should a region's name need a letter or a digit?
@@ -30,11 +27,13 @@
 4. No highlight or mention is lost without my being told.
 5. A missing or ambiguous region leaves the old sample standing, with its highlights and mentions.
 6. The rest of my page never changes, and a page is never left half written.
-7. A second run changes nothing, unless the first changed a source.
+7. A second run changes nothing.
 
 ## Other rules
 ### Sources
 - A source file is UTF-8, and is below the root folder. Neither `..` nor a link leads out of that.
+- A symbolic link to a page of the run is that page. A hard link isn't, since a save leaves it as it
+  was. A page has a sample of its own even if that stands, but not if it's only quoted in code.
 - A marker's comment starts with any of `/ # - * ; % ! < ( {`, or is `@* *@` or `<?php /* */ ?>`. One
   that has a closer, such as `*/`, has to end its line with it. Spaces inside it are optional.
 - A marker is only code if it's in quotes that open and close on its line. So is a region's marker

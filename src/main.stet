@@ -105,17 +105,20 @@ fn run(options: Options) -> u8 {
   claim if options.check { io.update never called }
   claim never uses files except [files.read, io.update]
 
-  var sources = Sources.new(options.root?.path() else "."), exit_code = fine
+  var run_pages = List<Path>(), exit_code = fine
   for operand in options.pages {
     found = pages_at(operand.path()) catch e {
       exit_code = report_failure(e)
       continue
     }
 
-    for page in found {
-      page_code = refresh_page(page, edit sources, options.check) catch e { report_failure(e) }
-      exit_code = max(exit_code, page_code)
-    }
+    run_pages.append(found)
+  }
+
+  var sources = Sources.new(options.root?.path() else ".", run_pages)
+  for page in run_pages {
+    page_code = refresh_page(page, edit sources, options.check) catch e { report_failure(e) }
+    exit_code = max(exit_code, page_code)
   }
 
   exit_code

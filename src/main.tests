@@ -251,6 +251,14 @@ test "two runs at once act as if one ran after the other" with scenarios {
   with_tool(() => check_concurrent("a.md", second))
 }
 
+test "a page is still known as a source while another run saves it" with scenarios {
+  with_tool(() => {
+    write_file("a.md", region(stale_page()))
+    write_file("b.md", sample("a.md#q", "stale\n"))
+    check_concurrent("--check b.md a.md", "a.md")
+  })
+}
+
 test "what an editor saves while the report is printed isn't overwritten"
     with Fs, Disk, FileInfo, FileControl = FakeDisk.new() {
   io.save("a.md", "edited")

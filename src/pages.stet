@@ -238,3 +238,10 @@ pub fn may_have_samples(page: [u8]) -> Bool {
       opener => page.find_all_bytes(opener).any(at => intended_target(page[at..]) is not none)
     )
 }
+
+// A comment that's only quoted in code isn't a sample. In a page that can't be read, it may be.
+pub fn has_samples(text: Str) -> Bool {
+  if not may_have_samples(text) { return false }
+  blocks = read(text) catch fences.Unclosed(_) { return true }
+  blocks.any(block => block is :sample(_))
+}
