@@ -283,6 +283,19 @@ test "mentions count from the number that the first line is given" {
     == block(info.replace("2", "3"), "x|a|b") + "Line 12, not line 2."
 }
 
+test "mentions count from Pandoc's startFrom" {
+  info = `{.js .numberLines startFrom="10"}`
+  (page, problems) = outcome(
+    block(info, "connect()|send()") + "\nIt connects on line 10, and sends on line 11.",
+    "setup()|connect()",
+  )
+  expect page
+    == block(info, "setup()|connect()")
+      + "\nIt connects on line 11, and sends on line 11<!-- check line -->."
+  expect problems
+    == `7: check "line 11", and then remove its <!-- check line -->: its code is gone or has changed`
+}
+
 test "a sample that stands keeps its highlights and mentions" {
   page = block(`js {2}`, "a|b") + "See line 2."
   expect refresh(page, _ => :unavailable("no such region")).text == page
