@@ -296,6 +296,24 @@ test "mentions count from Pandoc's startFrom" {
     == `7: check "line 11", and then remove its <!-- check line -->: its code is gone or has changed`
 }
 
+// Written out from the tools that read them, and not from the list that the code has.
+table Numbered | before: Str                     | after: Str {
+  mkdocs       | `py linenums="`                 | `"`
+  hugo         | `go {linenos=true,linenostart=` | `}`
+  vitepress    | "ts:line-numbers="              | ""
+  rehype       | `js showLineNumbers{`           | `}`
+  docusaurus   | "js showLineNumbers="           | ""
+  expressive   | "js startLineNumber="           | ""
+  pandoc       | `{.js .numberLines startFrom="` | `"}`
+  bare_pandoc  | `{.js startFrom=`               | ` .numberLines}`
+}
+
+test "a mention follows its code, whichever tool numbers the block" (tool: Numbered, first: u16) {
+  info = "{tool.before}{first}{tool.after}"
+  expect outcome(block(info, "a|b") + "See line {first}.", "x|a|b")
+    == (block(info, "x|a|b") + "See line {Int(first) + 1}.", "")
+}
+
 test "a sample that stands keeps its highlights and mentions" {
   page = block(`js {2}`, "a|b") + "See line 2."
   expect refresh(page, _ => :unavailable("no such region")).text == page
