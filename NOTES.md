@@ -13,7 +13,7 @@
   asks. So if the page marks `send()` and the source marks `connect()`, the source's highlight
   replaces the page's, and the run exits with 0. That looks just like moving it in the source.
 - Should more ways of naming a line count? "L6", "line: 6", "line <b>6</b>" and "the sixth line"
-  aren't mentions, and Pandoc's `startFrom` isn't read, so those numbers can go stale unreported.
+  aren't mentions, so those numbers can go stale unreported.
 - Should samples have a comment for MDX 2, which refuses `<!-- -->`? `{/* sample: ... */}` is
   reported and not refreshed, and the flag is an HTML comment too.
 - Sources are read without knowing their language. So a CSS file with both `#sample-begin {` and
@@ -90,8 +90,8 @@
   and so is one whose lines the old sample didn't have.
 - Code includes `<code>`, `<pre>`, `<script>` and the like, and text that's indented four columns
   more than the block above. Components, notes, definitions and footnotes may indent their prose.
-- Mentions count from a block's `linenums`, `linenostart`, `line-numbers`, `showLineNumbers` or
-  `startLineNumber`, if it sets one. Highlights always count from 1.
+- Mentions count from a block's `linenums`, `linenostart`, `line-numbers`, `showLineNumbers`,
+  `startLineNumber` or `startFrom`, if it sets one. Highlights always count from 1.
 - A section with no code is about the block just before its heading.
 - It's unclear what a mention is about:
   - between two blocks, if its sentence leads into the second with a colon, or has "below",

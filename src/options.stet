@@ -4,6 +4,7 @@ import ./edits { Span }
 
 const first_line_options: List<Text> = [
   "linenums=", "linenostart=", "line-numbers=", "showLineNumbers", "startLineNumber=",
+  "startFrom=",
 ]
 
 const value_openers = ascii_set(`="'{`)
