@@ -202,6 +202,30 @@ test "a line's number in code isn't a mention" {
   expect prose_after(code, "a|b", "x|a|b") == code
 }
 
+test "a line's number in a link's definition or title isn't a mention" {
+  link = each(
+    `[x]: guide.html "See line 2"`,
+    "See [line 2].\n\n[line 2]: guide.html",
+    `[x](wiki/A_(b) "See line 2")`,
+    `[![x](x.png)](guide.html "See line 2")`,
+  )
+  code = each("x|a|b", "a")
+  expect outcome(block("", "a|b") + link, code) == (block("", code) + link, "")
+}
+
+test "a footnote is prose, and so is text that only starts like a link's definition" {
+  prose = each(
+    `[^1]: See "line 2"`,
+    "[^line]: Line\u{a0}2",
+    "[Note]: see line 2",
+    `[Note]: see "line 2" here`,
+    `See [x]: guide.html "line 2"`,
+    "[x]: guide.html\n(Line 2) is new.",
+    "See [line 2].",
+  )
+  expect prose_after(prose, "a|b", "x|a|b") == prose.replace("2", "3")
+}
+
 test "a mention beside an indented sample isn't code" {
   page = "<Tab>\n\n    " + (block("", "a|b") + "See line 2.").replace("\n", "\n    ")
   expect outcome(page, "x|a|b").0.ends_with("See line 3.")
