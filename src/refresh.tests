@@ -502,6 +502,49 @@ test "prose is followed and code is let be, at any depth" (
   expect refreshed.count("line 4") == page.count("line 2")
 }
 
+table Destination | text: Str {
+  file            | "guide.html"
+  bracketed       | "<a guide.html>"
+  parenthesized   | "wiki/A_(b)#c"
+  escaped         | "a\\).html"
+}
+
+table Title | text: Str {
+  untitled  | ""
+  double    | ` "See (it) on line 1"`
+  single    | ` 'See "line 1"'  `
+  round     | "\t(See line 1)"
+  escaped   | ` "A \" on line 1"`
+  below     | "\n    \"See line 1\""
+  wrapped   | " \"See\nline 1\""
+}
+
+// Each line 2 in these is a mention, and no line 1 is. TARGET is a destination and its title.
+table Linked | text: Str {
+  definition | "[x]: TARGET"
+  tight      | "[Line 1]:TARGET"
+  wrapped    | "[x]:\n  TARGET"
+  in_item    | "- [x]: TARGET"
+  shortcut   | "See [line 1] on line 2.\n\n[LINE  1]: TARGET"
+  plain      | "See [line 1](TARGET) on line 2."
+  image      | "See [![line 1](TARGET)]( TARGET ) on line 2."
+  footnote   | "[^1]: See \"line 2\""
+  prose      | "See line 2."
+}
+
+test "no link is changed, and the prose around it is still followed" (
+  links: List<(Linked, Destination, Title)>,
+  containers: List<Container>,
+) {
+  rows = links.map(((link, to, title)) => link.text.replace("TARGET", "{to.text}{title.text}"))
+  var page = block("", "a|b") + rows.join("\n")
+  for container in containers.first_items(2) { page = container.around(page) }
+  page = page.replace("\n", each("\n", "\r\n"))
+  (refreshed, problems) = outcome(page, "x|y|a|b")
+  expect problems == ""
+  expect refreshed.cut_last_text("```").1 == page.replace("line 2", "line 4").cut_last_text("```").1
+}
+
 table Space | text: Str {
   nothing   | ""
   space     | " "
