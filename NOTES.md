@@ -88,6 +88,8 @@
 ### Mentions
 - Mentions are in English and in digits. Those in code, HTML tags, comments and links are ignored,
   and so is one whose lines the old sample didn't have.
+- Links include their titles, their definitions on any row, and a bare `[label]` that the page
+  defines. Footnotes are prose, and so is a row such as `[Note]: see line 2`, which defines nothing.
 - Code includes `<code>`, `<pre>`, `<script>` and the like, and text that's indented four columns
   more than the block above. Components, notes, definitions and footnotes may indent their prose.
 - Mentions count from a block's `linenums`, `linenostart`, `line-numbers`, `showLineNumbers`,

@@ -1,4 +1,5 @@
 // The parts of a paragraph that aren't prose: escapes, inline code, HTML and links.
+import ./links
 
 const name_signs = ascii_set_where(byte => byte.is_letter() or byte.is_digit() or byte is '-' | '.')
 
@@ -49,7 +50,7 @@ fn link_size(text: [u8]) -> Size? {
   label = try size_through(text, 1, "]")
   if text[1..label].has('[') { return none }
   match text[label..] {
-    ['(', ..] => size_through(text, label, ")")
+    ['(', ..] => links.target_end(text, label) else size_through(text, label, ")")
     ['[', ..] => size_through(text, label, "]")
     else => none
   }
@@ -64,6 +65,7 @@ pub fn size_of(text: [u8]) -> Size? {
     ['<', '!', '-', '-', ..] => tag_size(text, 2, "-->")
     ['<', ..] => html_size(text)
     ['[', ..] => link_size(text)
+    [']', '(', ..] => links.target_end(text, 1)  // after words that have brackets of their own
     else => none
   }
 }

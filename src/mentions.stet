@@ -1,5 +1,6 @@
 // Finds phrases such as "line 6" and "lines 2-4 and 7" in a paragraph.
 import ./edits { Span }
+import ./links
 import ./markup
 import ./rows
 
@@ -220,7 +221,8 @@ fn mention_at(text: [u8], word: Span, is_plural: Bool) -> Mention? {
   Mention { span: Span { start: word.start, end }, items, is_doubtful }
 }
 
-pub fn find(page: Str, paragraph: Span) -> List<Mention> {
+// `labels` are those of the links that the page defines.
+pub fn find(page: Str, paragraph: Span, labels: Set<Text>) -> List<Mention> {
   claim every mention in result {
     paragraph.holds(mention.span) and mention.has_its_digits(page.bytes)
   }
@@ -230,7 +232,7 @@ pub fn find(page: Str, paragraph: Span) -> List<Mention> {
   while at < text.size {
     end = text.skip(at, word_signs)
     if end == at {
-      at += markup.size_of(text[at..]) else 1
+      at += markup.size_of(text[at..]) else links.size_at(page, paragraph, at, labels) else 1
       continue
     }
 

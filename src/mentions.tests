@@ -4,7 +4,7 @@ fn Item.written(self) -> Text {
 
 // Each mention's lines, with a question mark if it's doubtful.
 fn found_in(text: Str) -> Text {
-  mentions = find(text, Span { start: 0, end: text.size }).map(mention => {
+  mentions = find(text, Span { start: 0, end: text.size }, Set()).map(mention => {
     mention.items.map(item => item.written()).join("+") + if mention.is_doubtful { "?" } else { "" }
   })
 

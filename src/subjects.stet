@@ -1,5 +1,6 @@
 // Decides which code block a mention of lines is about. Blocks are named by their positions.
 import ./edits { Span }
+import ./links
 import ./mentions { Mention, ends_sentence }
 import ./pages { Block }
 
@@ -147,6 +148,15 @@ fn sample_before(blocks: [Block], at: Size) -> Size? {
   if blocks[found] is :sample(_) { found } else { none }
 }
 
+fn link_labels(page: Str, blocks: [Block]) -> Set<Text> {
+  var labels = Set<Text>()
+  for block in blocks {
+    if block is :paragraph(paragraph) { labels.extend(links.labels_in(page, paragraph)) }
+  }
+
+  labels
+}
+
 // Every mention in the page, in order, with what it's about.
 pub fn find(page: Str, blocks: [Block]) -> List<(Mention, Subject)> {
   // Mentions are only found in prose.
@@ -156,11 +166,12 @@ pub fn find(page: Str, blocks: [Block]) -> List<(Mention, Subject)> {
     }
   }
 
+  labels = link_labels(page, blocks)
   var found = List<(Mention, Subject)>()
   for at, block in blocks {
     :paragraph(paragraph) = block else continue
     leads_into_code = blocks.get(at + 1) is some(next) and is_code(next)
-    for mention in mentions.find(page, paragraph) {
+    for mention in mentions.find(page, paragraph, labels) {
       hint = hint_for(page, paragraph, mention, leads_into_code)
       found.push((mention, subject_at(blocks, at, hint)))
     }
