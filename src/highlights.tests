@@ -43,6 +43,12 @@ test "a list with no lines left is removed" {
 
 test "the language isn't joined to what followed a removed list" {
   expect rewritten(`js {1}title="a"`, []) == `js title="a"`
+  expect rewritten(each(`js{1}title=a`, `js{1}{2}title=a`, `js {1}{2}title=a`), []) == "js title=a"
+}
+
+test "a removed list leaves no space where a sign parts its neighbors" {
+  rest = each("", `{lines:true}`, ":line-numbers", ",ignore")
+  expect rewritten("js{each(`{1}`, `{1}{2}`)}{rest}", []) == "js{rest}"
 }
 
 test "removing a list leaves the other words of its line as they were" {
