@@ -58,6 +58,24 @@ test "removing a list leaves the other words of its line as they were" {
   expect rewritten("{lead} {list}{rest}", []).words().list() == "{lead} {rest}".words().list()
 }
 
+table Piece | text: Str  | is_list: Bool {
+  space     | " "        | false
+  list      | `{1}`      | true
+  named     | ` ins={1}` | true
+  word      | "wrap"     | false
+  option    | "title=a"  | false
+  id        | "#id"      | false
+  file      | "[a.js]"   | false
+}
+
+test "however tightly it's written, a removed list still parts the words around it" (
+  pieces: List<Piece>,
+) {
+  info = "js" + pieces.map(piece => piece.text).join("")
+  parted = "js" + pieces.map(piece => if piece.is_list { " " } else { piece.text }).join("")
+  expect rewritten(info, []).words().list() == parted.words().list()
+}
+
 type Position = Int where 0 <= it < 8
 
 test "a rewritten list has exactly its lines" (drawn: List<Position>) {
