@@ -66,6 +66,8 @@
   Numbers inside a name or a title, as in `step-2.js` and `"Step 2"`, don't count.
 - The numbers in a `{:` row with `data-line` or `hl_lines` are judged in the same way, and are never
   rewritten. A row that's any further from the closing fence isn't noticed.
+- A list that loses all of its lines is removed. It leaves a space if it was all that parted two
+  words, so `js{1}title=a` becomes `js title=a`, but `js{1}:line-numbers` becomes `js:line-numbers`.
 - An empty block's highlights and mentions are left for the code that fills it.
 - A report's line numbers are those of the page as it is after the run.
 - A page's report is printed before the page is saved. So it's printed even if the save then fails,

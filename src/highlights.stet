@@ -12,6 +12,7 @@ pub data Highlights {
   numbers: Span,
   attribute: Span,  // all that has to go if no line is left
   separator: Text,
+  parts_words: Bool,  // a space has to take its place if it goes, as in js{1}title=a
 }
 
 pub data Unreadable { numbers: Text }
@@ -57,6 +58,11 @@ fn attribute_start(lead: Str, rest: Str) -> Size {
   if rest.get(0) is none | some(' ' | '\t' | '}') { kept.trim_end().size } else { kept.size }
 }
 
+// Whether the text would run into a word before it. A brace, a colon or a comma parts itself.
+fn joins_word(rest: Str) -> Bool {
+  rest.get(0) is not none | some(' ' | '\t' | '{' | '}' | ':' | ',')
+}
+
 // The list is on the opening line, has only numbers in it, and ends with its brace or quote.
 pub spec fn Highlights.lies_in(self, page: Str, info: Span) -> Bool {
   info.holds(@attribute)
@@ -72,7 +78,7 @@ pub fn read(page: Str, info: Span) -> List<Highlights> {
   }
 
   text = info.of(page)
-  var lists = List<Highlights>(), next = 0, free = 0
+  var lists = List<Highlights>(), next = 0, free = 0, follows_word = false
   for at, opener in text.bytes {
     if at < next or opener is not '{' | '"' | '\'' { continue }
     size = text.bytes[at + 1..].find(if opener == '{' { '}' } else { opener }) else continue
@@ -83,14 +89,16 @@ pub fn read(page: Str, info: Span) -> List<Highlights> {
     if is_list or opener != '{' { next = at + size + 2 }
     lead = text[free..at]
     if is_list and separator_after(lead, opener) is some(separator) {
+      start = free + attribute_start(lead, text[next..])
+
+      // Lists that touch may all go, so it's what comes before the first of them that counts.
+      if start > free { follows_word = not text[start - 1].is_space() }
       lists.push(Highlights {
         ranges: read_ranges(numbers, separator),
         numbers: Span { start: info.start + at + 1, end: info.start + next - 1 },
-        attribute: Span {
-          start: info.start + free + attribute_start(lead, text[next..]),
-          end: info.start + next,
-        },
+        attribute: Span { start: info.start + start, end: info.start + next },
         separator,
+        parts_words: follows_word and joins_word(text[next..]),
       })
 
       free = next
@@ -150,9 +158,9 @@ fn Range.written(self) -> Text {
   if @first == @last { "{@first}" } else { "{@first}-{@last}" }
 }
 
-// The edit replaces the list's numbers, or removes the list.
+// The edit replaces the list's numbers, or removes the list and leaves at most a space.
 pub spec fn Highlights.allows(self, change: Edit) -> Bool {
-  change.span == @numbers or (change.span == @attribute and change.text.is_empty())
+  change.span == @numbers or (change.span == @attribute and change.text is "" | " ")
 }
 
 // The edit that lists just these positions. A list that's right already keeps its spelling.
@@ -164,7 +172,10 @@ pub fn Highlights.rewrite(self, positions: [Size]) -> Edit? {
     every at: Size { covers(@ranges, at + 1) == positions.has(at) }
   }
 
-  if positions.is_empty() { return Edit { span: @attribute, text: "" } }
+  if positions.is_empty() {
+    return Edit { span: @attribute, text: if @parts_words { " " } else { "" } }
+  }
+
   ranges = ranges_of(positions)
   is_right = positions.all(at => covers(@ranges, at + 1))
     and @ranges.all(
