@@ -1,21 +1,12 @@
 # Notes
 
 ## Open questions
-- SPEC.md names no page format and no markers. Pages are Markdown, a sample is a fenced code block
-  under a `<!-- sample: FILE#REGION -->` comment, and regions are marked by comments in the source.
-- SPEC.md doesn't say when a line "clearly corresponds". When in doubt, the highlight is reported
-  as lost and not guessed.
-- SPEC.md doesn't say what becomes of a mention whose line is lost. It keeps its number and gets a
-  `<!-- check line -->` comment, since a later run couldn't otherwise tell that it's stale.
-- SPEC.md names no notation for highlights. One that can't be rewritten, such as Hugo's or Slidev's,
-  holds its sample back when lines move, since refreshing would put it on the wrong code.
-- Should highlights inside the code be compared line by line? They're only counted, as the ticket
-  asks. So if the page marks `send()` and the source marks `connect()`, the source's highlight
-  replaces the page's, and the run exits with 0. That looks just like moving it in the source.
-- Should more ways of naming a line count? "L6", "line: 6", "line <b>6</b>" and "the sixth line"
-  aren't mentions, so those numbers can go stale unreported.
-- Should samples have a comment for MDX 2, which refuses `<!-- -->`? `{/* sample: ... */}` is
-  reported and not refreshed, and the flag is an HTML comment too.
+- Should highlights inside the code be compared line by line? You asked for them to be counted. So
+  if the page marks `send()` and the source marks `connect()`, the source's highlight replaces the
+  page's, and the run exits with 0. That's a gap in rule 4, but the tool can't tell it from your
+  moving the highlight in the source.
+- Should a mention that may be about a sample that stands be left without a flag? If it may also be
+  about one whose lines move, it's flagged, since it could otherwise go stale unreported.
 - Sources are read without knowing their language. So a CSS file with both `#sample-begin {` and
   `#sample-end {` has a region named `{`, and those lines are left out of a sample, unreported.
   Should a region's name need a letter or a digit?
@@ -24,9 +15,12 @@
 1. Every visible line of a sample equals its source line, apart from the indentation that they share.
 2. A sample shows all of its region, in order, except for the markers and what I've hidden.
 3. A highlight or a mention only moves to a line that clearly corresponds to its old one.
-4. No highlight or mention is lost without my being told.
-5. A missing or ambiguous region leaves the old sample standing, with its highlights and mentions.
-6. The rest of my page never changes, and a page is never left half written.
+4. No mention, and no highlight in a notation that README.md names, is lost or left on other code
+   without my being told.
+5. A missing or ambiguous region leaves the old sample standing, with its highlights and mentions. Any
+   sample that stands keeps those byte for byte, and is reported on every run.
+6. Apart from my samples, their highlights and their mentions, my page never changes. A page is never
+   left half written.
 7. A second run changes nothing.
 
 ## Other rules
@@ -47,10 +41,13 @@
 - Blank lines and markers don't count toward the shared indentation. A tab never equals spaces.
 
 ### Pages
+- Pages are Markdown, a sample is a fenced code block under a `<!-- sample: FILE#REGION -->` comment,
+  and regions are marked by comments in the source.
 - A folder's pages are its .md, .markdown and .mdx files, apart from links, and those in hidden
   folders or node_modules.
 - A comment that starts with the word "sample" and a `FILE#REGION` is reported if it shares its line,
   or isn't spelled `<!-- sample: FILE#REGION -->`. Its code block stands.
+  That goes for MDX's `{/* sample: FILE#REGION */}` too.
 - Blank lines and one-line comments may come between a sample's comment and its code block.
 - A sample may be in a list or a quote. It takes the page's line endings, and its fence grows if the
   code has a run of backticks or tildes that's as long.
@@ -60,6 +57,8 @@
 - A sample stands if a line of it is outside its fence's margin, or its highlights can't be read.
 - Numbers in braces are highlights, unless they set the first line's number or a size, as in
   `showLineNumbers={5}`, `height={300}` and `maxLines={9}`.
+- A highlight that can't be rewritten, such as Hugo's or Slidev's, holds its sample back when lines
+  move, since refreshing would put it on the wrong code.
 - Any other number on a block's opening line matters if the line with that number, or one below it,
   moves or is lost. The sample then stands if the number is plainly a highlight, as in `{1|2}` or
   `hl_lines=[2]`. If it only may be, as in `spot=2`, the sample is refreshed and that run reports it.
@@ -75,6 +74,8 @@
   be printed, the page isn't saved.
 
 ### Lines
+- When it's in doubt whether a line clearly corresponds, its highlight is reported as lost and not
+  guessed.
 - A light edit keeps more than three quarters of the two lines' words, weighed by length. A number
   weighs as one letter. That has to hold without any comments at the lines' ends, too, and both
   lines have to start with the same signs.
@@ -88,6 +89,8 @@
 - A line that's added among highlighted lines isn't highlighted, but does join a mentioned range.
 
 ### Mentions
+- A mention whose line is lost keeps its number and gets a `<!-- check line -->` comment, since a
+  later run couldn't otherwise tell that it's stale.
 - Mentions are in English and in digits. Those in code, HTML tags, comments and links are ignored,
   and so is one whose lines the old sample didn't have.
 - Links include their titles, their definitions on any row, and a bare `[label]` that the page
