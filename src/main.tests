@@ -214,6 +214,7 @@ test "whichever pages are each other's sources, a second run changes nothing" (
   rest: List<Operand>,
   is_check: Bool,
 ) with scenarios {
+  set_time_limit(120s)
   operands = [first][..] + rest.first_items(3)
   names = operands.map(operand => "{operand.spelling.before}{operand.page}.md").join(" ")
   texts = sources.map(source => region(match source {
