@@ -5,6 +5,8 @@
   if the page marks `send()` and the source marks `connect()`, the source's highlight replaces the
   page's, and the run exits with 0. That's a gap in rule 4, but the tool can't tell it from your
   moving the highlight in the source.
+- Should Prism's `data-start` and `data-line-offset` be read? Highlights count from 1, so with those a
+  `data-line` that's past the sample's length doesn't hold it back, on the opening line or below.
 - Should a mention that may be about a sample that stands be left without a flag? If it may also be
   about one whose lines move, it's flagged, since it could otherwise go stale unreported.
 - Sources are read without knowing their language. So a CSS file with both `#sample-begin {` and
@@ -15,10 +17,10 @@
 1. Every visible line of a sample equals its source line, apart from the indentation that they share.
 2. A sample shows all of its region, in order, except for the markers and what I've hidden.
 3. A highlight or a mention only moves to a line that clearly corresponds to its old one.
-4. No mention, and no highlight in a notation that README.md names, is lost or left on other code
-   without my being told.
-5. A missing or ambiguous region leaves the old sample standing, with its highlights and mentions. Any
-   sample that stands keeps those byte for byte, and is reported on every run.
+4. No highlight in a notation that README.md names is lost, or left on other code, without my being
+   told. Nor is a mention lost without that.
+5. A missing or ambiguous region leaves the old sample standing. A sample that stands keeps its code,
+   highlights and mentions byte for byte, and is reported on every run.
 6. Apart from my samples, their highlights and their mentions, my page never changes. A page is never
    left half written.
 7. A second run changes nothing.
