@@ -1,24 +1,20 @@
 # Notes
 
 ## Open questions
-- Should highlights inside the code be compared line by line? You asked for them to be counted. So
-  if the page marks `send()` and the source marks `connect()`, the source's highlight replaces the
-  page's, and the run exits with 0. That's a gap in rule 4, but the tool can't tell it from your
-  moving the highlight in the source.
-- Should Prism's `data-start` and `data-line-offset` be read? Highlights count from 1, so with those a
-  `data-line` that's past the sample's length doesn't hold it back, on the opening line or below.
-- Should a mention that may be about a sample that stands be left without a flag? If it may also be
-  about one whose lines move, it's flagged, since it could otherwise go stale unreported.
-- Sources are read without knowing their language. So a CSS file with both `#sample-begin {` and
-  `#sample-end {` has a region named `{`, and those lines are left out of a sample, unreported.
-  Should a region's name need a letter or a digit?
+- Should `without` be able to fold a line that has a highlight inside its code, such as
+  `// [!code highlight]`? The sample would have fewer of those, so it stands and is reported, as it
+  does when such a line is hidden. Until you empty its block, it keeps the code that you've folded.
 
 ## Rules that must always hold
-1. Every visible line of a sample equals its source line, apart from the indentation that they share.
-2. A sample shows all of its region, in order, except for the markers and what I've hidden.
+1. Every visible line of a sample equals its source line, apart from the indentation that they share,
+   and comes once, in the file's order.
+2. A sample shows all the code of its regions, except for what I've hidden or folded. Code that's hidden
+   inside a region shown, or folded by `without`, never reaches that sample. No code between its first
+   and last lines is left out without an ellipsis in its place.
 3. A highlight or a mention only moves to a line that clearly corresponds to its old one.
 4. No highlight in a notation that README.md names is lost, or left on other code, without my being
-   told. Nor is a mention lost without that.
+   told. Nor is a mention lost without that. But the source decides which lines have highlights inside
+   the code.
 5. A missing or ambiguous region leaves the old sample standing. A sample that stands keeps its code,
    highlights and mentions byte for byte, and is reported on every run.
 6. Apart from my samples, their highlights and their mentions, my page never changes. A page is never
@@ -40,16 +36,40 @@
   `REM sample-hide: the key`. `cat sample-hide.txt` and `echo "sample-hide"` are code.
 - A region's name is the word after its marker, so it can't have a space or a `#`.
 - Hidden stretches may nest. Only those marked inside a region count, and they have to pair up there.
-- Blank lines and markers don't count toward the shared indentation. A tab never equals spaces.
+- Blank lines and markers don't count toward the shared indentation. A tab never equals spaces. If no
+  code is visible, the first ellipsis sets the indentation.
+- Sources are read without knowing their language, and a name needs no letter or digit. So a CSS file
+  with both `#sample-begin {` and `#sample-end {` has a region named `{`, and those lines are left out.
+
+### Targets
+- A target is `FILE` or `FILE#REGION…`, and then perhaps `without REGION…`. The file's name ends at the
+  last `#`, or else at the first ` without `. Spaces separate the names.
+- `without` is a region's name if it comes first after `#`, ends the target, or follows the `without`
+  that starts the folds. An empty target is refused.
+- A whole file counts as one region. Its byte order mark isn't shown.
+- Several regions are shown in the file's order, and may nest, overlap or be listed twice.
+- If there's code between two regions, one ellipsis replaces everything between. If there are only blank
+  lines and markers, the blank lines are kept. A garbled or lone marker there counts as code, and
+  doesn't hold the sample back. Nothing is added before the first region or after the last.
+- Each region after `without` is folded into an ellipsis, even if it's empty. Nested or overlapping ones
+  share one, and one that's already hidden adds none. Both of its markers have to be inside one and
+  the same region shown, or else the sample stands.
+- A new ellipsis is the marker at which the omission starts, with its word and name replaced by `...`.
+  If only blank lines, or none, come between two new ones, the second goes, and so do those lines.
+  An ellipsis of `sample-hide` is never merged with another.
+- Every name has to be a sound region, after `without` too, or else the whole sample stands. Except in
+  a plain `FILE#REGION`, the reason starts with the first bad name. A whole file is judged before the
+  names that follow it. Reports quote the target as it's written.
 
 ### Pages
-- Pages are Markdown, a sample is a fenced code block under a `<!-- sample: FILE#REGION -->` comment,
+- Pages are Markdown, a sample is a fenced code block under a `<!-- sample: TARGET -->` comment,
   and regions are marked by comments in the source.
 - A folder's pages are its .md, .markdown and .mdx files, apart from links, and those in hidden
   folders or node_modules.
-- A comment that starts with the word "sample" and a `FILE#REGION` is reported if it shares its line,
-  or isn't spelled `<!-- sample: FILE#REGION -->`. Its code block stands.
-  That goes for MDX's `{/* sample: FILE#REGION */}` too.
+- A comment that starts with the word "sample", and then a word with a `#` or a dot inside it, is
+  reported if it shares its line, or isn't spelled `<!-- sample: TARGET -->`. The report quotes that
+  word, and the code block stands. That goes for MDX's `{/* sample: TARGET */}` too. Dots at a word's
+  ends, as in `.env` and `output...`, aren't inside it.
 - Blank lines and one-line comments may come between a sample's comment and its code block.
 - A sample may be in a list or a quote. It takes the page's line endings, and its fence grows if the
   code has a run of backticks or tildes that's as long.
@@ -67,6 +87,10 @@
   Numbers inside a name or a title, as in `step-2.js` and `"Step 2"`, don't count.
 - The numbers in a `{:` row with `data-line` or `hl_lines` are judged in the same way, and are never
   rewritten. A row that's any further from the closing fence isn't noticed.
+- Prism's `data-start` and `data-line-offset` aren't read. So a `data-line` that's past the sample's
+  length doesn't hold it back, on the opening line or below.
+- Highlights inside the code are counted, and not compared line by line. So if the page marks `send()`
+  and the source marks `connect()`, the source's highlight replaces the page's, and the run exits with 0.
 - A list that loses all of its lines is removed. It leaves a space if it was all that parted two
   words, so `js{1}title=a` becomes `js title=a`, but `js{1}:line-numbers` becomes `js:line-numbers`.
 - An empty block's highlights and mentions are left for the code that fills it.
@@ -87,6 +111,8 @@
   has what may be an edit of it.
 - A line isn't followed away from its neighbors if a line between them looks like it, or sets or
   calls the same name.
+- A line that `without` now folds is lost, even if a visible line looks like it. To tell, the old sample
+  is also aligned with what the new one would be if nothing were folded.
 - A line with no words, such as `}`, is only followed with its block or its surroundings.
 - A line that's added among highlighted lines isn't highlighted, but does join a mentioned range.
 
@@ -113,6 +139,8 @@
   - in "line 6 of your config" or "line 6 in `other.py`", though not "line 6 of the sample". So it is
     after "In `other.py`", and in a sentence with "first example" or "step 2", or one that points
     both ways. Such a mention is flagged if it would move in any sample of the page.
+- A mention that may be about either a sample that stands or one whose lines move is flagged, since it
+  could otherwise go stale unreported.
 - "Line 6 below the loop" and "line 6 above it" don't say which block they're about.
 - A mention's number may be emphasized, or be all that's in some backticks, or follow `#` or "number".
 - It's unclear which numbers are lines:
