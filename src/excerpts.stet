@@ -1,5 +1,6 @@
 // Turns a region of a source file into the lines of a sample.
 import ./markers { Line }
+import ./picks
 import ./regions
 
 pub data Excerpt {
@@ -68,28 +69,14 @@ pub spec fn is_copy_of(excerpt: Excerpt, lines: [Line]) -> Bool {
 
 pub fn extract(source: [Line], region: Text) -> Excerpt {
   claim if succeeds {
-    bounds = regions.find(source, region)
-    is_copy_of(result, regions.shown(source[bounds.begin + 1..bounds.end]))
-      and every line in source[bounds.begin + 1..bounds.end] { line.role is not :garbled }
+    inside = regions.find(source, region).inside()
+    regions.is_sound(source, inside)
+      and is_copy_of(result, picks.pick(source, inside).map(at => source[at]))
   }
 
-  // A line is only left out as a region's marker if the file has that region's other marker.
-  claim if succeeds {
-    bounds = regions.find(source, region)
-    every line in source[bounds.begin + 1..bounds.end] {
-      (if line.role is :begin(name) {
-        any other in source { other.role == :end(name) }
-      })
-        and if line.role is :end(name) {
-          any other in source { other.role == :begin(name) }
-        }
-    }
-  }
-
-  bounds = regions.find(source, region)
-  inside = source[bounds.begin + 1..bounds.end]
-  if regions.has_lone_marker(source, inside) { fail regions.Problem.garbled }
-  lines = regions.unhidden(inside)
+  inside = regions.find(source, region).inside()
+  regions.check(source, inside)
+  lines = picks.pick(source, inside).map(at => source[at])
   indent = shared_indent(lines)
   Excerpt { indent, lines: lines.map(line => dedent(line, indent)) }
 }

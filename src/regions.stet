@@ -1,4 +1,4 @@
-// Finds a named region of a source file, and picks the lines of it that a sample shows.
+// Finds a named region of a source file, and checks that the markers in it are sound.
 import ./markers { Line, Role }
 
 pub table Problem | message: Str {
@@ -14,6 +14,13 @@ spec fn ends(lines: [Line], name: Text) -> Int { lines.count(line => line.role =
 
 // The positions of a region's two markers.
 pub data Bounds { begin: Size, end: Size } where begin < end
+
+// The lines from `start` up to `end`, such as those inside a region.
+pub data Stretch { start: Size, end: Size } where start <= end
+
+pub fn Stretch.holds(self, at: Int) -> Bool { @start <= at < @end }
+
+pub fn Bounds.inside(self) -> Stretch { Stretch { start: @begin + 1, end: @end } }
 
 pub fn find(lines: [Line], name: Text) -> Bounds {
   // A region is found exactly when it's marked once, with its markers in order.
@@ -72,42 +79,49 @@ pub fn has_lone_marker(source: [Line], region: [Line]) -> Bool {
 }
 
 // How many hidden stretches are open after these lines.
-spec fn open_hides(lines: [Line]) -> Int {
+pub spec fn open_hides(lines: [Line]) -> Int {
   lines.count(line => line.role is :hide) - lines.count(line => line.role is :show)
 }
 
-// Outside every hidden stretch, a sample shows the code, and each hide marker as an ellipsis.
-pub spec fn shown(region: [Line]) -> [Line] {
-  last = region.last() else return []
-  before = region[..region.size - 1]
-  if open_hides(before) == 0 and last.role is :code | :hide {
-    shown(before) + [last]
-  } else {
-    shown(before)
+// No line is garbled, and a begin or end marker is only one if its file has the other.
+spec fn has_clear_markers(source: [Line], lines: [Line]) -> Bool {
+  every line in lines {
+    line.role is not :garbled
+      and (if line.role is :begin(name) {
+        any other in source { other.role == :end(name) }
+      })
+      and if line.role is :end(name) {
+        any other in source { other.role == :begin(name) }
+      }
   }
 }
 
-// Only the hide markers inside a region count, so one sample can show what another hides.
-pub fn unhidden(region: [Line]) -> List<Line> {
-  claim if succeeds { result == shown(region) }
-  claim succeeds
-    == (open_hides(region) == 0
-      and (every at in 0..=region.size { open_hides(region[..at]) >= 0 })
-      and every line in region { line.role is not :garbled })
+// The region's markers are clear, and its hide markers pair up inside it.
+pub spec fn is_sound(source: [Line], region: Stretch) -> Bool {
+  if region.end > source.size { return false }
+  lines = source[region.start..region.end]
+  has_clear_markers(source, lines)
+    and open_hides(lines) == 0
+    and every at in 0..=lines.size { open_hides(lines[..at]) >= 0 }
+}
+
+pub fn check(source: [Line], region: Stretch) {
+  require region.end <= source.size
+  claim succeeds == is_sound(source, region)
 
   // It may be meant to hide code, or to show it again, so there's no telling what to show.
-  if region.any(line => line.role is :garbled) { fail Problem.garbled }
+  lines = source[region.start..region.end]
+  if lines.any(line => line.role is :garbled) { fail Problem.garbled }
+  if has_lone_marker(source, lines) { fail Problem.garbled }
 
-  var kept = List<Line>(), depth = 0
-  for at, line in region {
-    invariant depth == open_hides(region[..at]) and kept == shown(region[..at])
+  var depth = 0
+  for at, line in lines {
+    invariant depth == open_hides(lines[..at])
 
-    if depth == 0 and line.role is :code | :hide { kept.push(line) }
     if line.role is :hide { depth += 1 }
     if line.role is :show { depth -= 1 }
     if depth < 0 { fail Problem.unpaired_hide }
   }
 
   if depth > 0 { fail Problem.unpaired_hide }
-  kept
 }

@@ -1,7 +1,14 @@
+import ./picks
+
 // Each part of `source` between bars is a line.
 fn lines_of(source: Str) -> List<Line> { markers.read_lines(source.replace("|", "\n")) }
 
-fn kept_of(source: Str) -> Text { unhidden(lines_of(source)).map(line => line.text).join("|") }
+fn kept_of(source: Str) -> Text {
+  lines = lines_of(source)
+  region = Stretch { start: 0, end: lines.size }
+  check(lines, region)
+  picks.pick(lines, region).map(at => lines[at].text).join("|")
+}
 
 test "a region is found by its whole name, and may overlap another" {
   lines = lines_of("# sample-begin ab|# sample-begin a|x|# sample-end ab|y|# sample-end a")
