@@ -1,7 +1,8 @@
-// Turns a region of a source file into the lines of a sample.
+// Turns the parts of a source file that a sample names into the lines of a sample.
 import ./markers { Line }
 import ./picks
-import ./regions
+import ./regions { Stretch }
+import ./targets { Target }
 
 pub data Excerpt {
   indent: Text,  // what the code shared, and has had removed
@@ -67,14 +68,20 @@ pub spec fn is_copy_of(excerpt: Excerpt, lines: [Line]) -> Bool {
     }
 }
 
-pub fn extract(source: [Line], region: Text) -> Excerpt {
+// A whole file counts as one region.
+fn region_of(source: [Line], target: Target) -> Stretch {
+  name = target.shown.first() else return Stretch { start: 0, end: source.size }
+  regions.find(source, name).inside()
+}
+
+pub fn extract(source: [Line], target: Target) -> Excerpt {
   claim if succeeds {
-    inside = regions.find(source, region).inside()
+    inside = region_of(source, target)
     regions.is_sound(source, inside)
       and is_copy_of(result, picks.pick(source, inside).map(at => source[at]))
   }
 
-  inside = regions.find(source, region).inside()
+  inside = region_of(source, target)
   regions.check(source, inside)
   lines = picks.pick(source, inside).map(at => source[at])
   indent = shared_indent(lines)

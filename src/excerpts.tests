@@ -1,7 +1,13 @@
+import ./targets
+
+fn lines_shown(source: Str, target: Str) -> List<Text> {
+  extract(markers.read_lines(source), targets.read(target)).lines
+}
+
 // Each part of `region` between bars is a line.
 fn excerpt_of(region: Str) -> Text {
   source = "before\n# sample-begin r\n{region.replace("|", "\n")}\n# sample-end r\nafter\n"
-  extract(markers.read_lines(source), "r").lines.join("|")
+  lines_shown(source, "a#r").join("|")
 }
 
 test excerpt_of {
@@ -30,6 +36,21 @@ test "hidden lines and markers don't hold the indentation back" {
   expect excerpt_of("\t# sample-hide|\ta|\t# sample-show") == "# ..."
 }
 
+test lines_shown {
+  "\u{feff}  a\r\n\r\n    b", "f"                         => ["a", "", "  b"]
+  "#!/bin/sh\n# sample-begin r\na\n# sample-end r\n", "f" => ["#!/bin/sh", "a"]
+  "# sample-hide\na\n# sample-show\nb\n", "f"             => ["# ...", "b"]
+  "\u{feff}", "f"                                         => []
+}
+
+test "a whole file has to be sound, as a region does" {
+  expect lines_shown("a\n# sample-hide\nkey", "f") fails regions.Problem.unpaired_hide
+  expect lines_shown(
+    each("key  # sample-hide", "#sample-end \{"),
+    "f",
+  ) fails regions.Problem.garbled
+}
+
 type Name = a | b | c
 
 data Marker { is_begin: Bool, name: Name }
@@ -49,9 +70,9 @@ test "regions may nest and overlap, so long as each marker has its opposite" (
     "{written(above)}# sample-begin r\nrun()\n{written(inside)}# sample-end r\n{written(below)}"
   in_file = above + inside + below
   if inside.all(marker => in_file.has(Marker { ..marker, is_begin: not marker.is_begin })) {
-    expect extract(markers.read_lines(text), "r").lines == ["run()"]
+    expect lines_shown(text, "a#r") == ["run()"]
   } else {
-    expect extract(markers.read_lines(text), "r") fails regions.Problem.garbled
+    expect lines_shown(text, "a#r") fails regions.Problem.garbled
   }
 }
 
@@ -135,7 +156,7 @@ test "markers work however they're spelled" (begin: Spelling, steps: List<Step>,
   source.push(end.around("sample-end nav-bar"))
   source.push(end.around("sample-end nav"))
   text = source.map(line => "  {line}\n").join("")
-  expect extract(markers.read_lines(text), "nav-bar").lines == expected
+  expect lines_shown(text, "a#nav-bar") == expected
 }
 
 test "every kind of comment can hide code, with or without spaces" {

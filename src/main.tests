@@ -50,7 +50,7 @@ test "a sample that can't be had stands, and the others are refreshed" with scen
     ("gone.py#greet", "./gone.py: no such file or folder"),
     ("../app.py#greet", "the file has to be below the root folder"),
     ("/etc/passwd#greet", "the file has to be below the root folder"),
-    ("app.py", "expected FILE#REGION"),
+    ("", "expected FILE#REGION"),
   )
   with_tool(() => {
     broken = "\n" + sample(target, "old\n")
@@ -244,6 +244,104 @@ test "whichever pages are each other's sources, a second run changes nothing" (
     expect second_run.stdout.lines()
       == first_run.stdout.lines().filter(line => line.ends_with(source_is_page))
     expect second_run.exit_code == first_run.exit_code
+  })
+}
+
+const server = """
+  #!/usr/bin/env node
+  // sample-begin imports
+  const express = require('express')
+  // sample-end imports
+  const log = require('./log')
+
+  // sample-begin app
+  function makeApp(db) \{
+    const app = express()
+
+    // sample-begin list
+    app.get('/users', listUsers(db))
+    // sample-end list
+
+    // sample-begin add
+    app.post('/users', addUser(db))
+    // sample-end add
+
+    // sample-hide
+    // sample-begin key
+    app.set('key', 'k-123')
+    // sample-end key
+    // sample-show
+    return app
+  }
+  // sample-end app
+  """
+
+const whole_app = """
+  function makeApp(db) \{
+    const app = express()
+
+    app.get('/users', listUsers(db))
+
+    app.post('/users', addUser(db))
+
+    // ...
+    return app
+  }
+
+  """
+
+const server_top = """
+  #!/usr/bin/env node
+  const express = require('express')
+  const log = require('./log')
+
+
+  """
+
+fn with_shop(scene: fn()) {
+  with_tool(() => {
+    write_file("server.js", server)
+    write_file("package.json", "\u{feff}\{\n  \"name\": \"shop\"\n}")
+    write_file("my app/empty.txt", "")
+    scene()
+  })
+}
+
+// A stale sample of the target gets this code, and then passes --check.
+fn expect_shown(target: Str, code: Str) {
+  with_shop(() => {
+    write_file("p.md", sample(target, "old()\n"))
+    stdout = "p.md:1: {target}: the source has changed\n"
+    expect run_command("--check p.md") == CommandResult { exit_code: 1, stdout }
+    expect run_command("p.md") == CommandResult { stdout }
+    expect read_file("p.md") == sample(target, code)
+    expect run_command("--check p.md") == CommandResult {}
+  })
+}
+
+test "a whole file is shown" with scenarios {
+  (target, code) = each(
+    ("package.json", "\{\n  \"name\": \"shop\"\n}\n"),
+    ("server.js", "{server_top}{whole_app}"),
+    ("my app/empty.txt", ""),
+  )
+  expect_shown(target, code)
+}
+
+test "a whole file has to be below the root, and can't be a page of the run" with scenarios {
+  with_tool(() => {
+    standing = sample("../secret.txt", "old()\n") + sample("p.md", "old()\n")
+    write_file("secret.txt", "k-123\n")
+    write_file("docs/package.json", "\{}\n")
+    write_file("docs/p.md", standing + sample("package.json", "old()\n"))
+    stdout = """
+      docs/p.md:1: ../secret.txt: not refreshed: the file has to be below the root folder
+      docs/p.md:5: p.md: {source_is_page}
+      docs/p.md:9: package.json: the source has changed
+
+      """
+    expect run_command("--root docs docs/p.md") == CommandResult { exit_code: 1, stdout }
+    expect read_file("docs/p.md") == standing + sample("package.json", "\{}\n")
   })
 }
 

@@ -1,5 +1,6 @@
 import ./excerpts { Excerpt }
 import ./markers
+import ./targets
 
 // Bars separate the lines of code.
 fn block(info: Str, code: Str) -> Text {
@@ -414,7 +415,7 @@ test "a page agrees with the story of its source" (stories: List<Story>, layout:
     }
   }
 
-  excerpt = excerpts.extract(markers.read_lines(source + "// sample-end b"), "b")
+  excerpt = excerpts.extract(markers.read_lines(source + "// sample-end b"), targets.read("a#b"))
   refreshed = refresh(model_page(layout, old_code, old_marks, old_prose), _ => :found(excerpt))
   expect spelled_out(refreshed.text) == model_page(layout, new_code, new_marks, new_prose)
   expect refreshed.notes.count(note => note.is_problem) == losses

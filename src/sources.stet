@@ -4,6 +4,7 @@ import io
 import ./excerpts { Excerpt }
 import ./markers { Line }
 import ./pages
+import ./targets
 
 // `unavailable` holds the reason, for the user.
 pub type Lookup = found(Excerpt) | unavailable(Text)
@@ -49,16 +50,17 @@ fn Sources.load(edit self, file: Str, path: Path) {
   }
 }
 
-// `target` is FILE#REGION.
-pub fn Sources.look_up(edit self, target: Str) -> Lookup {
-  // What's found is the named region of the named file, as it was read.
+// `written` is the target, as the sample's comment has it.
+pub fn Sources.look_up(edit self, written: Str) -> Lookup {
+  // What's found is the named parts of the named file, as it was read.
   claim if result is :found(excerpt) {
-    target.cut_last('#') is (file, some(region))
-      and @files.get(file) is some(lines)
-      and excerpt == excerpts.extract(lines, region)
+    named = targets.read(written)
+    @files.get(named.file) is some(lines) and excerpt == excerpts.extract(lines, named)
   }
 
-  (file, some(region)) = target.cut_last('#') else return :unavailable("expected FILE#REGION")
+  if written.is_empty() { return :unavailable("expected FILE#REGION") }
+  target = targets.read(written)
+  file = target.file
   if not @files.has(file) and not @changing.has(file) {
     path = @root.inside(file.trim_prefix("./"))
       else return :unavailable("the file has to be below the root folder")
@@ -70,5 +72,5 @@ pub fn Sources.look_up(edit self, target: Str) -> Lookup {
   }
 
   lines = @files.get(file) else panic("the file has been read")
-  :found(excerpts.extract(lines, region) catch problem { return :unavailable(problem.message) })
+  :found(excerpts.extract(lines, target) catch problem { return :unavailable(problem.message) })
 }
