@@ -1,7 +1,7 @@
 // Turns the parts of a source file that a sample names into the lines of a sample.
-import ./markers { Line }
+import ./markers { Line, is_blank, is_visible_code }
 import ./picks
-import ./regions { Stretch }
+import ./selections
 import ./targets { Target }
 
 pub data Excerpt {
@@ -15,11 +15,6 @@ pub fn indent_of(text: Str) -> Str {
   text[..text.bytes.find_where(byte => byte is not ' ' | '\t') else text.size]
 }
 
-// Other white space, such as a no-break space, is part of the code.
-fn is_blank(text: Str) -> Bool { text.bytes.all(byte => byte is ' ' | '\t') }
-
-fn is_visible_code(line: Line) -> Bool { line.role is :code and not is_blank(line.text) }
-
 // A tab is never taken to equal some number of spaces.
 fn shared_indent(lines: [Line]) -> Str {
   claim every byte in result.bytes { byte is ' ' | '\t' }
@@ -27,9 +22,9 @@ fn shared_indent(lines: [Line]) -> Str {
     if is_visible_code(line) { line.text.starts_with(result) }
   }
 
-  // If all of the code is hidden, the ellipsis sets the indentation.
+  // If all of the code is hidden, the first ellipsis sets the indentation.
   first = lines.first_where(is_visible_code)
-    else lines.first_where(line => line.role is :hide)
+    else lines.first_where(line => line.role is not :code)
     else return ""
   var shared = indent_of(first.text)
   for line in lines {
@@ -48,9 +43,7 @@ fn dedent(line: Line, indent: Str) -> Text {
   claim if line.role is :code and is_blank(line.text) { is_blank(result) }
 
   text = line.text.strip_prefix(indent) else line.text[line.text.common_prefix(indent).size..]
-
-  // The ellipsis keeps its marker's comment signs, so that it suits the language.
-  if line.role is :hide { text.replace_first(markers.hide_word, "...") } else { text }
+  if line.role is :code { text } else { markers.ellipsis(text, line.role) }
 }
 
 // The excerpt has a line for each of these. Where that's code, only the indentation is missing.
@@ -68,22 +61,12 @@ pub spec fn is_copy_of(excerpt: Excerpt, lines: [Line]) -> Bool {
     }
 }
 
-// A whole file counts as one region.
-fn region_of(source: [Line], target: Target) -> Stretch {
-  name = target.shown.first() else return Stretch { start: 0, end: source.size }
-  regions.find(source, name).inside()
-}
-
 pub fn extract(source: [Line], target: Target) -> Excerpt {
   claim if succeeds {
-    inside = region_of(source, target)
-    regions.is_sound(source, inside)
-      and is_copy_of(result, picks.pick(source, inside).map(at => source[at]))
+    is_copy_of(result, picks.pick(source, selections.select(source, target)).map(at => source[at]))
   }
 
-  inside = region_of(source, target)
-  regions.check(source, inside)
-  lines = picks.pick(source, inside).map(at => source[at])
+  lines = picks.pick(source, selections.select(source, target)).map(at => source[at])
   indent = shared_indent(lines)
   Excerpt { indent, lines: lines.map(line => dedent(line, indent)) }
 }

@@ -1,3 +1,4 @@
+import ./selections { Refusal }
 import ./targets
 
 fn lines_shown(source: Str, target: Str) -> List<Text> {
@@ -21,8 +22,12 @@ test excerpt_of {
 }
 
 test "code that looks like a marker of no region isn't dropped" {
-  expect excerpt_of("#sample-end \{|  color: red;|}") fails regions.Problem.garbled
-  expect excerpt_of("# sample-begin inner") fails regions.Problem.garbled
+  expect excerpt_of("#sample-end \{|  color: red;|}") fails Refusal {
+    name: none,
+    problem: :garbled,
+  }
+
+  expect excerpt_of("# sample-begin inner") fails Refusal { name: none, problem: :garbled }
 }
 
 test "a hidden stretch becomes one ellipsis, in its marker's comment" {
@@ -44,11 +49,15 @@ test lines_shown {
 }
 
 test "a whole file has to be sound, as a region does" {
-  expect lines_shown("a\n# sample-hide\nkey", "f") fails regions.Problem.unpaired_hide
-  expect lines_shown(
-    each("key  # sample-hide", "#sample-end \{"),
-    "f",
-  ) fails regions.Problem.garbled
+  expect lines_shown("a\n# sample-hide\nkey", "f") fails Refusal {
+    name: none,
+    problem: :unpaired_hide,
+  }
+
+  expect lines_shown(each("key  # sample-hide", "#sample-end \{"), "f") fails Refusal {
+    name: none,
+    problem: :garbled,
+  }
 }
 
 type Name = a | b | c
@@ -72,7 +81,7 @@ test "regions may nest and overlap, so long as each marker has its opposite" (
   if inside.all(marker => in_file.has(Marker { ..marker, is_begin: not marker.is_begin })) {
     expect lines_shown(text, "a#r") == ["run()"]
   } else {
-    expect lines_shown(text, "a#r") fails regions.Problem.garbled
+    expect lines_shown(text, "a#r") fails Refusal { name: none, problem: :garbled }
   }
 }
 
@@ -183,7 +192,7 @@ test "code that's marked as hidden is never shown, whatever comes before the mar
 ) {
   code = lead.map(piece => piece.text).join("")
   region = "{code}{hide.around("sample-hide")}|secret|{code}{show.around("sample-show")}"
-  expect not (excerpt_of(region) catch regions.Problem(_) { "" }).contains("secret")
+  expect not (excerpt_of(region) catch Refusal(_) { "" }).contains("secret")
 }
 
 table WordPart | text: Str {
@@ -209,5 +218,30 @@ test "code that's marked as hidden is never shown, whatever word starts the mark
   lead = "{indent.text}{word}{each(" ", "\t")}{gap.text}"
   label = each("", " ", " the key", ": the key")
   region = "a|{lead}sample-hide{label}|secret|{lead}sample-show{label}|b"
-  expect not (excerpt_of(region) catch regions.Problem(_) { "" }).contains("secret")
+  expect not (excerpt_of(region) catch Refusal(_) { "" }).contains("secret")
+}
+
+// What's shown of two regions with these lines between them.
+fn across_gap(gap: Str) -> Text {
+  source = "# sample-begin a|a|# sample-end a|{gap}|# sample-begin b|b|# sample-end b|after"
+  lines_shown(source.replace("|", "\n"), "f#b a").join("|")
+}
+
+test across_gap {
+  "|x|"                               => "a|# ...|b"
+  "|# sample-begin c||# sample-end c" => "a|||b"
+  "# sample-hide|"                    => "a||b"
+  "# sample-hide|x|# sample-show"     => "a|# ...|b"
+  "key = 1  # sample-hide"            => "a|# ...|b"
+  "#sample-end \{"                    => "a|# ...|b"
+}
+
+test "a new ellipsis keeps the rest of its marker, however that's spelled" (
+  spelling: Spelling,
+  gap: Gap,
+) {
+  (name, label) = (each("a", "end", "sample-end"), each("", " a sample-end a"))
+  end = spelling.around("sample-end {gap.text}{name}{label}")
+  source = "# sample-begin {name}\na\n{end}\nx\n# sample-begin b\nb\n# sample-end b"
+  expect lines_shown(source, "f#{name} b") == ["a", spelling.around("...{label}"), "b"]
 }

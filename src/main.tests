@@ -298,9 +298,41 @@ const server_top = """
 
   """
 
+const index_page = """
+  <body>
+    <!-- sample-begin top -->
+    <h1>Shop</h1>
+    <!-- sample-begin nav the menu -->
+    <a href="/">Home</a>
+    <!-- sample-begin rest -->
+    <a href="/cart">Cart</a>
+    <!-- sample-end nav -->
+    <hr>
+    <!-- sample-end top -->
+    <p>Welcome</p>
+    <!-- sample-end rest -->
+  </body>
+  """
+
+const bad_program = """
+  # sample-begin a
+  one()
+  # sample-begin b
+  two()
+  # sample-end b
+  # sample-begin b
+  three()
+  # sample-end b
+  # sample-end a
+  # sample-hide
+  secret()
+  """
+
 fn with_shop(scene: fn()) {
   with_tool(() => {
     write_file("server.js", server)
+    write_file("index.html", index_page)
+    write_file("bad.py", bad_program)
     write_file("package.json", "\u{feff}\{\n  \"name\": \"shop\"\n}")
     write_file("my app/empty.txt", "")
     scene()
@@ -326,6 +358,38 @@ test "a whole file is shown" with scenarios {
     ("my app/empty.txt", ""),
   )
   expect_shown(target, code)
+}
+
+test "several regions are shown in the file's order, and each line once" with scenarios {
+  (list, add) = ("app.get('/users', listUsers(db))\n", "app.post('/users', addUser(db))\n")
+  (target, code) = each(
+    ("server.js#add imports", "const express = require('express')\n// ...\n  {add}"),
+    ("server.js#list add list", "{list}\n{add}"),
+    ("server.js#key app", whole_app),
+    ("server.js#list key", "{list}// ...\napp.set('key', 'k-123')\n"),
+    (
+      "index.html#rest nav",
+      "<a href=\"/\">Home</a>\n<a href=\"/cart\">Cart</a>\n<hr>\n<p>Welcome</p>\n",
+    ),
+  )
+  expect_shown(target, code)
+}
+
+test "one bad name leaves the whole sample standing" with scenarios {
+  (target, reason) = each(
+    ("server.js#imports gone lost", "gone: no such region"),
+    ("bad.py#a b", "b: the region is marked more than once"),
+    ("bad.py", "the region's sample-hide and sample-show markers don't pair up"),
+    ("server.js#", "no such region"),
+  )
+  with_shop(() => {
+    page = sample(target, "old()\n")
+    write_file("p.md", page + sample("package.json", ""))
+    stdout =
+      "p.md:1: {target}: not refreshed: {reason}\np.md:5: package.json: the source has changed\n"
+    expect run_command("p.md") == CommandResult { exit_code: 1, stdout }
+    expect read_file("p.md") == page + sample("package.json", "\{\n  \"name\": \"shop\"\n}\n")
+  })
 }
 
 test "a whole file has to be below the root, and can't be a page of the run" with scenarios {

@@ -10,6 +10,11 @@ pub type Role =
 
 pub data Line { text: Text, role: Role }
 
+// Other white space, such as a no-break space, is part of the code.
+pub fn is_blank(text: Str) -> Bool { text.bytes.all(byte => byte is ' ' | '\t') }
+
+pub fn is_visible_code(line: Line) -> Bool { line.role is :code and not is_blank(line.text) }
+
 pub const hide_word = "sample-hide"
 
 // Quotes are left out, so that a string that holds a marker's words stays code.
@@ -108,6 +113,16 @@ fn role_of(line: Str) -> Role {
     ["sample-show", ..] => :show
     else => :garbled
   }
+}
+
+// An ellipsis keeps the rest of its marker's comment, so that it suits the language.
+pub fn ellipsis(marker: Str, role: Role) -> Text {
+  (:begin(name) | :end(name)) = role else return marker.replace_first(hide_word, "...")
+  (opener, some(rest)) = marker.cut_text(
+    if role is :begin(_) { "sample-begin" } else { "sample-end" }
+  ) else panic("a marker has its word")
+  (_, some(label)) = rest.cut_text(name) else panic("a marker has its name")
+  "{opener}...{label}"
 }
 
 fn after_php_tag(line: Str) -> Str { line.trim_start().strip_prefix("<?php") else "" }

@@ -1,10 +1,11 @@
 // Picks the lines of a source file that a sample shows, by their positions. A marker is only picked
 // to be an ellipsis.
 import ./markers { Line }
-import ./regions { Stretch }
+import ./regions { Bounds, Stretch }
+import ./selections { Selection }
 
 // Only the hide markers inside a region count, so one sample can show what another hides.
-pub spec fn hides(source: [Line], region: Stretch, at: Int) -> Bool {
+spec fn hides(source: [Line], region: Stretch, at: Int) -> Bool {
   region.start <= at < region.end <= source.size
     and regions.open_hides(source[region.start..at]) > 0
 }
@@ -25,20 +26,78 @@ fn mark_hidden(edit are_hidden: [Bool], source: [Line], region: Stretch) {
   }
 }
 
-pub fn pick(source: [Line], region: Stretch) -> List<Size> {
-  require region.end <= source.size
+// The end marker of this region and the begin marker of the next, unless another runs on past it.
+fn gap_after(region: Stretch, shown: [Stretch]) -> Bounds? {
+  if shown.any(other => other.holds(region.end)) { return none }
+  next = try shown.filter(other => other.start > region.end).map(other => other.start).min()
+  Bounds { begin: region.end, end: next - 1 }
+}
 
-  // Outside every hidden stretch, a sample shows the code, and each hide marker as an ellipsis.
+// A line that only looks like a marker may be code, so it isn't left out without an ellipsis.
+fn has_code(source: [Line], gap: Bounds) -> Bool {
+  lines = source[gap.begin + 1..gap.end]
+  lines.any(line => markers.is_visible_code(line) or line.role is :garbled)
+    or regions.has_lone_marker(source, lines)
+}
+
+// Each starts with the marker that becomes its ellipsis, and leaves out the rest through its end.
+fn omissions_in(source: [Line], selection: Selection) -> List<Bounds> {
+  selection.shown
+    .filter_map(region => gap_after(region, selection.shown))
+    .filter(gap => has_code(source, gap))
+}
+
+spec fn is_hidden(source: [Line], selection: Selection, at: Int) -> Bool {
+  any region in selection.shown { hides(source, region, at) }
+}
+
+spec fn is_between(selection: Selection, at: Int) -> Bool {
+  (any above in selection.shown { above.end <= at })
+    and any below in selection.shown { at < below.start }
+}
+
+pub fn pick(source: [Line], selection: Selection) -> List<Size> {
+  require selection.fits(source)
+
+  // Each line comes once, in the file's order.
   claim every i in 1..result.size { result[i - 1] < result[i] }
-  claim every at: Size {
-    result.has(at)
-      == (region.holds(at) and not hides(source, region, at) and source[at].role is :code | :hide)
+
+  // What's hidden inside any of the regions stays hidden.
+  claim every at in result { not is_hidden(source, selection, at) }
+
+  // The rest of their code is shown, and so is each hide marker, as an ellipsis.
+  claim every at, line in source {
+    if selection.shows(at) and line.role is :code | :hide and not is_hidden(source, selection, at) {
+      result.has(at)
+    }
+  }
+
+  // Any other line is between two regions, and is blank or the end marker of one.
+  claim every at in result {
+    if selection.shows(at) {
+      source[at].role is :code | :hide
+    } else {
+      is_between(selection, at)
+        and ((source[at].role is :code and markers.is_blank(source[at].text))
+          or any region in selection.shown { region.end == at })
+    }
   }
 
   var are_hidden = List.filled(source.size, false), picked = List<Size>()
-  mark_hidden(edit are_hidden, source, region)
-  for at in region.start..region.end {
-    if not are_hidden[at] and source[at].role is :code | :hide { picked.push(at) }
+  for region in selection.shown { mark_hidden(edit are_hidden, source, region) }
+  omissions = omissions_in(source, selection)
+
+  start = selection.shown.map(region => region.start).min() else return []
+  end = selection.shown.map(region => region.end).max() else return []
+  for at in start..end {
+    if are_hidden[at] or omissions.any(omission => omission.begin < at <= omission.end) { continue }
+    is_picked = match source[at].role {
+      :code => true
+      :hide => selection.shows(at)
+      else => omissions.any(omission => omission.begin == at)
+    }
+
+    if is_picked { picked.push(at) }
   }
 
   picked

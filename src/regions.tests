@@ -1,4 +1,5 @@
 import ./picks
+import ./selections { Selection }
 
 // Each part of `source` between bars is a line.
 fn lines_of(source: Str) -> List<Line> { markers.read_lines(source.replace("|", "\n")) }
@@ -7,7 +8,7 @@ fn kept_of(source: Str) -> Text {
   lines = lines_of(source)
   region = Stretch { start: 0, end: lines.size }
   check(lines, region)
-  picks.pick(lines, region).map(at => lines[at].text).join("|")
+  picks.pick(lines, Selection { shown: [region] }).map(at => lines[at].text).join("|")
 }
 
 test "a region is found by its whole name, and may overlap another" {

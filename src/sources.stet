@@ -72,5 +72,5 @@ pub fn Sources.look_up(edit self, written: Str) -> Lookup {
   }
 
   lines = @files.get(file) else panic("the file has been read")
-  :found(excerpts.extract(lines, target) catch problem { return :unavailable(problem.message) })
+  :found(excerpts.extract(lines, target) catch refusal { return :unavailable(refusal.reason()) })
 }
