@@ -245,3 +245,40 @@ test "a new ellipsis keeps the rest of its marker, however that's spelled" (
   source = "# sample-begin {name}\na\n{end}\nx\n# sample-begin b\nb\n# sample-end b"
   expect lines_shown(source, "f#{name} b") == ["a", spelling.around("...{label}"), "b"]
 }
+
+// In `source`, bars separate the lines, <a and a> mark a region, and [ and ] a hidden stretch.
+fn sketched(source: Str, target: Str) -> Text {
+  lines = source.split('|').map(line => {
+    (indent, sign) = (indent_of(line), line.trim())
+    if sign is "[" | "]" {
+      return "{indent}# sample-{if sign == "[" { "hide" } else { "show" }}"
+    }
+
+    if sign.strip_prefix("<") is some(name) { return "{indent}# sample-begin {name}" }
+    if sign.strip_suffix(">") is some(name) { return "{indent}# sample-end {name}" }
+    Text(line)
+  })
+
+  lines_shown(lines.join("\n"), target).join("|")
+}
+
+test sketched {
+  "1|<a|a>|2", "f without a"                   => "1|# ...|2"
+  "<a|1|[|2|]|<b|3|b>|a>|4", "f without b a"   => "# ...|4"
+  "<a|1|<b|2|b>|a>", "f#a b without b"         => "1|# ..."
+  "[|<a|1|<b|2|b>|a>|]", "f#a without b"       => "1|# ..."
+  "<a|    1|<b|2|b>|    3|a>", "f#a without b" => "1|# ...|3"
+  "<a|  <b|  1|  b>|a>", "f#a without b"       => "# ..."
+}
+
+test "a fold has to be sound by itself, and inside a single region" {
+  expect sketched("[|<a|key|]|a>", "f without a") fails Refusal {
+    name: some("a"),
+    problem: :unpaired_hide,
+  }
+
+  expect sketched("<a|<c|<b|a>|c>|b>", "f#a b without c") fails Refusal {
+    name: some("c"),
+    problem: :outside,
+  }
+}

@@ -375,12 +375,37 @@ test "several regions are shown in the file's order, and each line once" with sc
   expect_shown(target, code)
 }
 
+test "each region after without is folded" with scenarios {
+  (target, code) = each(
+    (
+      "server.js#app without key list",
+      whole_app.replace("app.get('/users', listUsers(db))", "// ..."),
+    ),
+    ("server.js without app", "{server_top}// ...\n"),
+    ("index.html#top without nav", "<h1>Shop</h1>\n<!-- ... the menu -->\n<hr>\n"),
+    ("index.html without rest nav", "<body>\n  <h1>Shop</h1>\n  <!-- ... the menu -->\n</body>\n"),
+  )
+  expect_shown(target, code)
+}
+
+const outside = "it isn't inside what the sample shows"
+
 test "one bad name leaves the whole sample standing" with scenarios {
   (target, reason) = each(
     ("server.js#imports gone lost", "gone: no such region"),
     ("bad.py#a b", "b: the region is marked more than once"),
     ("bad.py", "the region's sample-hide and sample-show markers don't pair up"),
     ("server.js#", "no such region"),
+    ("server.js#without", "no such region"),
+    ("server.js#app without", "without: no such region"),
+    ("server.js without gone", "gone: no such region"),
+    ("server.js#gone without list", "gone: no such region"),
+    ("server.js#app  without  imports gone", "imports: {outside}"),
+    ("server.js#app without imports", "imports: {outside}"),
+    ("server.js#app without app", "app: {outside}"),
+    ("index.html#top without rest", "rest: {outside}"),
+    ("index.html#top nav without rest", "rest: {outside}"),
+    ("bad.py#a without b", "b: the region is marked more than once"),
   )
   with_shop(() => {
     page = sample(target, "old()\n")

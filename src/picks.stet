@@ -42,13 +42,12 @@ fn has_code(source: [Line], gap: Bounds) -> Bool {
 
 // Each starts with the marker that becomes its ellipsis, and leaves out the rest through its end.
 fn omissions_in(source: [Line], selection: Selection) -> List<Bounds> {
-  selection.shown
-    .filter_map(region => gap_after(region, selection.shown))
-    .filter(gap => has_code(source, gap))
+  gaps = selection.shown.filter_map(region => gap_after(region, selection.shown))
+  gaps.filter(gap => has_code(source, gap)) + selection.folded
 }
 
-spec fn is_hidden(source: [Line], selection: Selection, at: Int) -> Bool {
-  any region in selection.shown { hides(source, region, at) }
+spec fn is_concealed(source: [Line], selection: Selection, at: Int) -> Bool {
+  selection.folds(at) or any region in selection.shown { hides(source, region, at) }
 }
 
 spec fn is_between(selection: Selection, at: Int) -> Bool {
@@ -62,20 +61,22 @@ pub fn pick(source: [Line], selection: Selection) -> List<Size> {
   // Each line comes once, in the file's order.
   claim every i in 1..result.size { result[i - 1] < result[i] }
 
-  // What's hidden inside any of the regions stays hidden.
-  claim every at in result { not is_hidden(source, selection, at) }
+  // What's hidden inside any of the regions stays hidden, and so does what's folded.
+  claim every at in result { not is_concealed(source, selection, at) }
 
   // The rest of their code is shown, and so is each hide marker, as an ellipsis.
   claim every at, line in source {
-    if selection.shows(at) and line.role is :code | :hide and not is_hidden(source, selection, at) {
+    if selection.shows(at)
+        and line.role is :code | :hide
+        and not is_concealed(source, selection, at) {
       result.has(at)
     }
   }
 
-  // Any other line is between two regions, and is blank or the end marker of one.
+  // Any other line starts a fold, or else is between two regions and is blank or the end of one.
   claim every at in result {
     if selection.shows(at) {
-      source[at].role is :code | :hide
+      source[at].role is :code | :hide or any fold in selection.folded { fold.begin == at }
     } else {
       is_between(selection, at)
         and ((source[at].role is :code and markers.is_blank(source[at].text))

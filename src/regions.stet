@@ -7,6 +7,7 @@ pub table Problem | message: Str {
   unpaired        | "the region needs a sample-begin with a sample-end below it"
   unpaired_hide   | "the region's sample-hide and sample-show markers don't pair up"
   garbled         | "a line of the region looks like a marker, but isn't one on a line of its own"
+  outside         | "it isn't inside what the sample shows"
 }
 
 spec fn begins(lines: [Line], name: Text) -> Int { lines.count(line => line.role == :begin(name)) }

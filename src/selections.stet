@@ -1,9 +1,9 @@
 // Finds the regions that a target names in its file, or says which name is bad.
 import ./markers { Line }
-import ./regions { Problem, Stretch }
+import ./regions { Bounds, Problem, Stretch }
 import ./targets { Target }
 
-pub data Selection { shown: List<Stretch> }
+pub data Selection { shown: List<Stretch>, folded: List<Bounds> = [] }
 
 // Each of its regions lies in the file.
 pub fn Selection.fits(self, source: [Line]) -> Bool {
@@ -12,6 +12,9 @@ pub fn Selection.fits(self, source: [Line]) -> Bool {
 
 pub fn Selection.shows(self, at: Int) -> Bool { @shown.any(region => region.holds(at)) }
 
+// A fold's begin marker stays, to be its ellipsis.
+pub fn Selection.folds(self, at: Int) -> Bool { @folded.any(fold => fold.begin < at <= fold.end) }
+
 // It has no name if the target leaves no doubt about which region is meant.
 pub data Refusal { name: Text?, problem: Problem }
 
@@ -19,10 +22,15 @@ pub fn Refusal.reason(self) -> Text {
   if @name is some(name) { "{name}: {@problem.message}" } else { @problem.message }
 }
 
-fn sound_region(source: [Line], name: Text) -> Stretch {
-  inside = regions.find(source, name).inside()
-  regions.check(source, inside)
-  inside
+fn sound_region(source: [Line], name: Text) -> Bounds {
+  bounds = regions.find(source, name)
+  regions.check(source, bounds.inside())
+  bounds
+}
+
+// Whether both of its markers are inside one of the regions.
+fn is_inside(fold: Bounds, shown: [Stretch]) -> Bool {
+  shown.any(region => region.holds(fold.begin) and region.holds(fold.end))
 }
 
 pub fn select(source: [Line], target: Target) -> Selection {
@@ -41,7 +49,16 @@ pub fn select(source: [Line], target: Target) -> Selection {
     every region in result.shown { regions.is_sound(source, region) }
   }
 
-  var shown = List<Stretch>()
+  // It folds just the regions that are named, and each is sound and inside one that's shown.
+  claim if succeeds {
+    result.folded.size == target.folded.size and every at, fold in result.folded {
+      fold == regions.find(source, target.folded[at])
+        and regions.is_sound(source, fold.inside())
+        and any region in result.shown { region.start <= fold.begin and fold.end < region.end }
+    }
+  }
+
+  var shown = List<Stretch>(), folded = List<Bounds>()
   if target.shown.is_empty() {
     whole_file = Stretch { start: 0, end: source.size }
     regions.check(source, whole_file) catch problem { fail Refusal { name: none, problem } }
@@ -49,12 +66,18 @@ pub fn select(source: [Line], target: Target) -> Selection {
   }
 
   for name in target.shown {
-    region = sound_region(source, name) catch problem {
+    bounds = sound_region(source, name) catch problem {
       fail Refusal { name: if target.is_plain() { none } else { name }, problem }
     }
 
-    shown.push(region)
+    shown.push(bounds.inside())
   }
 
-  Selection { shown }
+  for name in target.folded {
+    fold = sound_region(source, name) catch problem { fail Refusal { name, problem } }
+    if not is_inside(fold, shown) { fail Refusal { name, problem: :outside } }
+    folded.push(fold)
+  }
+
+  Selection { shown, folded }
 }
