@@ -271,6 +271,12 @@ test sketched {
   "<a|  <b|  1|  b>|a>", "f#a without b"       => "# ..."
 }
 
+test "new ellipses merge across blank lines, but not with a hidden stretch's" {
+  expect sketched("|<a|1|a>|| |<b|2|b>|<c|3|c>||4", "f without a b c") == "|# ...||4"
+  expect sketched("<a|1|<b|2|b>||a>|3|<c|4|c>", "f#a c without b") == "1|# ...|4"
+  expect sketched("<a|1|a>|[|2|]|<b|3|b>", "f without a b") == "# ...|# ...|# ..."
+}
+
 test "a fold has to be sound by itself, and inside a single region" {
   expect sketched("[|<a|key|]|a>", "f without a") fails Refusal {
     name: some("a"),

@@ -381,6 +381,10 @@ test "each region after without is folded" with scenarios {
       "server.js#app without key list",
       whole_app.replace("app.get('/users', listUsers(db))", "// ..."),
     ),
+    (
+      "server.js#app without add key list",
+      "function makeApp(db) \{\n  const app = express()\n\n  // ...\n\n  // ...\n  return app\n}\n",
+    ),
     ("server.js without app", "{server_top}// ...\n"),
     ("index.html#top without nav", "<h1>Shop</h1>\n<!-- ... the menu -->\n<hr>\n"),
     ("index.html without rest nav", "<body>\n  <h1>Shop</h1>\n  <!-- ... the menu -->\n</body>\n"),

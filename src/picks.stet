@@ -55,7 +55,8 @@ spec fn is_between(selection: Selection, at: Int) -> Bool {
     and any below in selection.shown { at < below.start }
 }
 
-pub fn pick(source: [Line], selection: Selection) -> List<Size> {
+// The lines to show, if every omission had an ellipsis of its own.
+fn candidates(source: [Line], selection: Selection) -> List<Size> {
   require selection.fits(source)
 
   // Each line comes once, in the file's order.
@@ -102,4 +103,49 @@ pub fn pick(source: [Line], selection: Selection) -> List<Size> {
   }
 
   picked
+}
+
+fn is_new_ellipsis(line: Line) -> Bool { line.role is :begin(_) | :end(_) }
+
+fn is_blank_code(line: Line) -> Bool { line.role is :code and markers.is_blank(line.text) }
+
+// If only blank lines come between two new ellipses, the second goes, and so do those lines.
+fn merge_ellipses(source: [Line], positions: [Size]) -> List<Size> {
+  var kept = List<Size>()
+  for at in positions {
+    if is_new_ellipsis(source[at])
+        and kept.find_last_where(above => not is_blank_code(source[above])) is some(last)
+        and is_new_ellipsis(source[kept[last]]) {
+      kept.truncate(last + 1)
+    } else {
+      kept.push(at)
+    }
+  }
+
+  kept
+}
+
+pub fn pick(source: [Line], selection: Selection) -> List<Size> {
+  require selection.fits(source)
+
+  // Each line comes once, in the file's order, and none is hidden or folded.
+  claim every i in 1..result.size { result[i - 1] < result[i] }
+  claim every at in result { not is_concealed(source, selection, at) }
+
+  // Only a blank line or a new ellipsis is ever merged away, and only into a new ellipsis above it.
+  claim every at in result { candidates(source, selection).has(at) }
+  claim every at in candidates(source, selection) {
+    result.has(at)
+      or ((is_blank_code(source[at]) or is_new_ellipsis(source[at]))
+        and any above in result { above < at and is_new_ellipsis(source[above]) })
+  }
+
+  // No code is left out between two lines, unless the first of them is an ellipsis.
+  claim every i in 1..result.size {
+    if source[result[i - 1]].role is :code {
+      every at in result[i - 1] + 1..result[i] { not markers.is_visible_code(source[at]) }
+    }
+  }
+
+  merge_ellipses(source, candidates(source, selection))
 }
