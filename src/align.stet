@@ -1,6 +1,7 @@
 // Pairs the lines of an old sample with those of a new one, where the evidence is clear.
 // A diff won't do: among equal lines it picks any that gives a short answer, and it misses moves.
 import ./alignment { Alignment }
+import ./excerpts { Excerpt }
 import ./outline { Line }
 
 // The position of each key that occurs once, and none for one that's repeated.
@@ -278,5 +279,24 @@ pub fn align(old_code: [Text], new_code: [Text]) -> Alignment {
 
   var pairs = Alignment.new(outline.read(old_code), outline.read(new_code))
   search(edit pairs)
+  pairs
+}
+
+// A line that's now folded has no partner, however much a visible line may look like it.
+pub fn align_with(old_code: [Text], excerpt: Excerpt) -> Alignment {
+  // It only ever takes pairs away.
+  claim result.before.size == old_code.size and result.after.size == excerpt.lines.size
+  claim every from in 0..old_code.size {
+    result.forward[from] is none
+      or result.forward[from] == align(old_code, excerpt.lines).forward[from]
+  }
+
+  var pairs = align(old_code, excerpt.lines)
+  if excerpt.unfolded.is_empty() { return pairs }
+  in_full = align(old_code, excerpt.unfolded.map(line => line.text))
+  for from, found in in_full.forward {
+    if found is some(to) and excerpt.unfolded[to].is_folded_code { pairs.unpair(from) }
+  }
+
   pairs
 }

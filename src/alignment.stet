@@ -33,6 +33,14 @@ pub fn Alignment.pair(edit self, from: Size, to: Size) {
   }
 }
 
+pub fn Alignment.unpair(edit self, from: Size) {
+  require from < @before.size
+
+  to = @forward[from] else return
+  @forward[from] = none
+  @backward[to] = none
+}
+
 pub fn Alignment.pair_count(self) -> Int { @forward.count(to => to is not none) }
 
 // Whether the old line with this number, or one below it, has moved or is lost.

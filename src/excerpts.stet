@@ -1,13 +1,16 @@
 // Turns the parts of a source file that a sample names into the lines of a sample.
 import ./markers { Line, is_blank, is_visible_code }
 import ./picks
-import ./selections
+import ./selections { Selection }
 import ./targets { Target }
 
 pub data Excerpt {
   indent: Text,  // what the code shared, and has had removed
   lines: List<Text>,
+  unfolded: List<Unfolded> = [],  // if it has folds, the lines that it would have without them
 }
+
+pub data Unfolded { text: Text, is_folded_code: Bool }
 
 pub fn indent_of(text: Str) -> Str {
   claim text.starts_with(result) and every byte in result.bytes { byte is ' ' | '\t' }
@@ -61,12 +64,25 @@ pub spec fn is_copy_of(excerpt: Excerpt, lines: [Line]) -> Bool {
     }
 }
 
+fn unfolded(source: [Line], selection: Selection) -> List<Unfolded> {
+  if selection.folded.is_empty() { return [] }
+  picks.pick(source, Selection { shown: selection.shown }).map(at => Unfolded {
+    text: dedent(source[at], ""),
+    is_folded_code: source[at].role is :code and selection.folds(at),
+  })
+}
+
 pub fn extract(source: [Line], target: Target) -> Excerpt {
   claim if succeeds {
     is_copy_of(result, picks.pick(source, selections.select(source, target)).map(at => source[at]))
   }
 
-  lines = picks.pick(source, selections.select(source, target)).map(at => source[at])
+  selection = selections.select(source, target)
+  lines = picks.pick(source, selection).map(at => source[at])
   indent = shared_indent(lines)
-  Excerpt { indent, lines: lines.map(line => dedent(line, indent)) }
+  Excerpt {
+    indent,
+    lines: lines.map(line => dedent(line, indent)),
+    unfolded: unfolded(source, selection),
+  }
 }

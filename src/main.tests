@@ -421,6 +421,64 @@ test "one bad name leaves the whole sample standing" with scenarios {
   })
 }
 
+test "highlights and mentions are followed when it's the comment that has changed" with scenarios {
+  with_tool(() => {
+    write_file(
+      "small.js",
+      """
+        // sample-begin imports
+        import express from 'express'
+        // sample-end imports
+        const port = 80
+        // sample-begin app
+        const app = express()
+        // sample-begin list
+        app.get('/users', listUsers)
+        app.head('/ping', answerPing)
+        // sample-end list
+        app.post('/orders', addOrder)
+        // sample-end app
+        """,
+    )
+    write_file(
+      "p.md",
+      """
+        <!-- sample: small.js#imports app without list -->
+        ```js \{2,4}
+        const app = express()
+        app.get('/users', listUsers)
+        app.head('/ping', answerPing)
+        app.post('/orders', addOrder)
+        ```
+
+        It answers a ping on line 3, and the POST route is on line 4.
+        """,
+    )
+    request = `p.md:10: check "line 3", and then remove its <!-- check line -->`
+    stdout = """
+      p.md:1: small.js#imports app without list: the source has changed
+      p.md:2: lost the highlight on line 2, `app.get('/users', listUsers)`
+      {request}: its code is gone or has changed
+
+      """
+    expect run_command("p.md") == CommandResult { exit_code: 1, stdout }
+    expect read_file("p.md") == """
+      <!-- sample: small.js#imports app without list -->
+      ```js \{5}
+      import express from 'express'
+      // ...
+      const app = express()
+      // ...
+      app.post('/orders', addOrder)
+      ```
+
+      It answers a ping on line 3<!-- check line -->, and the POST route is on line 5.
+      """
+    expect run_command("--check p.md")
+      == CommandResult { exit_code: 1, stdout: "{request}: an earlier run couldn't follow it\n" }
+  })
+}
+
 test "a whole file has to be below the root, and can't be a page of the run" with scenarios {
   with_tool(() => {
     standing = sample("../secret.txt", "old()\n") + sample("p.md", "old()\n")

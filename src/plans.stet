@@ -114,7 +114,7 @@ fn plan_sample(page: Str, sample: Sample, lookup: Lookup) -> Plan {
       and fence.code() is some(old_code)
       and if not old_code.all(line => line.is_blank()) {
         result.numbering is some(moved)
-          and moved.pairs == align.align(old_code, excerpt.lines)
+          and moved.pairs == align.align_with(old_code, excerpt)
           and every list in highlights.read(page, fence.info) {
             rewrites(result.edits, list, moved.pairs)
               and reports_losses(result.notes, list, moved.pairs)
@@ -167,7 +167,7 @@ fn plan_sample(page: Str, sample: Sample, lookup: Lookup) -> Plan {
   // coming.
   if old_code.all(line => line.is_blank()) { return plan }
 
-  pairs = align.align(old_code, excerpt.lines)
+  pairs = align.align_with(old_code, excerpt)
   var strays = options.strays(page, fence.info, lists.map(list => list.numbers))
   if sample.attributes is some(row) { strays.append(options.strays(page, row, [])) }
   strays.retain(stray => pairs.disturbs(stray.number))

@@ -690,3 +690,40 @@ test "notes keep their line when the lists before them are removed" {
   expect outcome(block(`js inserted={1} {2}`, "a|b"), "c").1
     == "2: lost the highlight on line 1, `a`\n2: lost the highlight on line 2, `b`"
 }
+
+// Each route is a region, and is alike enough to the others to pass for a light edit of them.
+const routes: List<Text> = ["get", "put", "post"]
+
+fn route_lines(method: Str) -> List<Text> {
+  ["router.{method}('/users', (request, response) => \{", "  response.json(users)", "})"]
+}
+
+fn routes_without(are_folded: [Bool]) -> Excerpt {
+  var source = "const router = express()\n", target = "a without "
+  for at, method in routes {
+    source.add(
+      "// sample-begin {method}\n{route_lines(method).join("\n")}\n// sample-end {method}\n"
+    )
+    if are_folded[at] { target.add(" {method}") }
+  }
+
+  excerpts.extract(markers.read_lines(source + "listen(router)"), targets.read(target))
+}
+
+test "a line that's now folded is lost, even if a visible one looks like it" {
+  was = routes_without([each(false, true), each(false, true), each(false, true)])
+  now = routes_without([each(false, true), each(false, true), each(false, true)])
+  (method, offset) = (routes[each(0..3)], each(0..3))
+  heading = route_lines(method)[0]
+  number = (was.lines.find(heading) else return) + offset + 1
+  page = model_page(:plain, was.lines, [number], ["See line {number}."])
+  refreshed = refresh(page, _ => :found(now))
+  if now.lines.find(heading) is some(at) {
+    moved = at + offset + 1
+    expect refreshed.text == model_page(:plain, now.lines, [moved], ["See line {moved}."])
+  } else {
+    expect refreshed.text
+      == model_page(:plain, now.lines, [], ["See line {number}<!-- check line -->."])
+    expect refreshed.notes.count(note => note.is_problem) == 2
+  }
+}
