@@ -140,6 +140,18 @@ test "--check doesn't pass a stale sample whose comment can't be read" with scen
   })
 }
 
+test "a slip is reported if the word after sample has a dot inside it" with scenarios {
+  with_shop(() => {
+    comments = ["Sample package.json", "sample output.", "sample server.js without list"]
+    page = comments.map(comment => "<!-- {comment} -->\n```\nold()\n```\n").join("\n")
+    write_file("p.md", page)
+    advice = "not refreshed: write <!-- sample: FILE#REGION --> on a line of its own"
+    stdout = "p.md:1: package.json: {advice}\np.md:11: server.js: {advice}\n"
+    expect run_command("p.md") == CommandResult { exit_code: 1, stdout }
+    expect read_file("p.md") == page
+  })
+}
+
 test "a folder stands for the Markdown pages below it" with scenarios {
   with_tool(() => {
     searched = ["docs/b.md", "docs/c/d.MDX"]

@@ -41,7 +41,8 @@ fn intended_target(text: [u8]) -> Text? {
   if not padding.has(try rest.get(0)) { return none }
   word = try rest.trim_start_chars(padding).words().first()
   target = word.cut_bytes("->").0.cut_bytes("*/").0.trim_end_chars(padding)
-  if target.trim_chars("#").has('#') { target.utf8_lossy() } else { none }
+  is_target = target.trim_chars("#").has('#') or target.trim_chars(".").has('.')
+  if is_target { target.utf8_lossy() } else { none }
 }
 
 fn garbled_at(text: Str, at: Size) -> Block? {

@@ -14,6 +14,8 @@ test outline {
   "> <!--sample:a#b-->\n>\n> <!-- prettier-ignore -->\n> ```\n> ```" => "a#b"
   "<!-- sample: a#b -->\n<!-- sample: c#d -->\n```\n```" => "a#b, alone|c#d"
   "<!-- sample: a#b -->"                                 => "a#b, alone"
+  "<!-- Sample a.json -->\n```\n```"                     => "a.json, alone|code"
+  "<!-- sample output... -->\n<!-- sample .env -->\n<!-- sample of a.json -->" => ""
   "<!-- sample output -->\n```\n```"                     => "code"
 }
 

@@ -556,7 +556,7 @@ test "however its comment is spelled, a sample is refreshed or reported" (a: Spa
   (lead, rest) = each(("", ""), ("Add this: ", ""), ("", " <!-- x -->"), ("# ", " text"))
   (opener, closer) = each(("<!--", "-->"), ("<!---", "--->"), ("<!--", "->"), (`{/*`, `*/}`))
   word = each("sample:", "Sample: ", "sample ", "sample : ")
-  page = "{lead}{opener}{a.text}{word}a#b{b.text}{closer}{rest}\n```\nold\n```\n"
+  page = "{lead}{opener}{a.text}{word}{each("a#b", "a.json", "a.js without b")}{b.text}{closer}{rest}\n```\nold\n```\n"
   (refreshed, problems) = outcome(page, "new")
   expect pages.may_have_samples(page)
   expect refreshed == page.replace("old", "new")
