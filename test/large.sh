@@ -44,3 +44,18 @@ code=0
 "$PROGRAM" page.md > report || code=$?
 test "$code" = 1
 grep -qF 'page.md:2: lost the highlight on line 3, `call_2(value)`' report
+
+# Expects the target $1 to give a sample of $2 lines.
+expect_size() {
+  printf '<!-- sample: %s -->\n```js\nold()\n```\n' "$1" > page.md
+  "$PROGRAM" page.md > report
+  test "$(wc -l < page.md)" -eq $(($2 + 3))
+  "$PROGRAM" --check page.md
+}
+
+# The whole file, and then every second one of its regions, shown or folded.
+program 2000 20 call > app.js
+names=$(awk 'BEGIN { for (r = 0; r < 2000; r += 2) printf " r%d", r }')
+expect_size app.js 42000
+expect_size "app.js#r0$names" 21999
+expect_size "app.js without$names" 22000
