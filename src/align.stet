@@ -284,11 +284,15 @@ pub fn align(old_code: [Text], new_code: [Text]) -> Alignment {
 
 // A line that's now folded has no partner, however much a visible line may look like it.
 pub fn align_with(old_code: [Text], excerpt: Excerpt) -> Alignment {
-  // It only ever takes pairs away.
   claim result.before.size == old_code.size and result.after.size == excerpt.lines.size
+
+  // It has the usual pairs, apart from just those whose old line has a partner in a fold.
   claim every from in 0..old_code.size {
-    result.forward[from] is none
-      or result.forward[from] == align(old_code, excerpt.lines).forward[from]
+    is_folded = not excerpt.unfolded.is_empty()
+      and align(old_code, excerpt.unfolded.map(line => line.text)).forward[from] is some(to)
+      and excerpt.unfolded[to].is_folded_code
+    result.forward[from]
+      == if is_folded { none } else { align(old_code, excerpt.lines).forward[from] }
   }
 
   var pairs = align(old_code, excerpt.lines)

@@ -65,6 +65,8 @@ pub spec fn is_copy_of(excerpt: Excerpt, lines: [Line]) -> Bool {
 }
 
 fn unfolded(source: [Line], selection: Selection) -> List<Unfolded> {
+  proved require selection.fits(source)
+
   if selection.folded.is_empty() { return [] }
   picks.pick(source, Selection { shown: selection.shown }).map(at => Unfolded {
     text: dedent(source[at], ""),

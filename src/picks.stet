@@ -26,8 +26,24 @@ fn mark_hidden(edit are_hidden: [Bool], source: [Line], region: Stretch) {
   }
 }
 
+// It runs from one region's end marker to another's begin marker, with no region between.
+spec fn is_gap(gap: Bounds, shown: [Stretch]) -> Bool {
+  (any above in shown { above.end == gap.begin })
+    and (any below in shown { below.start == gap.end + 1 })
+    and every region in shown { region.end <= gap.begin or gap.end < region.start }
+}
+
 // The end marker of this region and the begin marker of the next, unless another runs on past it.
 fn gap_after(region: Stretch, shown: [Stretch]) -> Bounds? {
+  claim if result is some(gap) and shown.has(region) {
+    gap.begin == region.end and is_gap(gap, shown)
+  }
+
+  claim if result is none {
+    (any other in shown { other.holds(region.end) })
+      or every other in shown { other.start <= region.end }
+  }
+
   if shown.any(other => other.holds(region.end)) { return none }
   next = try shown.filter(other => other.start > region.end).map(other => other.start).min()
   Bounds { begin: region.end, end: next - 1 }
@@ -40,10 +56,77 @@ fn has_code(source: [Line], gap: Bounds) -> Bool {
     or regions.has_lone_marker(source, lines)
 }
 
+fn is_omitted(omissions: [Bounds], at: Int) -> Bool {
+  omissions.any(omission => omission.begin < at <= omission.end)
+}
+
 // Each starts with the marker that becomes its ellipsis, and leaves out the rest through its end.
 fn omissions_in(source: [Line], selection: Selection) -> List<Bounds> {
-  gaps = selection.shown.filter_map(region => gap_after(region, selection.shown))
-  gaps.filter(gap => has_code(source, gap)) + selection.folded
+  proved require selection.fits(source)
+  claim every fold in selection.folded { result.has(fold) }
+  claim every omission in result {
+    selection.folded.has(omission) or is_gap(omission, selection.shown)
+  }
+
+  claim every at, line in source {
+    if markers.is_visible_code(line) and is_between(selection, at) and not selection.shows(at) {
+      is_omitted(result, at)
+    }
+  }
+
+  var omissions = copy selection.folded
+  for done, region in selection.shown {
+    invariant every fold in selection.folded { omissions.has(fold) }
+    invariant every omission in omissions {
+      selection.folded.has(omission) or is_gap(omission, selection.shown)
+    }
+
+    invariant every above in selection.shown[..done] {
+      omits_code_after(source, selection.shown, omissions, above)
+    }
+
+    if gap_after(region, selection.shown) is some(gap) and has_code(source, gap) {
+      omissions.push(gap)
+    }
+  }
+
+  prove every at, line in source {
+    if markers.is_visible_code(line) and is_between(selection, at) and not selection.shows(at) {
+      is_omitted(omissions, at)
+    }
+  } by {
+    nearest_above(selection.shown, at)
+  }
+
+  omissions
+}
+
+spec fn is_nearest_above(region: Stretch, shown: [Stretch], at: Int) -> Bool {
+  region.end <= at and every other in shown { other.end <= region.end or at < other.start }
+}
+
+spec fn omits_code_after(
+  source: [Line],
+  shown: [Stretch],
+  omissions: [Bounds],
+  region: Stretch,
+) -> Bool {
+  every at, line in source {
+    if markers.is_visible_code(line)
+        and is_nearest_above(region, shown, at)
+        and any below in shown { at < below.start } {
+      any omission in omissions { omission.begin < at <= omission.end }
+    }
+  }
+}
+
+proof fn nearest_above(shown: [Stretch], at: Int) {
+  claim if (any above in shown { above.end <= at })
+      and every region in shown { not region.holds(at) } {
+    any region in shown { is_nearest_above(region, shown, at) }
+  }
+
+  if shown.size > 0 { nearest_above(shown[..shown.size - 1], at) }
 }
 
 spec fn is_concealed(source: [Line], selection: Selection, at: Int) -> Bool {
@@ -55,50 +138,122 @@ spec fn is_between(selection: Selection, at: Int) -> Bool {
     and any below in selection.shown { at < below.start }
 }
 
-// The lines to show, if every omission had an ellipsis of its own.
-fn candidates(source: [Line], selection: Selection) -> List<Size> {
-  require selection.fits(source)
+// Each line comes once, in the file's order.
+spec fn is_in_order(positions: [Size]) -> Bool {
+  every i in 0..positions.size {
+    every j in 0..i { positions[j] < positions[i] }
+  }
+}
 
-  // Each line comes once, in the file's order.
-  claim every i in 1..result.size { result[i - 1] < result[i] }
-
-  // What's hidden inside any of the regions stays hidden, and so does what's folded.
-  claim every at in result { not is_concealed(source, selection, at) }
-
-  // The rest of their code is shown, and so is each hide marker, as an ellipsis.
-  claim every at, line in source {
-    if selection.shows(at)
-        and line.role is :code | :hide
-        and not is_concealed(source, selection, at) {
-      result.has(at)
+// No code is left out between two lines, unless the first of them is an ellipsis.
+spec fn marks_omissions(source: [Line], positions: [Size]) -> Bool {
+  (every at in positions { at < source.size }) and every i in 1..positions.size {
+    if source[positions[i - 1]].role is :code {
+      every at in positions[i - 1] + 1..positions[i] { not markers.is_visible_code(source[at]) }
     }
   }
+}
 
-  // Any other line starts a fold, or else is between two regions and is blank or the end of one.
-  claim every at in result {
-    if selection.shows(at) {
+// A region's code is shown, and its hide markers are ellipses, unless they're hidden or folded.
+spec fn is_wanted(source: [Line], selection: Selection, at: Int) -> Bool {
+  0 <= at < source.size
+    and selection.shows(at)
+    and source[at].role is :code | :hide
+    and not is_concealed(source, selection, at)
+}
+
+// Any other line starts a fold, or else is between two regions and is blank or the end of one.
+spec fn is_allowed(source: [Line], selection: Selection, at: Int) -> Bool {
+  0 <= at < source.size
+    and not is_concealed(source, selection, at)
+    and if selection.shows(at) {
       source[at].role is :code | :hide or any fold in selection.folded { fold.begin == at }
     } else {
       is_between(selection, at)
-        and ((source[at].role is :code and markers.is_blank(source[at].text))
-          or any region in selection.shown { region.end == at })
+        and (is_blank_code(source[at]) or any region in selection.shown { region.end == at })
     }
+}
+
+fn hidden_lines(source: [Line], shown: [Stretch]) -> List<Bool> {
+  proved require every region in shown { region.end <= source.size }
+  claim result.size == source.size
+  claim every at in 0..source.size {
+    result[at] == any region in shown { hides(source, region, at) }
   }
 
-  var are_hidden = List.filled(source.size, false), picked = List<Size>()
-  for region in selection.shown { mark_hidden(edit are_hidden, source, region) }
-  omissions = omissions_in(source, selection)
+  var are_hidden = List.filled(source.size, false)
+  for done, region in shown {
+    invariant are_hidden.size == source.size
+    invariant every at in 0..source.size {
+      are_hidden[at] == any seen in shown[..done] { hides(source, seen, at) }
+    }
 
+    mark_hidden(edit are_hidden, source, region)
+  }
+
+  are_hidden
+}
+
+// A hidden line is just below another, or below the marker that hides it.
+proof fn hidden_below_marker(source: [Line], selection: Selection, at: Int) {
+  claim if any region in selection.shown { hides(source, region, at) } {
+    (any region in selection.shown { hides(source, region, at - 1) })
+      or (selection.shows(at - 1) and source[at - 1].role is :hide)
+  }
+}
+
+// The lines to show, if every omission had an ellipsis of its own.
+fn candidates(source: [Line], selection: Selection) -> List<Size> {
+  proved require selection.fits(source)
+  claim is_in_order(result)
+  claim marks_omissions(source, result)
+  claim every at in result { is_allowed(source, selection, at) }
+  claim every at in 0..source.size {
+    if is_wanted(source, selection, at) { result.has(at) }
+  }
+
+  are_hidden = hidden_lines(source, selection.shown)
+  omissions = omissions_in(source, selection)
   start = selection.shown.map(region => region.start).min() else return []
   end = selection.shown.map(region => region.end).max() else return []
+  prove every region in selection.shown { start <= region.start and region.end <= end }
+  prove end <= source.size
+  prove every omission in omissions {
+    omission.begin < source.size and source[omission.begin].role is :begin(_) | :end(_)
+  }
+
+  var picked = List<Size>()
   for at in start..end {
-    if are_hidden[at] or omissions.any(omission => omission.begin < at <= omission.end) { continue }
+    invariant is_in_order(picked) and every done in picked { done < at }
+    invariant marks_omissions(source, picked)
+    invariant every done in picked { is_allowed(source, selection, done) }
+    invariant every done in 0..at {
+      if is_wanted(source, selection, done) { picked.has(done) }
+    }
+
+    invariant if picked.last() is some(last) and source[last].role is :code {
+      (every done in last + 1..at { not markers.is_visible_code(source[done]) })
+        and not are_hidden[at - 1]
+        and not is_omitted(omissions, at - 1)
+        and not (source[at - 1].role is :hide and selection.shows(at - 1))
+        and every omission in omissions { omission.begin != at - 1 }
+    }
+
+    proof hidden_below_marker(source, selection, at)
+    if are_hidden[at] or is_omitted(omissions, at) {
+      prove not is_wanted(source, selection, at)
+      continue
+    }
+
     is_picked = match source[at].role {
       :code => true
       :hide => selection.shows(at)
       else => omissions.any(omission => omission.begin == at)
     }
 
+    prove if not selection.shows(at) { is_between(selection, at) }
+    prove not is_concealed(source, selection, at)
+    prove if is_picked { is_allowed(source, selection, at) }
     if is_picked { picked.push(at) }
   }
 
@@ -109,10 +264,31 @@ fn is_new_ellipsis(line: Line) -> Bool { line.role is :begin(_) | :end(_) }
 
 fn is_blank_code(line: Line) -> Bool { line.role is :code and markers.is_blank(line.text) }
 
+// Only a blank line or a new ellipsis is merged away, and only into a new ellipsis above it.
+spec fn is_kept_or_merged(source: [Line], kept: [Size], at: Size) -> Bool {
+  kept.has(at)
+    or (at < source.size
+      and (is_blank_code(source[at]) or is_new_ellipsis(source[at]))
+      and any above in kept { above < at and is_new_ellipsis(source[above]) })
+}
+
 // If only blank lines come between two new ellipses, the second goes, and so do those lines.
 fn merge_ellipses(source: [Line], positions: [Size]) -> List<Size> {
+  proved require is_in_order(positions) and marks_omissions(source, positions)
+  claim is_in_order(result) and marks_omissions(source, result)
+  claim every at in result { positions.has(at) }
+  claim every at in positions { is_kept_or_merged(source, result, at) }
+
   var kept = List<Size>()
-  for at in positions {
+  for done, at in positions {
+    invariant is_in_order(kept) and marks_omissions(source, kept)
+    invariant every seen in kept { positions[..done].has(seen) }
+    invariant every seen in positions[..done] { is_kept_or_merged(source, kept, seen) }
+    invariant if kept.last() is some(last) and source[last].role is :code {
+      done > 0 and last == positions[done - 1]
+    }
+
+    prove every seen in kept { seen < at }
     if is_new_ellipsis(source[at])
         and kept.find_last_where(above => not is_blank_code(source[above])) is some(last)
         and is_new_ellipsis(source[kept[last]]) {
@@ -126,25 +302,12 @@ fn merge_ellipses(source: [Line], positions: [Size]) -> List<Size> {
 }
 
 pub fn pick(source: [Line], selection: Selection) -> List<Size> {
-  require selection.fits(source)
-
-  // Each line comes once, in the file's order, and none is hidden or folded.
-  claim every i in 1..result.size { result[i - 1] < result[i] }
-  claim every at in result { not is_concealed(source, selection, at) }
-
-  // Only a blank line or a new ellipsis is ever merged away, and only into a new ellipsis above it.
-  claim every at in result { candidates(source, selection).has(at) }
-  claim every at in candidates(source, selection) {
-    result.has(at)
-      or ((is_blank_code(source[at]) or is_new_ellipsis(source[at]))
-        and any above in result { above < at and is_new_ellipsis(source[above]) })
-  }
-
-  // No code is left out between two lines, unless the first of them is an ellipsis.
-  claim every i in 1..result.size {
-    if source[result[i - 1]].role is :code {
-      every at in result[i - 1] + 1..result[i] { not markers.is_visible_code(source[at]) }
-    }
+  proved require selection.fits(source)
+  claim is_in_order(result)
+  claim marks_omissions(source, result)
+  claim every at in result { is_allowed(source, selection, at) }
+  claim every at in 0..source.size {
+    if is_wanted(source, selection, at) { is_kept_or_merged(source, result, at) }
   }
 
   merge_ellipses(source, candidates(source, selection))

@@ -5,9 +5,18 @@ import ./targets { Target }
 
 pub data Selection { shown: List<Stretch>, folded: List<Bounds> = [] }
 
-// Each of its regions lies in the file.
-pub fn Selection.fits(self, source: [Line]) -> Bool {
-  @shown.all(region => region.end <= source.size)
+// Each region reaches to its markers or to the file's ends, and each fold starts inside a region.
+pub spec fn Selection.fits(self, source: [Line]) -> Bool {
+  (every region in @shown {
+    region.end <= source.size
+      and (region.start == 0 or source[region.start - 1].role is :begin(_))
+      and (region.end == source.size or source[region.end].role is :end(_))
+  })
+    and every fold in @folded {
+      (any region in @shown { region.start <= fold.begin and fold.end < region.end })
+        and fold.end < source.size
+        and source[fold.begin].role is :begin(_)
+    }
 }
 
 pub fn Selection.shows(self, at: Int) -> Bool { @shown.any(region => region.holds(at)) }
@@ -34,13 +43,16 @@ fn is_inside(fold: Bounds, shown: [Stretch]) -> Bool {
 }
 
 pub fn select(source: [Line], target: Target) -> Selection {
+  claim if succeeds { result.fits(source) }
+
   // It has just the regions that are named, or else the whole file, and they're all sound.
   claim if succeeds {
     if target.shown.is_empty() {
       result.shown == [Stretch { start: 0, end: source.size }]
     } else {
       result.shown.size == target.shown.size and every at, name in target.shown {
-        result.shown[at] == regions.find(source, name).inside()
+        bounds = regions.find(source, name)
+        result.shown[at].start == bounds.begin + 1 and result.shown[at].end == bounds.end
       }
     }
   }
