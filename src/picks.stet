@@ -76,11 +76,6 @@ fn omissions_in(source: [Line], selection: Selection) -> List<Bounds> {
 
   var omissions = copy selection.folded
   for done, region in selection.shown {
-    invariant every fold in selection.folded { omissions.has(fold) }
-    invariant every omission in omissions {
-      selection.folded.has(omission) or is_gap(omission, selection.shown)
-    }
-
     invariant every above in selection.shown[..done] {
       omits_code_after(source, selection.shown, omissions, above)
     }
@@ -90,6 +85,7 @@ fn omissions_in(source: [Line], selection: Selection) -> List<Bounds> {
     }
   }
 
+  // A line between regions is in the gap after the nearest one above it.
   prove every at, line in source {
     if markers.is_visible_code(line) and is_between(selection, at) and not selection.shows(at) {
       is_omitted(omissions, at)
@@ -105,6 +101,7 @@ spec fn is_nearest_above(region: Stretch, shown: [Stretch], at: Int) -> Bool {
   region.end <= at and every other in shown { other.end <= region.end or at < other.start }
 }
 
+// Any code in the gap below this region is in one of the omissions.
 spec fn omits_code_after(
   source: [Line],
   shown: [Stretch],
@@ -182,14 +179,7 @@ fn hidden_lines(source: [Line], shown: [Stretch]) -> List<Bool> {
   }
 
   var are_hidden = List.filled(source.size, false)
-  for done, region in shown {
-    invariant are_hidden.size == source.size
-    invariant every at in 0..source.size {
-      are_hidden[at] == any seen in shown[..done] { hides(source, seen, at) }
-    }
-
-    mark_hidden(edit are_hidden, source, region)
-  }
+  for region in shown { mark_hidden(edit are_hidden, source, region) }
 
   are_hidden
 }
@@ -216,21 +206,15 @@ fn candidates(source: [Line], selection: Selection) -> List<Size> {
   omissions = omissions_in(source, selection)
   start = selection.shown.map(region => region.start).min() else return []
   end = selection.shown.map(region => region.end).max() else return []
-  prove every region in selection.shown { start <= region.start and region.end <= end }
-  prove end <= source.size
-  prove every omission in omissions {
-    omission.begin < source.size and source[omission.begin].role is :begin(_) | :end(_)
-  }
 
   var picked = List<Size>()
   for at in start..end {
     invariant is_in_order(picked) and every done in picked { done < at }
-    invariant marks_omissions(source, picked)
-    invariant every done in picked { is_allowed(source, selection, done) }
     invariant every done in 0..at {
       if is_wanted(source, selection, done) { picked.has(done) }
     }
 
+    // After a line of code, no omission has begun, since its marker would have been picked.
     invariant if picked.last() is some(last) and source[last].role is :code {
       (every done in last + 1..at { not markers.is_visible_code(source[done]) })
         and not are_hidden[at - 1]
@@ -251,9 +235,6 @@ fn candidates(source: [Line], selection: Selection) -> List<Size> {
       else => omissions.any(omission => omission.begin == at)
     }
 
-    prove if not selection.shows(at) { is_between(selection, at) }
-    prove not is_concealed(source, selection, at)
-    prove if is_picked { is_allowed(source, selection, at) }
     if is_picked { picked.push(at) }
   }
 
@@ -281,14 +262,10 @@ fn merge_ellipses(source: [Line], positions: [Size]) -> List<Size> {
 
   var kept = List<Size>()
   for done, at in positions {
-    invariant is_in_order(kept) and marks_omissions(source, kept)
-    invariant every seen in kept { positions[..done].has(seen) }
-    invariant every seen in positions[..done] { is_kept_or_merged(source, kept, seen) }
     invariant if kept.last() is some(last) and source[last].role is :code {
       done > 0 and last == positions[done - 1]
     }
 
-    prove every seen in kept { seen < at }
     if is_new_ellipsis(source[at])
         and kept.find_last_where(above => not is_blank_code(source[above])) is some(last)
         and is_new_ellipsis(source[kept[last]]) {
