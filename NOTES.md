@@ -4,6 +4,9 @@
 - Should `without` be able to fold a line that has a highlight inside its code, such as
   `// [!code highlight]`? The sample would have fewer of those, so it stands and is reported, as it
   does when such a line is hidden. Until you empty its block, it keeps the code that you've folded.
+- Should a line that's now left out between two regions be treated as a folded one is? It's aligned
+  as if it had been deleted. So if a comment goes from `#imports list` to `#imports add`, a highlight
+  can move to a line of `add` that passes for a light edit of it, as it can from `#list` to `#add`.
 
 ## Rules that must always hold
 1. Every visible line of a sample equals its source line, apart from the indentation that they share,
@@ -14,7 +17,7 @@
 3. A highlight or a mention only moves to a line that clearly corresponds to its old one.
 4. No highlight in a notation that README.md names is lost, or left on other code, without my being
    told. Nor is a mention lost without that. But the source decides which lines have highlights inside
-   the code.
+   the code, and Prism's offsets aren't read.
 5. A missing or ambiguous region leaves the old sample standing. A sample that stands keeps its code,
    highlights and mentions byte for byte, and is reported on every run.
 6. Apart from my samples, their highlights and their mentions, my page never changes. A page is never
