@@ -1,12 +1,14 @@
 # Notes
 
 ## Open questions
-- Should `without` be able to fold a line that has a highlight inside its code, such as
-  `// [!code highlight]`? The sample would have fewer of those, so it stands and is reported, as it
-  does when such a line is hidden. Until you empty its block, it keeps the code that you've folded.
-- Should a line that's now left out between two regions be treated as a folded one is? It's aligned
-  as if it had been deleted. So if a comment goes from `#imports list` to `#imports add`, a highlight
-  can move to a line of `add` that passes for a light edit of it, as it can from `#list` to `#add`.
+- What if several files in a folder have a sample's regions? The ticket speaks of "the file". By rule 5
+  the sample stands, and the reason names the files. A page that quotes a marker in a code block has
+  that region too, so it can hold back a sample of `./`.
+- Should the search pass over a file or folder that it can't read? The ticket doesn't list those, and one
+  may have the region too, so each sample of the folder stands, with the error as its reason.
+- Should a line that's now left out above the first region or below the last be lost, as one between
+  two regions is? It's aligned as if it had been deleted. So if a comment goes from `#imports add` to
+  `#imports list`, a highlight can move to a line of `list` that passes for a light edit of it.
 
 ## Rules that must always hold
 1. Every visible line of a sample equals its source line, apart from the indentation that they share,
@@ -23,6 +25,9 @@
 6. Apart from my samples, their highlights and their mentions, my page never changes. A page is never
    left half written.
 7. A second run changes nothing.
+8. A sample that names a folder shows just what it would if it named its file.
+9. Moving a sample's one region, unchanged, to another file in its folder changes nothing on my page.
+10. The search reads no file outside the root.
 
 ## Other rules
 ### Sources
@@ -64,6 +69,18 @@
   a plain `FILE#REGION`, the reason starts with the first bad name. A whole file is judged before the
   names that follow it. Reports quote the target as it's written.
 
+### Folders
+- A `FILE` that ends in `/` is a folder, and `./` is the root. It stands for the one file below it, at any
+  depth, that has a begin or end marker for every name before `without`. The comment is never rewritten.
+- Below the folder, the search passes over links, hidden folders, node_modules, files that aren't UTF-8,
+  pipes and devices, without a word. Hidden files are searched, and the folder itself may be hidden or a link.
+- If no file has the regions, or there's no such folder, the reason is `not found in the folder`. If
+  several do, it's `the region is marked more than once, in a.js and b.js`, however sound each one is.
+- With no `#` after the folder, the reason is `a folder needs a region`. But a folder outside the root is
+  refused first, as a file there is.
+- In a page of the run, a marker in a sample's code doesn't count for the search. A refresh would remove
+  it, and a second run could then find another file than the first did (rule 7).
+
 ### Pages
 - Pages are Markdown, a sample is a fenced code block under a `<!-- sample: TARGET -->` comment,
   and regions are marked by comments in the source.
@@ -94,6 +111,8 @@
   length doesn't hold it back, on the opening line or below.
 - Highlights inside the code are counted, and not compared line by line. So if the page marks `send()`
   and the source marks `connect()`, the source's highlight replaces the page's, and the run exits with 0.
+- If `without` folds a line that has a highlight inside its code, the sample has fewer of those, so it
+  stands and is reported, as it does when such a line is hidden. It keeps its code until I empty its block.
 - A list that loses all of its lines is removed. It leaves a space if it was all that parted two
   words, so `js{1}title=a` becomes `js title=a`, but `js{1}:line-numbers` becomes `js:line-numbers`.
 - An empty block's highlights and mentions are left for the code that fills it.
@@ -116,6 +135,8 @@
   calls the same name.
 - A line that `without` now folds is lost, even if a visible line looks like it. To tell, the old sample
   is also aligned with what the new one would be if nothing were folded.
+- So is a line that's now left out between two regions, even if it's hidden there. To tell, the old sample
+  is also aligned with what the new one would be with that code put back.
 - A line with no words, such as `}`, is only followed with its block or its surroundings.
 - A line that's added among highlighted lines isn't highlighted, but does join a mentioned range.
 
