@@ -1,7 +1,7 @@
 // Pairs the lines of an old sample with those of a new one, where the evidence is clear.
 // A diff won't do: among equal lines it picks any that gives a short answer, and it misses moves.
 import ./alignment { Alignment }
-import ./excerpts { Excerpt }
+import ./excerpts { Excerpt, FullLine }
 import ./outline { Line }
 
 // The position of each key that occurs once, and none for one that's repeated.
@@ -282,24 +282,87 @@ pub fn align(old_code: [Text], new_code: [Text]) -> Alignment {
   pairs
 }
 
-// A line that's now folded has no partner, however much a visible line may look like it.
+// Aligns the old code with a sample that has the code between its regions put back. The old sample
+// seldom had the lines around that code, so the usual evidence may be missing. But a partner there
+// only costs a highlight, so it's enough that the line's text is there and is no longer shown.
+fn align_bridged(old_code: [Text], bridged: [FullLine]) -> Alignment {
+  claim result.before.size == old_code.size and result.after.size == bridged.size
+
+  var pairs = align(old_code, bridged.map(line => line.text))
+  pair_with_omitted(edit pairs, bridged)
+  pairs
+}
+
+// Whether the old line would have to leave its block, though a line there may be an edit of it.
+fn may_have_stayed(pairs: Alignment, from: Size, to: Size) -> Bool {
+  line = pairs.before[from]
+  heading = pairs.forward[line.parent else return false]
+  has_left_block(pairs, from, to)
+    and pairs.after.any(other => other.parent == heading and outline.is_light_edit(line, other))
+}
+
+fn pair_with_omitted(edit pairs: Alignment, bridged: [FullLine]) {
+  var positions = Map<Str, List<Size>>()
+  for at, line in bridged { positions.get_or_insert(line.text.trim(), []).push(at) }
+
+  count = pairs.pair_count()
+  places = places_of(pairs.before, pairs.after, sole_lines(pairs.before, pairs.after))
+  for from, place in places {
+    if pairs.forward[from] is not none or not pairs.before[from].has_words() { continue }
+    twins = positions.get(pairs.before[from].text) else continue
+    if twins.any(to => not bridged[to].is_omitted_code) { continue }
+    twin = twins.first_where(to => {
+      pairs.backward[to] is none
+        and not has_rival(pairs, place, from, to)
+        and not may_have_stayed(pairs, from, to)
+    })
+
+    if twin is some(to) { pairs.pair(from, to) }
+  }
+
+  // Each of those may settle its block.
+  if pairs.pair_count() > count { search(edit pairs) }
+}
+
+// The code between two regions may be most of a file, and usually has none of the old lines.
+fn omits_any(bridged: [FullLine], old_code: [Text]) -> Bool {
+  if bridged.is_empty() { return false }
+  old_lines = Set.of(outline.read(old_code).filter(line => line.has_words()).map(line => line.text))
+  bridged.any(line => line.is_omitted_code and old_lines.has(line.text.trim()))
+}
+
+fn unpair_omitted(edit pairs: Alignment, in_full: Alignment, lines: [FullLine]) {
+  for from, found in in_full.forward {
+    if found is some(to) and lines[to].is_omitted_code { pairs.unpair(from) }
+  }
+}
+
+// A line that's now folded, or left out between two regions, has no partner, however much a visible
+// line may look like it.
 pub fn align_with(old_code: [Text], excerpt: Excerpt) -> Alignment {
   claim result.before.size == old_code.size and result.after.size == excerpt.lines.size
 
-  // It has the usual pairs, apart from just those whose old line has a partner in a fold.
+  // It has the usual pairs, apart from just those whose old line has a partner in such code.
   claim every from in 0..old_code.size {
     is_folded = not excerpt.unfolded.is_empty()
       and align(old_code, excerpt.unfolded.map(line => line.text)).forward[from] is some(to)
-      and excerpt.unfolded[to].is_folded_code
+      and excerpt.unfolded[to].is_omitted_code
+    is_between = omits_any(excerpt.bridged(), old_code)
+      and align_bridged(old_code, excerpt.bridged()).forward[from] is some(to)
+      and excerpt.bridged()[to].is_omitted_code
     result.forward[from]
-      == if is_folded { none } else { align(old_code, excerpt.lines).forward[from] }
+      == if is_folded or is_between { none } else { align(old_code, excerpt.lines).forward[from] }
   }
 
   var pairs = align(old_code, excerpt.lines)
-  if excerpt.unfolded.is_empty() { return pairs }
-  in_full = align(old_code, excerpt.unfolded.map(line => line.text))
-  for from, found in in_full.forward {
-    if found is some(to) and excerpt.unfolded[to].is_folded_code { pairs.unpair(from) }
+  if not excerpt.unfolded.is_empty() {
+    in_full = align(old_code, excerpt.unfolded.map(line => line.text))
+    unpair_omitted(edit pairs, in_full, excerpt.unfolded)
+  }
+
+  bridged = excerpt.bridged()
+  if omits_any(bridged, old_code) {
+    unpair_omitted(edit pairs, align_bridged(old_code, bridged), bridged)
   }
 
   pairs

@@ -7,10 +7,14 @@ import ./targets { Target }
 pub data Excerpt {
   indent: Text,  // what the code shared, and has had removed
   lines: List<Text>,
-  unfolded: List<Unfolded> = [],  // if it has folds, the lines that it would have without them
+  unfolded: List<FullLine> = [],  // if it has folds, the lines that it would have without them
+  origin: Origin? = none,
 }
 
-pub data Unfolded { text: Text, is_folded_code: Bool }
+// Where an excerpt's lines are in their file, which all of its excerpts share.
+pub data Origin { source: Frozen<List<Line>>, selection: Selection, picked: List<Size> }
+
+pub data FullLine { text: Text, is_omitted_code: Bool }
 
 pub fn indent_of(text: Str) -> Str {
   claim text.starts_with(result) and every byte in result.bytes { byte is ' ' | '\t' }
@@ -64,27 +68,49 @@ pub spec fn is_copy_of(excerpt: Excerpt, lines: [Line]) -> Bool {
     }
 }
 
-fn unfolded(source: [Line], selection: Selection) -> List<Unfolded> {
+fn unfolded(source: [Line], selection: Selection) -> List<FullLine> {
   proved require selection.fits(source)
 
   if selection.folded.is_empty() { return [] }
-  picks.pick(source, Selection { shown: selection.shown }).map(at => Unfolded {
+  picks.pick(source, Selection { shown: selection.shown }).map(at => FullLine {
     text: dedent(source[at], ""),
-    is_folded_code: source[at].role is :code and selection.folds(at),
+    is_omitted_code: source[at].role is :code and selection.folds(at),
   })
 }
 
-pub fn extract(source: [Line], target: Target) -> Excerpt {
+// If there's code between its regions, the excerpt's lines with that code put back.
+pub fn Excerpt.bridged(self) -> List<FullLine> {
+  Origin { source, selection, picked } = @origin else return []
+  start = selection.shown.map(region => region.end).min() else return []
+  end = selection.shown.map(region => region.start).max() else return []
+  if end <= start { return [] }
+
+  are_picked = Set.of(picked)
+  var lines = List<FullLine>()
+  for at, line in source {
+    if are_picked.has(at) {
+      lines.push(FullLine { text: dedent(line, ""), is_omitted_code: false })
+    } else if start <= at < end and line.role is :code | :garbled and not selection.shows(at) {
+      lines.push(FullLine { text: line.text, is_omitted_code: true })
+    }
+  }
+
+  if lines.size == picked.size { [] } else { lines }
+}
+
+pub fn extract(source: Frozen<List<Line>>, target: Target) -> Excerpt {
   claim if succeeds {
     is_copy_of(result, picks.pick(source, selections.select(source, target)).map(at => source[at]))
   }
 
   selection = selections.select(source, target)
-  lines = picks.pick(source, selection).map(at => source[at])
+  picked = picks.pick(source, selection)
+  lines = picked.map(at => source[at])
   indent = shared_indent(lines)
   Excerpt {
     indent,
     lines: lines.map(line => dedent(line, indent)),
     unfolded: unfolded(source, selection),
+    origin: Origin { source, selection, picked },
   }
 }

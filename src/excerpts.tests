@@ -2,7 +2,7 @@ import ./selections { Refusal }
 import ./targets
 
 fn lines_shown(source: Str, target: Str) -> List<Text> {
-  extract(markers.read_lines(source), targets.read(target)).lines
+  extract(Frozen.of(markers.read_lines(source)), targets.read(target)).lines
 }
 
 // Each part of `region` between bars is a line.

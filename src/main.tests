@@ -22,6 +22,8 @@ const program = """
 
 fn sample(target: Str, code: Str) -> Text { "<!-- sample: {target} -->\n```py\n{code}```\n" }
 
+fn marked(name: Str, code: Str) -> Text { "// sample-begin {name}\n{code}// sample-end {name}\n" }
+
 fn stale_page() -> Text { "Intro\n" + sample("app.py#greet", "print(name)\n") + "End" }
 
 fn fresh_page() -> Text {
@@ -488,6 +490,30 @@ test "highlights and mentions are followed when it's the comment that has change
       """
     expect run_command("--check p.md")
       == CommandResult { exit_code: 1, stdout: "{request}: an earlier run couldn't follow it\n" }
+  })
+}
+
+test "a highlight on a line that's now between two regions is lost" with scenarios {
+  list = "app.get('/users', async (req, res) => \{\n  res.json(await db.all())\n})\n"
+  add = "app.post('/users', async (req, res) => \{\n  await db.add(req.body)\n})\n"
+  imports = "import express from 'express'\n"
+  with_tool(() => {
+    write_file(
+      "server.js",
+      marked("imports", imports)
+        + "const app = express()\n"
+        + marked("list", list)
+        + marked("add", add),
+    )
+    comment = "<!-- sample: server.js#imports add -->"
+    write_file("p.md", "{comment}\n```js \{1,3}\n{imports}// ...\n{list}```\n")
+    stdout = """
+      p.md:1: server.js#imports add: the source has changed
+      p.md:2: lost the highlight on line 3, `app.get('/users', async (req, res) => \{`
+
+      """
+    expect run_command("p.md") == CommandResult { exit_code: 1, stdout }
+    expect read_file("p.md") == "{comment}\n```js \{1}\n{imports}// ...\n{add}```\n"
   })
 }
 

@@ -1,3 +1,4 @@
+import ./align
 import ./excerpts { Excerpt }
 import ./markers
 import ./targets
@@ -415,7 +416,8 @@ test "a page agrees with the story of its source" (stories: List<Story>, layout:
     }
   }
 
-  excerpt = excerpts.extract(markers.read_lines(source + "// sample-end b"), targets.read("a#b"))
+  excerpt =
+    excerpts.extract(Frozen.of(markers.read_lines(source + "// sample-end b")), targets.read("a#b"))
   refreshed = refresh(model_page(layout, old_code, old_marks, old_prose), _ => :found(excerpt))
   expect spelled_out(refreshed.text) == model_page(layout, new_code, new_marks, new_prose)
   expect refreshed.notes.count(note => note.is_problem) == losses
@@ -707,7 +709,7 @@ fn routes_without(are_folded: [Bool]) -> Excerpt {
     if are_folded[at] { target.add(" {method}") }
   }
 
-  excerpts.extract(markers.read_lines(source + "listen(router)"), targets.read(target))
+  excerpts.extract(Frozen.of(markers.read_lines(source + "listen(router)")), targets.read(target))
 }
 
 test "a line that's now folded is lost, even if a visible one looks like it" {
@@ -726,4 +728,77 @@ test "a line that's now folded is lost, even if a visible one looks like it" {
       == model_page(:plain, now.lines, [], ["See line {number}<!-- check line -->."])
     expect refreshed.notes.count(note => note.is_problem) == 2
   }
+}
+
+table Surroundings | above: Str            | indent: Str | below: Str {
+  nothing          | ""                    | ""          | ""
+  statement        | "setup()\n"           | ""          | ""
+  function         | "function add() \{\n" | "  "        | "}\n"
+}
+
+type Body = no_body | same | its_own
+
+// The imports, and those of the routes that are shown.
+fn imports_and(are_shown: [Bool], around: Surroundings, body: Body) -> Excerpt {
+  var source = "// sample-begin top\nimport 'express'\n// sample-end top\n{around.above}"
+  var target = "a#top"
+  for at, method in routes {
+    lines: List<Text> = match body {
+      :no_body => ["router.{method}('/users', authenticate, handler)"]
+      :same => route_lines(method)
+      :its_own => route_lines(method).map(line => line.replace("json", "json{at}"))
+    }
+
+    code = lines.map(line => "{around.indent}{line}\n").join("")
+    source.add("// sample-begin {method}\n{code}// sample-end {method}\n")
+    if are_shown[at] { target.add(" {method}") }
+  }
+
+  excerpts.extract(Frozen.of(markers.read_lines(source + around.below)), targets.read(target))
+}
+
+test "a line that's now left out between two regions is lost, and one that's shown isn't" {
+  (around, body) = (each(Surroundings.all), each(Body.no_body, Body.same, Body.its_own))
+  was = imports_and([each(false, true), each(false, true), each(false, true)], around, body)
+  now = imports_and([each(false, true), each(false, true), true], around, body)
+  (method, offset) = (routes[each(0..3)], if body is :no_body { 0 } else { each(0..3) })
+  from = (was.lines.find_where(line => line.contains(".{method}(")) else return) + offset
+  partner = align.align_with(was.lines, now).forward[from]
+  if now.lines.any(line => line.contains(".{method}(")) {
+    expect partner == align.align(was.lines, now.lines).forward[from]
+  } else {
+    expect partner is none
+  }
+}
+
+// The problems, after line 4 of the region b has been edited, with this code between a and b.
+fn problems_below(gap: Str, region: Str) -> Text {
+  edited = region.replace("body)", "body, 1)")
+  source = "# sample-begin a|start()|# sample-end a|{gap}|# sample-begin b|{edited}|# sample-end b"
+  excerpt = excerpts.extract(
+    Frozen.of(markers.read_lines(source.replace("|", "\n"))),
+    targets.read("f#a b"),
+  )
+  notes = refresh(block(`py {4}`, "start()|# ...|{region}"), _ => :found(excerpt)).notes
+  notes.filter(note => note.is_problem).map(note => note.message).join("\n")
+}
+
+test "an edited line is still followed where it stands, though its old text is between regions" {
+  gap = each("send(request, body)", "def g():|  send(request, body)")
+  region = each("open()|send(request, body)|close()", "def f():|  send(request, body)")
+  expect problems_below(gap, region) == ""
+}
+
+test "a line between two regions is lost even if it's there twice, or is hidden" {
+  (get, post) =
+    ("app.get('/users', authenticate, handler)", "app.post('/users', authenticate, handler)")
+  gap = each("{get}|{get}", "# sample-hide|{get}|# sample-show", "{get}  # sample-hide|{get}")
+  source = "# sample-begin a|start()|# sample-end a|{gap}|# sample-begin b|{post}|# sample-end b"
+  excerpt = excerpts.extract(
+    Frozen.of(markers.read_lines(source.replace("|", "\n"))),
+    targets.read("f#a b"),
+  )
+  page = block(`py {3}`, "start()|# ...|{get}") + "\nSee line 3."
+  expect refresh(page, _ => :found(excerpt)).text
+    == block("py", "start()|# ...|{post}") + "\nSee line 3<!-- check line -->."
 }

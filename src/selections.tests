@@ -130,7 +130,7 @@ fn actual(rows: [Row], names: [Name], fold_names: [Name]) -> List<Text> {
   }
 
   excerpt = excerpts.extract(
-    markers.read_lines(written(rows)),
+    Frozen.of(markers.read_lines(written(rows))),
     targets.read(target),
   ) catch refusal {
     return [refusal.reason()]

@@ -13,7 +13,7 @@ pub type Lookup = found(Excerpt) | unavailable(Text)
 pub type Sources {
   root: Path,
   run_pages: List<Path>,
-  files: Map<Text, List<Line>> = Map(),
+  files: Map<Text, Frozen<List<Line>>> = Map(),
   changing: Set<Text> = Set(),  // the files that turned out to be among the run's pages
 }
 
@@ -46,7 +46,7 @@ fn Sources.load(edit self, file: Str, path: Path) {
   if pages.has_samples(text) and @is_run_page(path) {
     @changing.add(file)
   } else {
-    @files[file] = markers.read_lines(text)
+    @files[file] = Frozen.of(markers.read_lines(text))
   }
 }
 
