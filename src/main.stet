@@ -3,6 +3,7 @@ import cli
 import io
 import printf
 import system { Stdout }
+import ./folders
 import ./pages
 import ./plans { Note }
 import ./refresh
@@ -88,14 +89,10 @@ fn is_page_name(name: Str) -> Bool {
   [".md", ".markdown", ".mdx"].any(extension => name.lower_ascii().ends_with(extension))
 }
 
-fn is_searched(folder: Str) -> Bool {
-  folder.split('/').all(name => not name.starts_with(".") and name != "node_modules")
-}
-
 // The page itself, or the pages below it if it's a folder.
 fn pages_at(path: Path) -> List<Path> {
   if io.stat(path)?.kind != :folder { return [path] }
-  io.walk(path, enter: is_searched)
+  io.walk(path, enter: folders.is_searched)
     .filter(entry => entry.stat.kind == :file and is_page_name(entry.name))
     .map(entry => entry.path)
 }

@@ -1,4 +1,5 @@
 // These tests run the real main on a simulated machine.
+import file_details
 import sim
 import system { FakeDisk }
 import server/scenarios {
@@ -531,6 +532,137 @@ test "a whole file has to be below the root, and can't be a page of the run" wit
       """
     expect run_command("--root docs docs/p.md") == CommandResult { exit_code: 1, stdout }
     expect read_file("docs/p.md") == standing + sample("package.json", "\{}\n")
+  })
+}
+
+// Runs the tool on just these files and a page, p.md, and returns what the page then holds.
+fn after_run(files: [(Text, Text)], page: Str, args: Str, expected: CommandResult) -> Text {
+  var saved = ""
+  scenarios.run(main, autostart: false, () => {
+    for (name, text) in files { write_file(name, text) }
+    write_file("p.md", page)
+    expect run_command(args) == expected
+    saved = read_file("p.md") else panic("the page is still there")
+  })
+
+  saved
+}
+
+const add_route = "app.post('/users', addUser)\n"
+const list_route = "app.get('/users', listUsers)\n"
+
+test "a folder stands for the file below it that has the region" with scenarios {
+  hidden = "  // sample-hide\n  app.set('key', 'k-123')\n  // sample-show\n"
+  files: List<(Text, Text)> = [
+    ("src/server.js", "const app = express()\n" + marked("list", list_route)),
+    (
+      "src/routes/users/new.js",
+      "function routes(app) \{\n{marked("add", "  {add_route}{hidden}")}}\n",
+    ),
+    ("my tools/seed.py", "# sample-begin seed\ndb.fill(10)\n# sample-end seed\n"),
+  ]
+  page = sample("src/#add", "{add_route}// ...\n")
+    + sample("./#list", list_route)
+    + sample("./src/routes/#add", "{add_route}// ...\n")
+    + sample("my tools/#seed", "db.fill(10)\n")
+  expect after_run(files, page, "--check p.md", CommandResult {}) == page
+}
+
+test "the file has to have every region before without" with scenarios {
+  (pg, express) = ("import pg from 'pg'\n", "import express from 'express'\n")
+  (pool, app) = ("const pool = new pg.Pool()\n", "const app = express()\n")
+  routes = marked("app", app + marked("list", list_route) + add_route)
+  files: List<(Text, Text)> = [
+    ("src/db.js", marked("imports", pg) + "\n" + marked("pool", pool)),
+    ("src/server.js", marked("imports", express) + "const port = 80\n" + routes),
+  ]
+  page = sample("src/#imports app without list", "{express}// ...\n{app}// ...\n{add_route}")
+    + sample("src/#pool imports", "{pg}\n{pool}")
+  expect after_run(files, page, "--check p.md", CommandResult {}) == page
+}
+
+test "highlights and mentions follow a region that has moved and changed" with scenarios {
+  (ask, strip, greet) = (`name = input("Name? ")`, "name = name.strip()", `print("Hello,", name)`)
+  source = "def greet():\n    # sample-begin greet\n    {ask}\n    {strip}\n    {greet}\n    # sample-end greet\n"
+  files: List<(Text, Text)> = [
+    ("app/src/main.py", "import greeting\n"),
+    ("app/src/greeting.py", source),
+  ]
+  (opening, closing) =
+    ("<!-- sample: src/#greet -->\n```python", "```\n\nThe greeting is printed on line")
+  stale = "{opening} \{2}\n{ask}\n{greet}\n{closing} 2.\n"
+  fresh = "{opening} \{3}\n{ask}\n{strip}\n{greet}\n{closing} 3.\n"
+  stdout = "p.md:1: src/#greet: the source has changed\n"
+  expect after_run(files, stale, "--root app p.md", CommandResult { stdout }) == fresh
+  expect after_run(files, fresh, "--check --root app p.md", CommandResult {}) == fresh
+}
+
+const not_found = "not found in the folder"
+
+fn folder_files() -> List<(Text, Text)> {
+  [
+    ("src/a.js", marked("add", add_route) + marked("two", "") + marked("many", "")),
+    ("src/b.js", marked("list", list_route) + marked("many", "")),
+    ("src/c.js", "// sample-begin open\nopen()\n// sample-end shut\n// sample-end two\n"),
+    ("src/d/e.js", "echo(\"sample-begin cart\")\n" + marked("cart-total", marked("many", ""))),
+    ("src/.cache/b.js", marked("cached", "cached()\n")),
+    ("src/.env", marked("dotted", "dotted()\n")),
+    ("src/node_modules/x/c.js", marked("vendor", "vendor()\n")),
+    ("src2/d.js", marked("other", "other()\n")),
+  ]
+}
+
+test "a sample of a folder stands unless just one file has its regions, and they're sound"
+    with scenarios {
+  unpaired = "the region needs a sample-begin with a sample-end below it"
+  outside_root = "the file has to be below the root folder"
+  (target, reason) = each(
+    ("src/#cart", not_found),
+    ("src/#cached", not_found),
+    ("src/#vendor", not_found),
+    ("src/#other", not_found),
+    ("src/#list add", not_found),
+    ("src/#", not_found),
+    ("lib/#add", not_found),
+    ("src/a.js/#add", not_found),
+    ("src/", "a folder needs a region"),
+    ("./", "a folder needs a region"),
+    ("src/ without add", "a folder needs a region"),
+    ("../#add", outside_root),
+    ("../", outside_root),
+    ("/#add", outside_root),
+    (".//#add", outside_root),
+    ("src/../#add", outside_root),
+    ("src/#open", unpaired),
+    ("src/#shut", unpaired),
+    ("src/#add without list", "list: no such region"),
+    ("src/#two", "the region is marked more than once, in src/a.js and src/c.js"),
+    ("./#many", "the region is marked more than once, in src/a.js, src/b.js and 1 more"),
+  )
+  page = sample(target, "old()\n")
+  stdout = "p.md:1: {target}: not refreshed: {reason}\n"
+  expect after_run(folder_files(), page, "p.md", CommandResult { exit_code: 1, stdout }) == page
+}
+
+test "a hidden file is searched, and so is a hidden folder that's named" with scenarios {
+  page = sample("src/#dotted", "dotted()\n")
+    + sample("src/.cache/#cached", "cached()\n")
+    + sample("src/node_modules/#vendor", "vendor()\n")
+  expect after_run(folder_files(), page, "--check p.md", CommandResult {}) == page
+}
+
+test "a file that isn't UTF-8 is passed over, but not one that can't be read" with scenarios {
+  denied = each("b.js", "c")
+  with_tool(() => {
+    write_file("src/a.js", marked("add", add_route))
+    write_file("src/b.js", concat([marked("add", "old()\n"), [0xe9]]))
+    write_file("src/c/d.js", "")
+    write_file("p.md", sample("src/#add", add_route))
+    expect run_command("p.md") == CommandResult {}
+
+    file_details.chmod("src/{denied}", 0)
+    stdout = "p.md:1: src/#add: not refreshed: ./src/{denied}: access is denied\n"
+    expect run_command("p.md") == CommandResult { exit_code: 1, stdout }
   })
 }
 

@@ -147,3 +147,14 @@ pub fn read_lines(source: Str) -> List<Line> {
 
   source.lines().map(text => Line { text, role: role_of(text) })
 }
+
+// The names in the file's begin and end markers. It's far quicker than reading every line's role.
+pub fn region_names(source: Str) -> Set<Text> {
+  var names = Set<Text>()
+  if not source.contains("sample-") { return names }
+  for line in source.lines() {
+    if line.contains("sample-") and role_of(line) is :begin(name) | :end(name) { names.add(name) }
+  }
+
+  names
+}

@@ -86,3 +86,12 @@ test "line endings and a byte order mark aren't part of a line" {
   expect read_lines("\u{feff}# sample-hide\r\n a \r\n")
     == [Line { text: "# sample-hide", role: :hide }, Line { text: " a ", role: :code }]
 }
+
+test "a file's regions are the names in its begin and end markers" (lines: List<(List<Sign>, u8)>) {
+  words = ["sample-begin a", "sample-end b", "SAMPLE-END c", "sample-hide d", "x sample-end e", "f"]
+  source = lines.map(((signs, word)) => "{spelled(signs)}{words[word % 6]}\r\n").join("")
+  text = "{each("", "\u{feff}# sample-begin first\n")}{source}{each("", "<!--sample-end last-->")}"
+  expect region_names(text) == Set.of(read_lines(text).filter_map(line => {
+    if line.role is :begin(name) | :end(name) { Text(name) } else { none }
+  }))
+}

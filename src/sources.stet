@@ -2,19 +2,27 @@
 import file_details
 import io
 import ./excerpts { Excerpt }
+import ./folders { Choice, Marked }
 import ./markers { Line }
 import ./pages
-import ./targets
+import ./targets { Target }
 
 // `unavailable` holds the reason, for the user.
 pub type Lookup = found(Excerpt) | unavailable(Text)
 
-// Each file is read once, so that all of a run's samples show the same version of it.
+const outside_root = "the file has to be below the root folder"
+
+type Search = done(List<Marked>) | failed(Text)
+
+// Each file is loaded once, so that all of a run's samples show the same version of it. It's also
+// searched just once, however many of the folders above it are named.
 pub type Sources {
   root: Path,
   run_pages: List<Path>,
   files: Map<Text, Frozen<List<Line>>> = Map(),
-  changing: Set<Text> = Set(),  // the files that turned out to be among the run's pages
+  changing: Set<Text> = Set(),            // the files that turned out to be among the run's pages
+  searches: Map<Text, Search> = Map(),    // by folder
+  regions: Map<Text, Set<Text>> = Map(),  // by file
 }
 
 pub fn Sources.new(take root: Path, take run_pages: List<Path>) -> Sources {
@@ -50,20 +58,51 @@ fn Sources.load(edit self, file: Str, path: Path) {
   }
 }
 
-// `written` is the target, as the sample's comment has it.
-pub fn Sources.look_up(edit self, written: Str) -> Lookup {
-  // What's found is the named parts of the named file, as it was read.
-  claim if result is :found(excerpt) {
-    named = targets.read(written)
-    @files.get(named.file) is some(lines) and excerpt == excerpts.extract(lines, named)
+// There are none in a file that isn't UTF-8, or that has gone since it was listed.
+fn Sources.regions_in(self, file: Str) -> Set<Text> {
+  path = @root.inside(file) else panic("a listed file is below the root")
+  text = io.read_text(path) catch io.Error { reason: :not_utf8 | :missing, .. } { return Set() }
+  markers.region_names(text)
+}
+
+// Fails if anything can't be read, since it may have a region that another file has too.
+fn Sources.search(edit self, folder: Str) -> List<Marked> {
+  var found = List<Marked>()
+  for file in folders.files_in(@root, folder) {
+    if not @regions.has(file) { @regions[file] = @regions_in(file) }
+    regions = @regions.get(file) else panic("the file has been searched")
+    if not regions.is_empty() { found.push(Marked { file, regions }) }
   }
 
-  if written.is_empty() { return :unavailable("expected FILE#REGION") }
-  target = targets.read(written)
+  found
+}
+
+// The file that the target names, or the one in its folder that has its regions.
+fn Sources.file_of(edit self, target: Target) -> Choice {
+  if not target.is_folder() { return :file(target.file) }
+  folder = target.file.trim_prefix("./")
+  if folders.path_of(@root, folder) is none { return :refused(outside_root) }
+  if target.shown.is_empty() { return :refused("a folder needs a region") }
+  if not @searches.has(folder) {
+    search: Search = :done(@search(folder)) catch e { :failed(e.unquoted()) }
+    @searches[folder] = search
+  }
+
+  match @searches.get(folder) else panic("the folder has been searched") {
+    :done(files) => folders.choose(files, target.shown)
+    :failed(reason) => :refused(reason)
+  }
+}
+
+fn Sources.look_up_in_file(edit self, target: Target) -> Lookup {
+  // What's found is the named parts of the named file, as it was read.
+  claim if result is :found(excerpt) {
+    @files.get(target.file) is some(lines) and excerpt == excerpts.extract(lines, target)
+  }
+
   file = target.file
   if not @files.has(file) and not @changing.has(file) {
-    path = @root.inside(file.trim_prefix("./"))
-      else return :unavailable("the file has to be below the root folder")
+    path = @root.inside(file.trim_prefix("./")) else return :unavailable(outside_root)
     @load(file, path) catch e { return :unavailable(e.unquoted()) }
   }
 
@@ -73,4 +112,14 @@ pub fn Sources.look_up(edit self, written: Str) -> Lookup {
 
   lines = @files.get(file) else panic("the file has been read")
   :found(excerpts.extract(lines, target) catch refusal { return :unavailable(refusal.reason()) })
+}
+
+// `written` is the target, as the sample's comment has it.
+pub fn Sources.look_up(edit self, written: Str) -> Lookup {
+  if written.is_empty() { return :unavailable("expected FILE#REGION") }
+  target = targets.read(written)
+  match @file_of(target) {
+    :file(file) => @look_up_in_file(Target { ..target, file })
+    :refused(reason) => :unavailable(reason)
+  }
 }

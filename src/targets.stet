@@ -2,13 +2,15 @@
 // `server.js#imports app without list`.
 
 pub data Target {
-  file: Text,
+  file: Text,               // or a folder to search
   shown: List<Text> = [],   // the regions, or none for the whole file
   folded: List<Text> = [],  // the regions after `without`
 }
 
 // Whether it's just FILE#REGION.
 pub fn Target.is_plain(self) -> Bool { @shown.size == 1 and @folded.is_empty() }
+
+pub fn Target.is_folder(self) -> Bool { @file.ends_with("/") }
 
 fn names_in(text: Str) -> List<Text> { text.words().map(word => Text(word)) }
 
