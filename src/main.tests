@@ -666,6 +666,44 @@ test "a file that isn't UTF-8 is passed over, but not one that can't be read" wi
   })
 }
 
+test "a page that the search finds is judged as if it had been named" with scenarios {
+  with_tool(() => {
+    write_file("a.md", region(fresh_page()))
+    write_file("b.md", sample("./#q", "stale\n"))
+    expect run_command("b.md a.md")
+      == CommandResult { exit_code: 1, stdout: "b.md:1: ./#q: {source_is_page}\n" }
+    expect run_command("b.md") == CommandResult { stdout: "b.md:1: ./#q: the source has changed\n" }
+  })
+}
+
+test "a marker that a run removes from a sample doesn't leave work for a second run"
+    with scenarios {
+  (pasted_target, pages) = (each("a.js#add", "./#add"), each("a.md b.md", "b.md a.md"))
+  with_tool(() => {
+    write_file("a.js", marked("add", add_route))
+    write_file("a.md", sample(pasted_target, marked("add", add_route)))
+    write_file("b.md", sample("./#add", "old()\n"))
+    expect run_command(pages).exit_code == 0
+    expect read_file("a.md") == sample(pasted_target, add_route)
+    expect read_file("b.md") == sample("./#add", add_route)
+    expect run_command(pages) == CommandResult {}
+  })
+}
+
+test "a marker that stays in a page counts, as in any other file" with scenarios {
+  code = marked("add", add_route)
+  (page, args) =
+    each(("{fresh_page()}\n```\n{code}```\n", "a.md b.md"), (sample("a.js#add", code), "b.md"))
+  with_tool(() => {
+    write_file("a.js", code)
+    write_file("a.md", page)
+    write_file("b.md", sample("./#add", "old()\n"))
+    stdout =
+      "b.md:1: ./#add: not refreshed: the region is marked more than once, in a.js and a.md\n"
+    expect run_command(args) == CommandResult { exit_code: 1, stdout }
+  })
+}
+
 test "two runs at once act as if one ran after the other" with scenarios {
   second = each("a.md", "--check a.md", ".")
   with_tool(() => check_concurrent("a.md", second))

@@ -246,3 +246,12 @@ pub fn has_samples(text: Str) -> Bool {
   blocks = read(text) catch fences.Unclosed(_) { return true }
   blocks.any(block => block is :sample(_))
 }
+
+// The page without its samples' code. One that can't be read is never changed, and keeps it all.
+pub fn without_sample_code(text: Str) -> Text {
+  blocks = read(text) catch fences.Unclosed(_) { return text }
+  edits.apply(text, blocks.filter_map(block => {
+    :sample(sample) = block else return none
+    edits.Edit { span: (try sample.fence).body, text: "" }
+  }))
+}

@@ -62,7 +62,12 @@ fn Sources.load(edit self, file: Str, path: Path) {
 fn Sources.regions_in(self, file: Str) -> Set<Text> {
   path = @root.inside(file) else panic("a listed file is below the root")
   text = io.read_text(path) catch io.Error { reason: :not_utf8 | :missing, .. } { return Set() }
-  markers.region_names(text)
+  names = markers.region_names(text)
+  if names.is_empty() or not pages.may_have_samples(text) { return names }
+
+  // A refresh removes any marker from a sample's code, and a second run has to find the same files.
+  lasting = markers.region_names(pages.without_sample_code(text))
+  if lasting != names and @is_run_page(path) { lasting } else { names }
 }
 
 // Fails if anything can't be read, since it may have a region that another file has too.
