@@ -704,9 +704,113 @@ test "a marker that stays in a page counts, as in any other file" with scenarios
   })
 }
 
+table Piece | text: Str {
+  code      | "run()\n"
+  indented  | "  step()\n"
+  blank     | "\n"
+  hidden    | "// sample-hide\nkey()\n// sample-show\n"
+  hide      | "// sample-hide\n"
+  region_a  | "// sample-begin a\n  first()\n// sample-end a\n"
+  region_b  | "# sample-begin b\nsecond()\n# sample-end b\n"
+  begin_a   | "// sample-begin a\n"
+  end_a     | "// sample-end a\n"
+  quoted_b  | "say('# sample-begin b')\n"
+}
+
+fn text_of(pieces: [Piece]) -> Text { pieces.first_items(4).map(piece => piece.text).join("") }
+
+fn Piece.marks(self, name: Str) -> Bool {
+  if name == "a" { self is :region_a | :begin_a | :end_a } else { self is :region_b }
+}
+
+// Only the first three are searched for a sample of src/.
+const file_names: List<Text> = [
+  "src/a.js", "src/b c/d/e#f.py", "src/.g", "src/.h/i.js", "src/j/node_modules/k.js", "src2/l.js",
+]
+
+fn highlighted(target: Str, code: Str) -> Text {
+  sample(target, code).replace("```py", "```py \{1}") + "\nSee line 1.\n"
+}
+
+test "a sample of a folder fares just as one of its file does" (files: [List<Piece>; 6])
+    with scenarios {
+  set_time_limit(120s)
+  with_tool(() => {
+    for at, pieces in files { write_file(file_names[at], text_of(pieces)) }
+    for names in ["a", "b a", "a without b"] {
+      shown = names.cut_text(" without ").0.words().list()
+      holders = [0, 1, 2].filter(at => {
+        shown.all(name => files[at].first_items(4).any(piece => piece.marks(name)))
+      })
+
+      page = highlighted("src/#{names}", "first()\n")
+      write_file("p.md", page)
+      by_folder = run_command("p.md")
+      [holder] = holders else {
+        expect by_folder.exit_code == 1 and read_file("p.md") == page
+        expect by_folder.stdout.contains(if holders.is_empty() { not_found } else { ", in src/" })
+        continue
+      }
+
+      (file, saved) = (file_names[holder], read_file("p.md"))
+      write_file("p.md", page.replace("src/", file))
+      by_file = run_command("p.md")
+      expect by_folder == CommandResult { ..by_file, stdout: by_file.stdout.replace(file, "src/") }
+      expect saved == read_file("p.md")?.replace(file, "src/")
+    }
+  })
+}
+
+data Home { above: List<Piece>, below: List<Piece>, is_crlf: Bool }
+
+fn Home.around(self, code: Str) -> Text {
+  "{text_of(@above)}{code}{text_of(@below)}".replace("\n", if @is_crlf { "\r\n" } else { "\n" })
+}
+
+test "moving a region to another file in its folder changes nothing on the page" (
+  inside: List<Piece>,
+  from: Home,
+  to: Home,
+) with scenarios {
+  set_time_limit(120s)
+  code = marked("moved", "start()\n{text_of(inside)}")
+  with_tool(() => {
+    write_file("src/a.js", from.around(code))
+    write_file("src/b/c.js", to.around(""))
+    write_file("p.md", highlighted("src/#moved", "start()\nold()\n"))
+    if run_command("p.md").exit_code != 0 { return }
+    page = read_file("p.md")
+
+    write_file("src/a.js", from.around(""))
+    write_file("src/b/c.js", to.around(code))
+    outcome = run_command("p.md")
+    expect read_file("p.md") == page
+
+    // A marker that has left its opposite behind is reported.
+    if not inside.any(piece => piece is :begin_a | :end_a) { expect outcome == CommandResult {} }
+  })
+}
+
 test "two runs at once act as if one ran after the other" with scenarios {
   second = each("a.md", "--check a.md", ".")
   with_tool(() => check_concurrent("a.md", second))
+}
+
+test "a folder is searched while another run saves a page in it" with scenarios {
+  with_tool(() => {
+    write_file("b.md", sample("./#greet", "stale\n"))
+    check_concurrent("b.md", each("a.md", "b.md"))
+  })
+}
+
+test "whatever fails, a region that two files have isn't shown" with scenarios {
+  with_tool(() => {
+    page = sample("src/#add", "old()\n")
+    for name in ["src/a.js", "src/b/c.js"] { write_file(name, marked("add", add_route)) }
+    write_file("p.md", page)
+    simulate(() => { _ = run_command("p.md") })
+    expect read_file("p.md") == page
+  })
 }
 
 test "a page is still known as a source while another run saves it" with scenarios {

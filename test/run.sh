@@ -19,6 +19,28 @@ code=0
 test "$code" = 1
 if grep -q run page.md; then exit 1; fi
 
+# Nor can a search, which passes over links and pipes below its folder, wherever they lead.
+mkdir project/src elsewhere
+cp app.js elsewhere/app.js
+ln -s ../elsewhere project/out
+mkfifo project/src/pipe
+for target in './#a' 'out/#a'; do
+  printf '<!-- sample: %s -->\n```js\n```\n' "$target" > page.md
+  code=0
+  "$PROGRAM" --root project page.md >> refusals || code=$?
+  test "$code" = 1
+  if grep -q run page.md; then exit 1; fi
+done
+grep -qF './#a: not refreshed: not found in the folder' refusals
+grep -qF 'out/#a: not refreshed: project/out: access is denied' refusals
+
+# The folder itself may be a link, if it stays inside the root.
+cp app.js project/src/app.js
+ln -s src project/lib
+ln -s app.js project/src/again.js
+printf '<!-- sample: %s -->\n```js\nrun()\n```\n' './#a' 'lib/#a' > page.md
+"$PROGRAM" --check --root project page.md
+
 # A symbolic link to a page is that page, whether it's named as the page or as the source.
 printf '<!-- sample-begin a -->\n<!-- sample: %s#a -->\n```\n```\n<!-- sample-end a -->\n' link.md > own.md
 ln -s own.md link.md
