@@ -21,6 +21,18 @@ pub fn files_in(root: Path, folder: Str) -> List<Text> {
     .map(entry => "{folder}{entry.name}")
 }
 
+// There's none if the file isn't UTF-8, or has gone since it was listed.
+pub fn text_of(path: Path) -> Text? {
+  file = io.open(path) catch io.Error { reason: :missing, .. } { return none }
+
+  // A video or a program may be huge, and shows at once that it isn't text.
+  if file.read_exact(0, 4096) is some(start) and start.trim_partial_char().utf8() is none {
+    return none
+  }
+
+  file.read_all().into_text()
+}
+
 // A file that has markers, and the names in them.
 pub data Marked { file: Text, regions: Set<Text> }
 

@@ -666,6 +666,17 @@ test "a file that isn't UTF-8 is passed over, but not one that can't be read" wi
   })
 }
 
+test "a long file is searched just if all of it is UTF-8" with scenarios {
+  text = " ".repeat(each(0..4)) + "🙂".repeat(2000) + "\n" + marked("add", add_route)
+  with_tool(() => {
+    write_file("src/a.js", text)
+    write_file("src/b.js", concat([[0xe9], text]))
+    write_file("src/c.js", concat([text, [0xe9]]))
+    write_file("p.md", sample("src/#add", add_route))
+    expect run_command("p.md") == CommandResult {}
+  })
+}
+
 test "a page that the search finds is judged as if it had been named" with scenarios {
   with_tool(() => {
     write_file("a.md", region(fresh_page()))

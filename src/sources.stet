@@ -58,10 +58,9 @@ fn Sources.load(edit self, file: Str, path: Path) {
   }
 }
 
-// There are none in a file that isn't UTF-8, or that has gone since it was listed.
 fn Sources.regions_in(self, file: Str) -> Set<Text> {
   path = @root.inside(file) else panic("a listed file is below the root")
-  text = io.read_text(path) catch io.Error { reason: :not_utf8 | :missing, .. } { return Set() }
+  text = folders.text_of(path) else return Set()
   names = markers.region_names(text)
   if names.is_empty() or not pages.may_have_samples(text) { return names }
 

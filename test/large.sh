@@ -59,3 +59,43 @@ names=$(awk 'BEGIN { for (r = 0; r < 2000; r += 2) printf " r%d", r }')
 expect_size app.js 42000
 expect_size "app.js#r0$names" 21999
 expect_size "app.js without$names" 22000
+
+# A long sample's code is now left out between two short regions.
+{
+  printf '// sample-begin top\nopen()\n// sample-end top\n'
+  program 1 100000 call
+  printf '// sample-begin end\nclose()\n// sample-end end\n'
+} > app.js
+page 1 100000 call 3 | sed 's/#r0/#top end/' > page.md
+code=0
+"$PROGRAM" page.md > report || code=$?
+test "$code" = 1
+grep -qF 'page.md:2: lost the highlight on line 3, `call_2(value)`' report
+
+# 500 samples of a folder and its subfolders, which hold 5,000 files of 200 lines and a large video.
+awk 'BEGIN { for (d = 0; d < 50; d++) printf "src/part%d/lib\n", d }' | xargs mkdir -p
+awk 'BEGIN {
+  for (f = 0; f < 5000; f++) {
+    file = sprintf("src/part%d/lib/%d.js", f % 50, f)
+    for (i = 0; i < 200; i++) printf "call_%d(value)\n", i > file
+    printf "// sample-begin f%d\nrun(%d)\n// sample-end f%d\n", f, f, f > file
+    close(file)
+  }
+}'
+printf '\377' > src/video.mp4
+dd if=/dev/null of=src/video.mp4 bs=1048576 seek=1024 2> errors
+
+# Prints the samples, each with a call to $1.
+folder_page() {
+  awk -v name="$1" 'BEGIN {
+    for (f = 0; f < 4500; f += 9) {
+      folder = f % 4 == 0 ? "./" : f % 4 == 1 ? "src/" : sprintf("src/part%d/", f % 50)
+      printf "<!-- sample: %s#f%d -->\n```js\n%s(%d)\n```\n", folder, f, name, f
+    }
+  }'
+}
+
+folder_page old > page.md
+"$PROGRAM" page.md > report
+folder_page run | cmp - page.md
+"$PROGRAM" --check page.md
