@@ -332,6 +332,13 @@ fn omits_any(bridged: [FullLine], old_code: [Text]) -> Bool {
 }
 
 fn unpair_omitted(edit pairs: Alignment, in_full: Alignment, lines: [FullLine]) {
+  require in_full.before.size == pairs.before.size and in_full.after.size == lines.size
+  claim pairs.before == old pairs.before and pairs.after == old pairs.after
+  claim every from in 0..pairs.before.size {
+    is_omitted = in_full.forward[from] is some(to) and lines[to].is_omitted_code
+    pairs.forward[from] == if is_omitted { none } else { (old pairs.forward)[from] }
+  }
+
   for from, found in in_full.forward {
     if found is some(to) and lines[to].is_omitted_code { pairs.unpair(from) }
   }

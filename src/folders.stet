@@ -39,11 +39,18 @@ pub data Marked { file: Text, regions: Set<Text> }
 // The only file that has all of the regions, or else the reason why there isn't one.
 pub type Choice = file(Text) | refused(Text)
 
-pub fn choose(files: [Marked], names: [Text]) -> Choice {
-  holders = files.filter_map(marked => {
-    if names.all(name => marked.regions.has(name)) { marked.file } else { none }
-  })
+spec fn has_all(marked: Marked, names: [Text]) -> Bool {
+  every name in names { marked.regions.has(name) }
+}
 
+pub fn choose(files: [Marked], names: [Text]) -> Choice {
+  claim (result is :file(_)) == (files.count(marked => has_all(marked, names)) == 1)
+  claim if result is :file(file) {
+    any marked in files { marked.file == file and has_all(marked, names) }
+  }
+
+  holders =
+    files.filter(marked => names.all(name => marked.regions.has(name))).map(marked => marked.file)
   match holders {
     [] => :refused("not found in the folder")
     [file] => :file(file)

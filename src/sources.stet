@@ -71,6 +71,25 @@ fn Sources.regions_in(self, file: Str) -> Set<Text> {
 
 // Fails if anything can't be read, since it may have a region that another file has too.
 fn Sources.search(edit self, folder: Str) -> List<Marked> {
+  // It only lists and opens paths from `inside`, which neither `..` nor a link can lead out of.
+  claim before io.walk(path, _, _) {
+    path == (old @root) or (old @root).inside(folder.trim_suffix("/")) == path
+  }
+
+  claim before io.open(path) {
+    any file: Text { (old @root).inside(file) == path }
+  }
+
+  claim never uses files except [
+    io.walk,
+    io.open,
+    io.File.read_exact,
+    io.File.read_all,
+    io.stat,
+    io.is_within,
+    file_details.metadata,
+  ]
+
   var found = List<Marked>()
   for file in folders.files_in(@root, folder) {
     if not @regions.has(file) { @regions[file] = @regions_in(file) }
@@ -79,6 +98,13 @@ fn Sources.search(edit self, folder: Str) -> List<Marked> {
   }
 
   found
+}
+
+// There's none for a folder that hasn't been searched.
+spec fn Sources.choice_for(self, target: Target) -> Choice? {
+  if not target.is_folder() { return :file(target.file) }
+  some(:done(files)) = @searches.get(target.file.trim_prefix("./")) else return none
+  folders.choose(files, target.shown)
 }
 
 // The file that the target names, or the one in its folder that has its regions.
@@ -120,6 +146,21 @@ fn Sources.look_up_in_file(edit self, target: Target) -> Lookup {
 
 // `written` is the target, as the sample's comment has it.
 pub fn Sources.look_up(edit self, written: Str) -> Lookup {
+  // What's found is the named parts of the named file, or of the one that's chosen in the folder.
+  claim if result is :found(excerpt) {
+    named = targets.read(written)
+    @choice_for(named) is some(:file(file))
+      and @files.get(file) is some(lines)
+      and excerpt == excerpts.extract(lines, Target { ..named, file })
+  }
+
+  // Once a file is chosen, the answer is the one for that file, even if it's a refusal.
+  claim after Sources.file_of(_, named) returned :file(file) {
+    any Sources.look_up_in_file(_, asked) returned answer {
+      asked == Target { ..named, file } and answer == result
+    }
+  }
+
   if written.is_empty() { return :unavailable("expected FILE#REGION") }
   target = targets.read(written)
   match @file_of(target) {
