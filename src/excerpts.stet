@@ -1,6 +1,7 @@
 // Turns the parts of a source file that a sample names into the lines of a sample.
 import ./markers { Line, is_blank, is_visible_code }
 import ./picks
+import ./regions
 import ./selections { Selection }
 import ./targets { Target }
 
@@ -113,4 +114,24 @@ pub fn extract(source: Frozen<List<Line>>, target: Target) -> Excerpt {
     unfolded: unfolded(source, selection),
     origin: Origin { source, selection, picked },
   }
+}
+
+// A region that's moved to another file, unchanged, shows the same lines there, or else is refused.
+pub proof fn moving_changes_nothing(
+  from: Frozen<List<Line>>,
+  to: Frozen<List<Line>>,
+  before: Target,
+  after: Target,
+) {
+  require before.is_plain() and after.is_plain() and before.shown == after.shown
+  claim if regions.find(from, before.shown[0]) returns here
+      and regions.find(to, after.shown[0]) returns there
+      and from[here.begin + 1..here.end] == to[there.begin + 1..there.end]
+      and extract(from, before) returns was
+      and extract(to, after) returns now {
+    was.lines == now.lines
+  }
+
+  if selections.select(from, before) returns selection { picks.picks_unhidden(from, selection) }
+  if selections.select(to, after) returns selection { picks.picks_unhidden(to, selection) }
 }

@@ -289,3 +289,46 @@ pub fn pick(source: [Line], selection: Selection) -> List<Size> {
 
   merge_ellipses(source, candidates(source, selection))
 }
+
+// What a region shows by itself, which depends on nothing but its own lines.
+pub spec fn unhidden(lines: [Line]) -> [Line] {
+  last = lines.last() else return []
+  above = lines[..lines.size - 1]
+  is_shown = last.role is :code | :hide and regions.open_hides(above) <= 0
+  unhidden(above) + if is_shown { [last] } else { [] }
+}
+
+spec fn is_unhidden(source: [Line], start: Int, at: Int) -> Bool {
+  0 <= start <= at < source.size
+    and source[at].role is :code | :hide
+    and regions.open_hides(source[start..at]) <= 0
+}
+
+proof fn lines_at_unhidden(source: [Line], start: Int, end: Int, positions: [Size]) {
+  require 0 <= start <= end <= source.size and is_in_order(positions)
+  require every at in positions { at < end and is_unhidden(source, start, at) }
+  require every at in start..end {
+    if is_unhidden(source, start, at) { positions.has(at) }
+  }
+
+  claim positions.map(at => source[at]) == unhidden(source[start..end])
+  decreases end - start
+
+  if start < end {
+    count = if is_unhidden(source, start, end - 1) { positions.size - 1 } else { positions.size }
+    lines_at_unhidden(source, start, end - 1, positions[..count])
+  }
+}
+
+pub proof fn picks_unhidden(source: [Line], selection: Selection) {
+  require selection.fits(source) and selection.shown.size == 1 and selection.folded.is_empty()
+  claim pick(source, selection).map(at => source[at])
+    == unhidden(source[selection.shown[0].start..selection.shown[0].end])
+
+  lines_at_unhidden(
+    source,
+    selection.shown[0].start,
+    selection.shown[0].end,
+    pick(source, selection),
+  )
+}
