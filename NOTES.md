@@ -136,7 +136,7 @@
 - A line that `without` now folds is lost, even if a visible line looks like it. To tell, the old sample
   is also aligned with what the new one would be if nothing were folded.
 - So is a line that's now left out between two regions, even if it's hidden there. To tell, the old sample
-  is also aligned with what the new one would be with that code put back.
+  is also aligned with what the new one would be with that code put back, if that has any of its lines.
 - A line with no words, such as `}`, is only followed with its block or its surroundings.
 - A line that's added among highlighted lines isn't highlighted, but does join a mentioned range.
 
