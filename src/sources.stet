@@ -109,6 +109,13 @@ spec fn Sources.choice_for(self, target: Target) -> Choice? {
 
 // The file that the target names, or the one in its folder that has its regions.
 fn Sources.file_of(edit self, target: Target) -> Choice {
+  // If a folder below the root has been searched for some regions, the choice there is the answer.
+  claim if @choice_for(target) is some(choice)
+      and not target.shown.is_empty()
+      and folders.path_of(@root, target.file.trim_prefix("./")) is not none {
+    result == choice
+  }
+
   if not target.is_folder() { return :file(target.file) }
   folder = target.file.trim_prefix("./")
   if folders.path_of(@root, folder) is none { return :refused(outside_root) }
