@@ -1,11 +1,6 @@
 # Notes
 
 ## Open questions
-- What if several files in a folder have a sample's regions? The ticket speaks of "the file". By rule 5
-  the sample stands, and the reason names the files. A page that quotes a marker in a code block has
-  that region too, so it can hold back a sample of `./`.
-- Should the search pass over a file or folder that it can't read? The ticket doesn't list those, and one
-  may have the region too, so each sample of the folder stands, with the error as its reason.
 - Should a line that's now left out above the first region or below the last be lost, as one between
   two regions is? It's aligned as if it had been deleted. So if a comment goes from `#imports add` to
   `#imports list`, a highlight can move to a line of `list` that passes for a light edit of it.
@@ -76,6 +71,9 @@
   pipes and devices, without a word. Hidden files are searched, and the folder itself may be hidden or a link.
 - If no file has the regions, or there's no such folder, the reason is `not found in the folder`. If
   several do, it's `the region is marked more than once, in a.js and b.js`, however sound each one is.
+- A page that quotes a marker in a code block has that region too, so it can hold back a sample of `./`.
+- If a file or folder can't be read, each sample of the folder stands, with the error as its reason, since
+  it may have the region too.
 - With no `#` after the folder, the reason is `a folder needs a region`. But a folder outside the root is
   refused first, as a file there is.
 - In a page of the run, a marker in a sample's code doesn't count for the search. A refresh would remove
