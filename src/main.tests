@@ -87,6 +87,33 @@ test "a hide marker after code doesn't let that code into the page" with scenari
   })
 }
 
+fn expect_garbled(source: Str, target: Str) {
+  with_tool(() => {
+    write_file("s", source)
+    write_file("p.md", sample(target, ""))
+    reason = "a line of the region looks like a marker, but isn't one on a line of its own"
+    expect run_command("p.md")
+      == CommandResult { exit_code: 1, stdout: "p.md:1: {target}: not refreshed: {reason}\n" }
+    expect read_file("p.md") == sample(target, "")
+  })
+}
+
+test "a hide marker after several words doesn't let its code into the page" with scenarios {
+  liquid = """
+    <p>Hi</p>
+    \{% comment %} sample-hide \{% endcomment %}
+    key=k-123
+    \{% comment %} sample-show \{% endcomment %}
+    """
+  noted = "start()\n// NOTE: sample-hide\nconst key = 'k-123'\n// NOTE: sample-show\n"
+  (source, target) = each(
+    (Text(liquid), "s"),
+    (marked("r", noted), "s#r"),
+    (Text("start()\n# region sample-hide\nkey = 'k-123'\n# endregion\n"), "s"),
+  )
+  expect_garbled(source, target)
+}
+
 test "a forgotten closing fence costs no prose" with scenarios {
   (rest, message) = each(
     ("", "2: page not refreshed: this code block isn't closed"),
