@@ -99,6 +99,11 @@ fn role_of(line: Str) -> Role {
     result is not :code
   }
 
+  // Nor does it after any number of words.
+  claim if has_bare_word(line.bytes, "sample-hide") or has_bare_word(line.bytes, "sample-show") {
+    result is not :code
+  }
+
   if not starts_like_marker(line) and not starts_like_marker(after_php_tag(line)) {
     // After code, there's no telling whether that code is meant to be hidden too.
     is_meant_to_hide = has_comment_on(line, hide_word) or has_comment_on(line, "sample-show")
@@ -137,6 +142,18 @@ spec fn is_comment_on(line: [u8], word: [u8]) -> Bool {
       and ((line.get(at + word.size) else ' ') is ' ' | '\t' | '*' | '}' | '#' | '%'
         or appears_at(line, "-->", at + word.size))
   }
+}
+
+// The line has no quotes, and has the word with a space or nothing on each side.
+spec fn is_bare_word(line: [u8], word: [u8], at: Int) -> Bool {
+  (every byte in line { byte is not '"' | '\'' | '`' })
+    and appears_at(line, word, at)
+    and (line.get(at - 1) else ' ') is ' ' | '\t'
+    and (line.get(at + word.size) else ' ') is ' ' | '\t'
+}
+
+spec fn has_bare_word(line: [u8], word: [u8]) -> Bool {
+  any at in 0..line.size { is_bare_word(line, word, at) }
 }
 
 pub fn read_lines(source: Str) -> List<Line> {

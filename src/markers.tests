@@ -82,6 +82,44 @@ test "code beside a marker is never dropped with it" (signs: List<Sign>) {
     == if marker.contains("sample-show") { :garbled } else { :code }
 }
 
+// None of these leaves a quote open.
+table Word   | text: Str {
+  plain      | "region"
+  label      | "NOTE:"
+  opener     | "//"
+  liquid     | `{% comment %}`
+  code       | "key = f(1);"
+  string     | `say("it's")`
+  prefixed   | `f'a "b'`
+  escape     | `"a \" b\\"`
+  apostrophe | "don't"
+  possessive | "users'"
+  quoted     | "'live'"
+  foreign    | "注意："
+}
+
+fn phrase(words: [Word]) -> Text { words.map(word => word.text).join(" ") }
+
+test "among any words, a hide marker's word is code just if it's in quotes or in a name" (
+  before: List<Word>,
+  after: List<Word>,
+) {
+  (lead, rest) = ("x {phrase(before)}", phrase(after))
+  for word in ["sample-hide", "sample-show", "Sample-Hide"] {
+    for bare in [Text(word), "{word}.", "[{word}]", "a:{word},b", "%}{word}\{%"] {
+      expect role_of("{lead} {bare} {rest}") == :garbled
+    }
+
+    for name in ["{word}.txt", "a.{word}", "a/{word}", "{word}/a", "a-{word}", "{word}s"] {
+      expect role_of("{lead} cat {name} {rest}") == :code
+    }
+
+    for quote in [`"`, "'", "`"] {
+      expect role_of("{lead} {quote}use the {word} marker{quote} {rest}") == :code
+    }
+  }
+}
+
 test "line endings and a byte order mark aren't part of a line" {
   expect read_lines("\u{feff}# sample-hide\r\n a \r\n")
     == [Line { text: "# sample-hide", role: :hide }, Line { text: " a ", role: :code }]
