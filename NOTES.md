@@ -35,8 +35,10 @@
   after a word of code.
 - A sample stands if a line of its region looks like a marker but isn't one, as with
   `/* sample-show */ run()`, `run()  // sample-hide`, `# SAMPLE-HIDE` or a `sample-end` with no name.
-- Any run of characters up to a space is a word, so `echo sample-hide` is as garbled as
-  `REM sample-hide: the key`. `cat sample-hide.txt` and `echo "sample-hide"` are code.
+- A line that isn't a marker is garbled if it has `sample-hide` or `sample-show` as a word outside quotes,
+  however many words come first. Signs may set a word off, as in `NOTE:sample-hide`, but `.`, `/`, `-` and
+  `_` join it to a name. So `cat sample-hide.txt`, `.sample-hide {` and `echo "sample-hide"` are code.
+- Quotes pair up from the left. An apostrophe isn't one, and one that starts a word closes nothing.
 - A region's name is the word after its marker, so it can't have a space or a `#`.
 - Hidden stretches may nest. Only those marked inside a region count, and they have to pair up there.
 - Blank lines and markers don't count toward the shared indentation. A tab never equals spaces. If no

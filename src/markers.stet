@@ -64,32 +64,93 @@ fn starts_like_marker(line: [u8]) -> Bool {
   not is_string and (signs.any(sign => comment_signs.has(sign)) or signs.trim_start().has(' '))
 }
 
-// Whether a quote that's open at the end of `lead` is closed in `rest`, by more than an apostrophe.
-fn is_in_string(lead: Str, rest: Str) -> Bool {
-  [`"`, "'", "`"].any(quote => {
-    is_open = (lead.count(quote) - lead.count("\\{quote}")) % 2 == 1
-    is_open and rest.split_text(quote)[1..].any(next => not (next.get(0)?.is_letter() else false))
-  })
+// Where the quotes that open at `start` end, if they do. An apostrophe doesn't end them, and nor
+// does a quote that starts a word.
+fn quotes_end(line: [u8], start: Size) -> Size? {
+  var at = start + 1
+  while at < line.size {
+    if line[at] == line[start] {
+      if not (line.get(at + 1)?.is_letter() else false) { return at + 1 }
+      if not line[at - 1].is_letter() { return none }
+      if line[at] != '\'' { return at + 1 }
+    }
+
+    at += if line[at] == '\\' { 2 } else { 1 }
+  }
+
+  none
+}
+
+const letters = ascii_set_where(byte => byte.is_letter())
+const string_prefixes: List<Text> = ["", "b", "e", "f", "n", "r", "t", "u", "br", "fr", "rb", "rf"]
+
+// After a word, a ' is an apostrophe, unless the word is a string's prefix, as in f'{name}'.
+fn opens_quotes(line: [u8], at: Size) -> Bool {
+  if line[at] != '\'' { return line[at] is '"' | '`' }
+  word = line[line[..at].trim_end_chars(letters).size..at]
+  string_prefixes.any(prefix => word.equals_no_case_ascii(prefix))
+}
+
+fn is_in_quotes(line: [u8], position: Size) -> Bool {
+  claim if result {
+    any byte in line { byte is '"' | '\'' | '`' }
+  }
+
+  var at = 0
+  while at < position {
+    at = if opens_quotes(line, at) and quotes_end(line, at) is some(end) { end } else { at + 1 }
+  }
+
+  at > position
+}
+
+// Whether what's between these is a word, and not part of a name such as sample-hide.txt.
+fn is_whole_word(lead: [u8], rest: [u8]) -> Bool {
+  claim if (lead.last() else ' ') is ' ' | '\t' and (rest.first() else ' ') is ' ' | '\t' { result }
+
+  before = lead.last() else ' '
+  after = rest.trim_start_chars(ascii_set(".-")).first() else ' '
+  not (word_signs.has(before) or before is '.' | '/' or word_signs.has(after) or after == '/')
 }
 
 const signs_and_spaces = ascii_set_where(byte => comment_signs.has(byte) or byte is ' ' | '\t')
 
-// Whether what's between these is a line's second word, as after REM, and isn't part of a name.
-fn is_second_word(lead: Str, rest: Str) -> Bool {
-  lead.words().count() == 1
-    and lead.trim_end() != lead
-    and (rest.trim_start_chars(ascii_set(".,:;")).get(0) else ' ').is_space()
+// Whether what's between these comes after signs that could open a comment, and isn't carried on.
+fn follows_signs(lead: [u8], rest: [u8]) -> Bool {
+  signs = lead[lead.trim_end_chars(signs_and_spaces).size..]
+  is_in_name = signs is ['-' | '/'] or not rest.span(word_signs).all(byte => byte == '-')
+  not signs.trim().is_empty() and not is_in_name
 }
 
-// Whether a comment further along the line starts with this word.
-fn has_comment_on(line: Str, word: Str) -> Bool {
-  line.bytes.lower_ascii().find_all_bytes(word).any(at => {
-    (lead, rest) = (line[..at], line[at + word.size..])
-    signs = lead[lead.trim_end_chars(signs_and_spaces).size..]
-    is_in_name = signs is "-" | "/" or not rest.bytes.span(word_signs).all(byte => byte == '-')
-    starts_comment = (not signs.is_blank() and not is_in_name) or is_second_word(lead, rest)
-    starts_comment and not is_in_string(lead, rest)
-  })
+// Whether the word is at this position, in any case, outside quotes.
+fn is_word_at(line: [u8], word: [u8], at: Size) -> Bool {
+  require at <= line.size
+  claim if is_bare_word(line, word, at) { result }
+
+  if not line[at..].starts_with_no_case_ascii(word) { return false }
+  (lead, rest) = (line[..at], line[at + word.size..])
+  (is_whole_word(lead, rest) or follows_signs(lead, rest)) and not is_in_quotes(line, at)
+}
+
+fn is_meant_to_hide(line: Str) -> Bool {
+  claim if has_bare_word(line.bytes, "sample-hide") or has_bare_word(line.bytes, "sample-show") {
+    result
+  }
+
+  for at, byte in line.bytes {
+    invariant every done in 0..at {
+      not is_bare_word(line.bytes, "sample-hide", done)
+        and not is_bare_word(line.bytes, "sample-show", done)
+    }
+
+    if byte is not 's' | 'S' or not line.bytes[at..].starts_with_no_case_ascii("sample") {
+      continue
+    }
+
+    if is_word_at(line, hide_word, at) or is_word_at(line, "sample-show", at) { return true }
+  }
+
+  false
 }
 
 // A marker is a comment that has its line to itself.
@@ -106,8 +167,7 @@ fn role_of(line: Str) -> Role {
 
   if not starts_like_marker(line) and not starts_like_marker(after_php_tag(line)) {
     // After code, there's no telling whether that code is meant to be hidden too.
-    is_meant_to_hide = has_comment_on(line, hide_word) or has_comment_on(line, "sample-show")
-    return if is_meant_to_hide { :garbled } else { :code }
+    return if is_meant_to_hide(line) { :garbled } else { :code }
   }
 
   comment = comment_in(line.trim()) else return :garbled

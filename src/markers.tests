@@ -11,9 +11,7 @@ test role_of {
   "/* sample-begin f(x) */"       => :begin("f(x)")
   "// sample-hide a */ b"         => :hide
   ""                              => :code
-  "sample-hide"                   => :code
   "// sample-hidden"              => :code
-  "// use sample-hide here"       => :code
   "run() // sample-end a"         => :code
   `print("a # sample-hide", 1)`   => :code
   "a-sample-hide b/sample-show"   => :code
@@ -22,7 +20,6 @@ test role_of {
   `{ "sample-hide": true }`       => :code
   ".sample-hide \{"               => :code
   "REM sample-begin a"            => :code
-  "REM use sample-hide here"      => :code
   "dnl sample-hide-all"           => :code
   "cat sample-hide.txt"           => :code
   `echo "sample-hide"`            => :code
@@ -49,6 +46,10 @@ test "a line that looks like a marker and isn't one is garbled" {
     "@rem sample-show",
     "  dnl\tsample-hide the key",
     "REM SAMPLE-HIDE: the key",
+    "sample-hide",
+    "// use sample-hide here",
+    "REM use sample-hide here",
+    "' sample-hide the 'live' key",
   )
   expect role_of(line) == :garbled
 }
