@@ -114,6 +114,29 @@ test "a hide marker after several words doesn't let its code into the page" with
   expect_garbled(source, target)
 }
 
+test "a misspelled hide marker doesn't let its code into the page" with scenarios {
+  (hide, show) = each(("sample_hide", "sample_show"), ("sample-hide-start", "sample-hide-end"))
+  expect_garbled("start()\n# {hide}\nkey = 'k-123'\n# {show}\n", "s")
+}
+
+test "code that only resembles a hide marker is shown" with scenarios {
+  code = """
+    cat sample-hide.txt
+    echo "sample-hide"
+    echo "use the sample-hide marker"
+    sample_hide = 1
+    # sample-showcase
+
+    """
+  with_tool(() => {
+    write_file("c.txt", code)
+    write_file("p.md", sample("c.txt", ""))
+    expect run_command("p.md")
+      == CommandResult { stdout: "p.md:1: c.txt: the source has changed\n" }
+    expect read_file("p.md") == sample("c.txt", code)
+  })
+}
+
 test "a forgotten closing fence costs no prose" with scenarios {
   (rest, message) = each(
     ("", "2: page not refreshed: this code block isn't closed"),
