@@ -221,6 +221,51 @@ test "code that's marked as hidden is never shown, whatever word starts the mark
   expect not (excerpt_of(region) catch Refusal(_) { "" }).contains("secret")
 }
 
+table Slip   | text: Str {
+  underscore | "sample_WORD"
+  capitals   | "SAMPLE_WORD"
+  dashed     | "sample-WORD-start"
+  joined     | "sample-WORD_2"
+  both       | "sample_WORD_next-line"
+  trailing   | "sample-WORD_"
+}
+
+fn Slip.of(self, word: Str) -> Text { @text.replace("WORD", word) }
+
+test "a misspelled marker holds its sample back, in every kind of comment" (
+  spelling: Spelling,
+  slip: Slip,
+) {
+  marker = spelling.around(slip.of(each("hide", "show")) + each("", ": the key"))
+  expect excerpt_of("a|  {marker}|secret") fails Refusal { name: none, problem: :garbled }
+}
+
+test "a misspelled marker holds its sample back, whatever code comes before its comment" (
+  lead: List<Code>,
+  slip: Slip,
+) {
+  code = lead.map(piece => piece.text).join("")
+  for opener in ["#", "//", "/*", "<!--", "--", ";", "%", "'", "REM", "dnl", `{% comment %}`] {
+    expect excerpt_of("{code} {opener} {slip.of("hide")}|secret") fails Refusal {
+      name: none,
+      problem: :garbled,
+    }
+  }
+}
+
+test "a name that's spelled like a misspelled marker is code" {
+  code = each(
+    "NAME = 1",
+    "return NAME",
+    "if (!NAME) f(NAME, 2 * NAME); NAME++",
+    "(NAME, b) = \{ NAME }",
+    "run --NAME a/NAME",
+    `print("#", NAME, "# NAME")`,
+    "# sets NAME",
+  ).replace("NAME", each(Slip.all).of("hide"))
+  expect excerpt_of(code) == code
+}
+
 // What's shown of two regions with these lines between them.
 fn across_gap(gap: Str) -> Text {
   source = "# sample-begin a|a|# sample-end a|{gap}|# sample-begin b|b|# sample-end b|after"
