@@ -38,7 +38,10 @@
 - A line that isn't a marker is garbled if it has `sample-hide` or `sample-show` as a word outside quotes,
   however many words come first. Signs may set a word off, as in `NOTE:sample-hide`, but `.`, `/`, `-` and
   `_` join it to a name. So `cat sample-hide.txt`, `.sample-hide {` and `echo "sample-hide"` are code.
-- Quotes pair up from the left. An apostrophe isn't one, and one that starts a word closes nothing.
+- A comment is garbled if it starts with either word spelled with `_`, or carried on by `-` or `_`. Any
+  comment that could hold a marker counts, so `- sample_hide` and `{{ sample_hide }}` are garbled. So do
+  `REM`, `dnl`, Liquid's comments, and common ones after code, but `f(sample_hide)` is code.
+ from the left. An apostrophe isn't one, and one that starts a word closes nothing.
 - A region's name is the word after its marker, so it can't have a space or a `#`.
 - Hidden stretches may nest. Only those marked inside a region count, and they have to pair up there.
 - Blank lines and markers don't count toward the shared indentation. A tab never equals spaces. If no

@@ -148,9 +148,54 @@ fn is_meant_to_hide(line: Str) -> Bool {
     }
 
     if is_word_at(line, hide_word, at) or is_word_at(line, "sample-show", at) { return true }
+    if is_misspelled_at(line, at) { return true }
   }
 
   false
+}
+
+// After code, most of the comment signs are operators, as in `f(sample_hide)` or `2 * sample_hide`.
+const openers_after_code: List<Text> = [
+  "#",
+  "//",
+  "//!",
+  "/*",
+  "/**",
+  "/*!",
+  "<!--",
+  `{-`,
+  `{{!`,
+  `{{!--`,
+  "<%--",
+  "@*",
+  "--[[",
+  "comment %}",
+  "comment%}",
+  "comment -%}",
+]
+
+// These need a space on each side, unlike in `!sample_hide` or `--sample-hide-all`.
+const opening_words: List<Text> = ["--", "%", "!", "(*", "rem", "@rem", "dnl", "::"]
+
+// Whether the word at `at` is the first of a comment.
+fn starts_comment(line: Str, at: Size) -> Bool {
+  lead = line[..at].trim_end()
+  last = lead[(lead.bytes.find_last_where(byte => byte.is_space()) else -1) + 1..].lower_ascii()
+  is_first_word = not lead.bytes.any(byte => byte.is_letter() or byte.is_digit())
+  (is_first_word and comment_in(line.trim()) is not none)
+    or openers_after_code.any(opener => lead.ends_with(opener))
+    or last is ";" | ";;" | "'"
+    or (opening_words.has(last) and lead.size < at)
+}
+
+// Whether a comment starts here with a hide marker's word that's spelled with _, or is carried on.
+fn is_misspelled_at(line: Str, at: Size) -> Bool {
+  word = line.bytes[at..].span(word_signs).lower_ascii()
+  is_misspelled = [hide_word, "sample-show"].any(marker => {
+    word != marker.bytes and word.replace("_", "-").strip_prefix(marker) is some([] | ['-', ..])
+  })
+
+  is_misspelled and starts_comment(line, at) and not is_in_quotes(line, at)
 }
 
 // A marker is a comment that has its line to itself.

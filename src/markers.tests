@@ -15,12 +15,10 @@ test role_of {
   "run() // sample-end a"         => :code
   `print("a # sample-hide", 1)`   => :code
   "a-sample-hide b/sample-show"   => :code
-  "run() // sample-hide-all"      => :code
   `"// sample-begin setup",`      => :code
   `{ "sample-hide": true }`       => :code
   ".sample-hide \{"               => :code
   "REM sample-begin a"            => :code
-  "dnl sample-hide-all"           => :code
   "cat sample-hide.txt"           => :code
   `echo "sample-hide"`            => :code
   `print("a sample-hide b")`      => :code
@@ -50,6 +48,9 @@ test "a line that looks like a marker and isn't one is garbled" {
     "// use sample-hide here",
     "REM use sample-hide here",
     "' sample-hide the 'live' key",
+    "run() // sample-hide-all",
+    "dnl sample-hide-all",
+    "# === sample_hide ===",
   )
   expect role_of(line) == :garbled
 }
