@@ -568,6 +568,39 @@ test "a highlight on a line that's now between two regions is lost" with scenari
   })
 }
 
+// A sample with a highlight and a mention on one line.
+fn pointing_at(number: Int, target: Str, code: Str) -> Text {
+  sample(target, code).replace("```py", "```py \{{number}}") + "See line {number}.\n"
+}
+
+// Expects that line's highlight and mention to be lost and reported, as its code is replaced.
+fn expect_lost(number: Int, target: Str, old_code: Str, new_code: Str) {
+  write_file("p.md", pointing_at(number, target, old_code))
+  request = "check \"line {number}\", and then remove its <!-- check line -->"
+  stdout = """
+    p.md:1: {target}: the source has changed
+    p.md:2: lost the highlight on line {number}, `{old_code.lines()[number - 1].trim()}`
+    p.md:{new_code.lines().size + 4}: {request}: its code is gone or has changed
+
+    """
+  page = sample(target, new_code) + "See line {number}<!-- check line -->.\n"
+  expect run_command("p.md") == CommandResult { exit_code: 1, stdout }
+  expect read_file("p.md") == page
+  expect run_command("p.md").exit_code == 1
+  expect read_file("p.md") == page
+}
+
+test "a highlight doesn't jump to a new function that has its old line" with scenarios {
+  find_user = "def find_user(id):\n    if not id:\n        return None\n    return users[id]\n"
+  source = find_user.replace("return None", "raise ValueError(id)")
+    + "\n"
+    + find_user.replace("user", "order")
+  with_tool(() => {
+    write_file("s.py", source)
+    expect_lost(3, "s.py", find_user, source)
+  })
+}
+
 test "a whole file has to be below the root, and can't be a page of the run" with scenarios {
   with_tool(() => {
     standing = sample("../secret.txt", "old()\n") + sample("p.md", "old()\n")
