@@ -274,3 +274,77 @@ test "a line whose neighbors stay put never leaves them" (settings: List<Setting
     expect found == partners[from] or (found is none and from % 2 == 1)
   }
 }
+
+table Nest | heading: Str {
+  check    | "if not id:"
+  attempt  | "try:"
+  each_row | "for row in rows:"
+  locked   | "with lock:"
+}
+
+fn block_of(heading: Str, body: [Text]) -> List<Text> {
+  code_of(heading) + body.map(line => "  {line}")
+}
+
+fn nested(nests: [Nest], body: [Text]) -> List<Text> {
+  var lines = copy body
+  for nest in nests.first_items(3) { lines = block_of(nest.heading, lines) }
+  lines
+}
+
+table Signature | before: Str                 | after: Str {
+  same          | "def NAME(id):"             | "def NAME(id):"
+  edited        | "def NAME(id):"             | "def NAME(id, db):"
+  long          | "def NAME(|  id,|) -> Row:" | "def NAME(|  id,|) -> Row:"
+}
+
+// The new function has all of the old one's code, and then a stretch of the old one is replaced.
+test "no line goes to a copy of its function, however deep it is" (
+  outside: List<Nest>,
+  inside: List<Nest>,
+  signature: Signature,
+  is_copy_first: Bool,
+  has_own_line: Bool,
+) {
+  set_time_limit(120s)
+  body = code_of("log(id)|count += 1||return None")
+  (start, end) = each((3, 4), (1, 4), (0, 4), (0, 2), (0, 1))
+  changed = body[..start] + each(code_of("raise Missing"), []) + body[end..]
+  own: List<Text> = if has_own_line { ["return users[id]"] } else { [] }
+  was = block_of(signature.before.replace("NAME", "find_user"), nested(inside, body) + own)
+  now = block_of(signature.after.replace("NAME", "find_user"), nested(inside, changed) + own)
+  other = block_of(signature.before.replace("NAME", "find_order"), nested(inside, body))
+  after = nested(outside, if is_copy_first { other + now } else { now + other })
+  copy_start = after.size - other.size - if is_copy_first { now.size } else { 0 }
+  forward = align(nested(outside, was), after).forward
+  in_copy =
+    forward.filter_map(found => found).filter(to => copy_start <= to < copy_start + other.size)
+  if inside.is_empty() and changed.is_empty() and signature is not :long {
+    // All of the code was cut and pasted, and no heading of it is left to be a copy.
+    expect in_copy.map(to => Text(after[to].trim())) == body
+  } else {
+    expect in_copy == []
+  }
+}
+
+// The wrappers may have the same headings as the code that they wrap, and an `else:` of their own.
+test "code that's only wrapped in new blocks is followed" (
+  parts: List<(List<Nest>, Bool)>,
+  wrappers: List<Nest>,
+  has_else: Bool,
+) {
+  var body = List<Text>()
+  for at, (nests, is_branched) in parts.first_items(4) {
+    body.extend(nested(nests, ["step_{at}()", "step_{at}_done()"]))
+    if is_branched { body.extend(block_of("else:", ["step_{at}_back()"])) }
+  }
+
+  var wrapped = nested(wrappers, body)
+  if has_else { wrapped.extend(block_of("else:", ["give_up()"])) }
+  (before, after) = (block_of("def f():", body), block_of("def f():", wrapped))
+  for from, found in align(before, after).forward {
+    if before[from].contains("step_") {
+      expect found == after.find_where(line => line.trim() == before[from].trim())
+    }
+  }
+}
