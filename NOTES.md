@@ -134,6 +134,11 @@
   `<!--` comment that starts its line. Other kinds aren't noticed.
 - A line is only followed out of its block with a neighbor that came along, and not if that block
   has what may be an edit of it.
+- Where a copy can't be told from a move, the line is lost. So it only goes from a block that's still
+  there into another if neither has a new line, or if the other is a new function that the first calls.
+  Code that's only wrapped in a new block hasn't left its own.
+- A heading that several functions have, such as `if not id:`, doesn't lead a line from one to another. If
+  it gains a twin as its function is renamed, another line of that function has to have come along.
 - A line isn't followed away from its neighbors if a line between them looks like it, or sets or
   calls the same name.
 - A line that `without` now folds is lost, even if a visible line looks like it. To tell, the old sample

@@ -2,6 +2,7 @@
 // A diff won't do: among equal lines it picks any that gives a short answer, and it misses moves.
 import ./alignment { Alignment }
 import ./excerpts { Excerpt, FullLine }
+import ./jumps
 import ./outline { Line }
 
 // The position of each key that occurs once, and none for one that's repeated.
@@ -34,6 +35,7 @@ fn heading_of(lines: [Line], at: Size) -> Str { lines[lines[at].parent else retu
 // block and then edited where they were.
 fn sole_lines(before: [Line], after: [Line]) -> List<Size?> {
   var matches = sole_matches(before.map(line => line.text[..]), after.map(line => line.text[..]))
+  jumps.drop_copied_blocks(edit matches, before, after)
   var is_matched = List.filled(after.size, false)
   for found in matches {
     if found is some(to) { is_matched[to] = true }
@@ -215,6 +217,25 @@ fn pair_intact_run(edit pairs: Alignment, gap: Gap) {
   }
 }
 
+// Lines with words are the same if nothing has changed between two paired lines. So if code is
+// wrapped in a new block, its `else:` goes with it, and not to the wrapper's.
+fn pair_by_surroundings(edit pairs: Alignment) {
+  for gap in gaps_in(pairs) {
+    size = gap.old_end - gap.old_start
+    is_unchanged = gap.new_end - gap.new_start == size and every at in 0..size {
+      pairs.before[gap.old_start + at].text == pairs.after[gap.new_start + at].text
+    }
+
+    if not is_unchanged or gap.old_start == 0 or gap.old_end == pairs.before.size { continue }
+    for at in 0..size {
+      (from, to) = (gap.old_start + at, gap.new_start + at)
+      if pairs.before[from].has_words() and not has_left_block(pairs, from, to) {
+        pairs.pair(from, to)
+      }
+    }
+  }
+}
+
 // Two lines in blocks that have nothing to do with each other are alike by chance.
 fn has_known_parent(pairs: Alignment, from: Size, to: Size) -> Bool {
   old_parent = pairs.before[from].parent else return true
@@ -242,16 +263,33 @@ fn pair_lookalikes(edit pairs: Alignment, gap: Gap, matches: [Size?], places: [P
 }
 
 // Strong evidence comes first. Each new pair may settle its block, or split a gap.
-fn search(edit pairs: Alignment) {
-  matches = sole_lines(pairs.before, pairs.after)
+fn pair_all(edit pairs: Alignment, matches: [Size?]) {
   places = places_of(pairs.before, pairs.after, matches)
   pair_by_neighbor(edit pairs, matches, places)
+  pair_by_surroundings(edit pairs)
   loop {
     count = pairs.pair_count()
     pair_by_block(edit pairs, places)
     for gap in gaps_in(pairs) { pair_intact_run(edit pairs, gap) }
     for gap in gaps_in(pairs) { pair_lookalikes(edit pairs, gap, matches, places) }
     if pairs.pair_count() == count { return }
+  }
+}
+
+// A line that has jumped may have led others astray, so the search starts again without its help.
+fn search(edit pairs: Alignment) {
+  var matches = sole_lines(pairs.before, pairs.after)
+  loop {
+    pair_all(edit pairs, matches)
+    jumped = jumps.find(pairs)
+    was_misled = jumped.any(from => matches[from] is not none)
+    for from in jumped {
+      pairs.unpair(from)
+      matches[from] = none
+    }
+
+    if not was_misled { return }
+    for from in 0..pairs.before.size { pairs.unpair(from) }
   }
 }
 
@@ -306,7 +344,8 @@ fn pair_with_omitted(edit pairs: Alignment, bridged: [FullLine]) {
   for at, line in bridged { positions.get_or_insert(line.text.trim(), []).push(at) }
 
   count = pairs.pair_count()
-  places = places_of(pairs.before, pairs.after, sole_lines(pairs.before, pairs.after))
+  matches = sole_lines(pairs.before, pairs.after)
+  places = places_of(pairs.before, pairs.after, matches)
   for from, place in places {
     if pairs.forward[from] is not none or not pairs.before[from].has_words() { continue }
     twins = positions.get(pairs.before[from].text) else continue
@@ -321,7 +360,7 @@ fn pair_with_omitted(edit pairs: Alignment, bridged: [FullLine]) {
   }
 
   // Each of those may settle its block.
-  if pairs.pair_count() > count { search(edit pairs) }
+  if pairs.pair_count() > count { pair_all(edit pairs, matches) }
 }
 
 // The code between two regions may be most of a file, and usually has none of the old lines.

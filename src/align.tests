@@ -34,6 +34,27 @@ test "lines that move to another block together are followed" {
   expect moves("f:| a| b", "g:| a| b") == "- 2 3"
 }
 
+test "lines only go to another block if that's plainly a move" {
+  expect moves("f:| a| b| c|g:| d", "f:| c|g:| a| b| d") == "1 4 5 2 3 6"
+  expect moves("f:| if x:|  a| c", "f:| g()| c|def g():| if x:|  a| new") == "1 5 6 3"
+  expect moves("f:| a| b| c", "f:| new| c|g:| a| b") == "1 - - 3"
+  expect moves("def f(x):| a| b", "def g(x):| a| b|def f(y):| new") == "- - -"
+  expect moves("f:| a| b| c", "f:| c|g:| a| b| new") == "1 - - 2"
+}
+
+test "a heading that several functions have doesn't say which one a line is in" {
+  before = "f:| if x:|  a| b|g:| if x:|  c| d"
+  expect moves(before, "f:| if x:|  c| b|g:| if x:|  a| d") == "1 2 - 4 5 6 - 8"
+  expect moves(before, before.replace("f:", "renamed:")) == "- - 3 4 5 6 7 8"
+  expect moves("f:| if x:|  a", "renamed:| if x:|  new|g:| if x:|  a") == "- - -"
+  expect moves("f:| if x:|  a| b", "renamed:| if x:|  a| b|g:| if x:|  new") == "- - 3 4"
+  expect moves("if x:| a", "if x:| new|g:| if x:|  a") == "1 -"
+}
+
+test "a wrapped block keeps its own else" {
+  expect moves("if a:| x|else:| y", "if b:| if a:|  x| else:|  y|else:| z") == "2 3 4 5"
+}
+
 test "a line that was copied and then edited isn't followed to its copy" {
   expect moves("f:| a| timeout = 30", "g:| a| timeout = 30|f:| timeout = 60") == "4 - 5"
 }

@@ -85,7 +85,12 @@ pub fn are_alike(first: Line, second: Line) -> Bool {
 }
 
 // What the line sets or calls, such as `debug` in `debug = true`.
-fn subject_of(text: Str) -> Str? { text[..try text.find_in(ascii_set("=:("))].trim_end() }
+pub fn subject_of(text: Str) -> Str? { text[..try text.find_in(ascii_set("=:("))].trim_end() }
+
+// The name that a heading gives its block, such as `load` in `def load(path):`.
+pub fn name_of(heading: Line) -> Str? {
+  (try subject_of(heading.text)).split_in(separators).filter(word => not word.is_empty()).last()
+}
 
 // Looser than `are_alike`: it's enough to cast doubt on another partner, but not to pair two lines.
 pub fn may_have_become(before: Line, after: Line) -> Bool {
@@ -122,7 +127,8 @@ fn long_comments_in(code: [Text]) -> List<Bool> {
 data Heading { at: Size, depth: Size }
 
 // A line with words belongs to the nearest such line above that's indented less. One without
-// words, such as a brace, may also belong to a line at its own depth.
+// words, such as a brace, may also belong to a line at its own depth. So may one that ends a long
+// heading, such as `) -> User:`.
 fn parents_of(code: [Text]) -> List<Size?> {
   var parents = List<Size?>(), open = List<Heading>()
   for at, text in code {
@@ -133,7 +139,8 @@ fn parents_of(code: [Text]) -> List<Size?> {
 
     depth = excerpts.indent_of(text).size
     has_words = text.bytes.any(byte => not separators.has(byte))
-    while open.last() is some(top) and (top.depth > depth or (top.depth == depth and has_words)) {
+    is_peer = has_words and not text[depth..].starts_with(")")
+    while open.last() is some(top) and (top.depth > depth or (top.depth == depth and is_peer)) {
       _ = open.pop()
     }
 
@@ -142,6 +149,17 @@ fn parents_of(code: [Text]) -> List<Size?> {
   }
 
   parents
+}
+
+// The lines that head the blocks around this one, from the inside out.
+pub fn headings_around(lines: [Line], at: Size) -> List<Size> {
+  var headings = List<Size>(), parent = lines[at].parent
+  while parent is some(heading) {
+    headings.push(heading)
+    parent = lines[heading].parent
+  }
+
+  headings
 }
 
 pub fn read(code: [Text]) -> List<Line> {
