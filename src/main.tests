@@ -601,6 +601,52 @@ test "a highlight doesn't jump to a new function that has its old line" with sce
   })
 }
 
+test "a line that's now hidden doesn't give its highlight to one like it" with scenarios {
+  get = "app.get('/users', requireLogin, handleUsers)\n"
+  post = get.replace("get", "post")
+  with_tool(() => {
+    write_file("s.js", "start()\n// sample-hide\n{get}// sample-show\n{post}")
+    expect_lost(2, "s.js", "start()\n{get}", "start()\n// ...\n{post}")
+  })
+}
+
+test "a line that's now above the first region or below the last is lost" with scenarios {
+  imports = "import express from 'express'\n"
+  list = "app.get('/users', async (request, response) => \{\n  response.json(await db.all())\n})\n"
+  add = "app.post('/users', async (request, response) => \{\n  await db.add(request.body)\n})\n"
+  with_tool(() => {
+    write_file("s.js", marked("imports", imports) + marked("list", list) + marked("add", add))
+    expect_lost(3, "s.js#imports list", "{imports}// ...\n{add}", imports + list)
+    expect_lost(1, "s.js#add", list, add)
+    expect_lost(3, "s.js#add", list, add)
+  })
+}
+
+test "a line that's still shown is followed, whatever the rest of its file has" with scenarios {
+  copied = "setup()\nconnect()\nsend()\n"
+  wrapped =
+    "try \{\n  connect(database)\n  sendMessage(recipient, subject, body, 3)\n} finally \{}\n"
+  (source, old_code, new_code) = each(
+    ("connect()\nsend()\n{marked("r", copied)}send()\n", "connect()\nsend()\n", copied),
+    (
+      "{marked("r", wrapped)}close()\n",
+      "connect(database)\nsendMessage(recipient, subject, body)\n",
+      wrapped,
+    ),
+  )
+  with_tool(() => {
+    write_file("a.js", source)
+    write_file(
+      "p.md",
+      "<!-- sample: a.js#r -->\n```js \{1-2}\n{old_code}```\nIt sends on line 2.\n",
+    )
+    expect run_command("p.md")
+      == CommandResult { stdout: "p.md:1: a.js#r: the source has changed\n" }
+    expect read_file("p.md")
+      == "<!-- sample: a.js#r -->\n```js \{2-3}\n{new_code}```\nIt sends on line 3.\n"
+  })
+}
+
 test "a whole file has to be below the root, and can't be a page of the run" with scenarios {
   with_tool(() => {
     standing = sample("../secret.txt", "old()\n") + sample("p.md", "old()\n")
