@@ -388,6 +388,13 @@ fn unpair_omitted(edit pairs: Alignment, in_full: Alignment, lines: [FullLine]) 
 pub fn align_with(old_code: [Text], excerpt: Excerpt) -> Alignment {
   claim result.before.size == old_code.size and result.after.size == excerpt.lines.size
 
+  // A line that the file still has, where it isn't shown, never goes to one that only resembles it.
+  claim every from, line in old_code {
+    if excerpt.leaves_out(line.trim()) and result.forward[from] is some(to) {
+      excerpt.lines[to].trim() == line.trim()
+    }
+  }
+
   // It has the usual pairs, apart from just those whose old line has a partner in such code.
   claim every from in 0..old_code.size {
     is_folded = not excerpt.unfolded.is_empty()

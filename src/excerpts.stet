@@ -99,6 +99,12 @@ pub fn Excerpt.bridged(self) -> List<FullLine> {
   if lines.size == picked.size { [] } else { lines }
 }
 
+// The file has this text, however it's indented, on a line that the excerpt doesn't show.
+pub spec fn Excerpt.leaves_out(self, text: Str) -> Bool {
+  @origin is some(origin)
+    and any at, line in origin.source { line.text.trim() == text and not origin.picked.has(at) }
+}
+
 pub fn extract(source: Frozen<List<Line>>, target: Target) -> Excerpt {
   claim if succeeds {
     is_copy_of(result, picks.pick(source, selections.select(source, target)).map(at => source[at]))

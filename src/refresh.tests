@@ -802,3 +802,20 @@ test "a line between two regions is lost even if it's there twice, or is hidden"
   expect refresh(page, _ => :found(excerpt)).text
     == block("py", "start()|# ...|{post}") + "\nSee line 3<!-- check line -->."
 }
+
+// OLD is where the file may have the old line, and NEW is where the sample had it.
+table Unshown | source: Str                                       | target: Str {
+  above       | "OLD|# sample-begin a|start()|NEW|# sample-end a" | "f#a"
+  below       | "# sample-begin a|start()|NEW|# sample-end a|def f():|  OLD" | "f#a"
+  hidden      | "start()|NEW|# sample-hide|\tOLD |OLD|# sample-show" | "f"
+  folded      | "start()|NEW|end()|# sample-begin b|def f():|  OLD|# sample-end b" | "f without b"
+}
+
+test "wherever the file keeps an old line out of sight, it only goes to its own text" {
+  (place, get) = (each(Unshown.all), "app.get('/users', authenticate, handler)")
+  (unshown, shown) = (each(get, "other()"), get.replace("get", each("get", "post")))
+  source = place.source.replace("OLD", unshown).replace("NEW", shown).replace("|", "\n")
+  excerpt = excerpts.extract(Frozen.of(markers.read_lines(source)), targets.read(place.target))
+  partner = align.align_with(["start()", Text(get)], excerpt).forward[1]
+  if unshown == get and shown != get { expect partner is none } else { expect partner == 1 }
+}
