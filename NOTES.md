@@ -1,9 +1,9 @@
 # Notes
 
 ## Open questions
-- Should a line that's now left out above the first region or below the last be lost, as one between
-  two regions is? It's aligned as if it had been deleted. So if a comment goes from `#imports add` to
-  `#imports list`, a highlight can move to a line of `list` that passes for a light edit of it.
+- Should a line be lost if its block is now hidden or left out, and a like block has the very same line?
+  The ticket says that a line that's still shown unchanged is followed, whatever copies the file has. So if
+  a comment goes from `#list` to `#add`, a highlight on `res.end()` can go from one route to the other.
 
 ## Rules that must always hold
 1. Every visible line of a sample equals its source line, apart from the indentation that they share,
@@ -145,6 +145,9 @@
   is also aligned with what the new one would be if nothing were folded.
 - So is a line that's now left out between two regions, even if it's hidden there. To tell, the old sample
   is also aligned with what the new one would be with that code put back, if that has any of its lines.
+- If the file has an old line anywhere that the sample doesn't show, however it's indented, that line never
+  goes to one that only resembles it, even if it really was edited. Its `}` is lost too, unless other code
+  of its block is followed. A line that's still shown unchanged is followed, whatever copies the file has.
 - A line with no words, such as `}`, is only followed with its block or its surroundings.
 - A line that's added among highlighted lines isn't highlighted, but does join a mentioned range.
 

@@ -385,15 +385,8 @@ fn unpair_omitted(edit pairs: Alignment, in_full: Alignment, lines: [FullLine]) 
 
 // A line that's now folded, or left out between two regions, has no partner, however much a visible
 // line may look like it.
-pub fn align_with(old_code: [Text], excerpt: Excerpt) -> Alignment {
+fn align_around_omissions(old_code: [Text], excerpt: Excerpt) -> Alignment {
   claim result.before.size == old_code.size and result.after.size == excerpt.lines.size
-
-  // A line that the file still has, where it isn't shown, never goes to one that only resembles it.
-  claim every from, line in old_code {
-    if excerpt.leaves_out(line.trim()) and result.forward[from] is some(to) {
-      excerpt.lines[to].trim() == line.trim()
-    }
-  }
 
   // It has the usual pairs, apart from just those whose old line has a partner in such code.
   claim every from in 0..old_code.size {
@@ -416,6 +409,78 @@ pub fn align_with(old_code: [Text], excerpt: Excerpt) -> Alignment {
   bridged = excerpt.bridged()
   if omits_any(bridged, old_code) {
     unpair_omitted(edit pairs, align_bridged(old_code, bridged), bridged)
+  }
+
+  pairs
+}
+
+fn is_edited(pairs: Alignment, from: Size) -> Bool {
+  pairs.forward[from] is some(to) and pairs.after[to].text != pairs.before[from].text
+}
+
+// The lines that were taken to be edited, though the file has them unchanged where it isn't shown.
+fn mistaken_lines(pairs: Alignment, excerpt: Excerpt) -> List<Bool> {
+  claim result.size == pairs.before.size
+  claim every from, line in pairs.before {
+    result[from] == (is_edited(pairs, from) and excerpt.leaves_out(line.text))
+  }
+
+  are_edited = List.filled_by(pairs.before.size, from => is_edited(pairs, from))
+  var edited = Set<Text>()
+  for from, line in pairs.before {
+    invariant every done in 0..from {
+      if are_edited[done] { edited.has(pairs.before[done].text) }
+    }
+
+    if are_edited[from] { edited.add(line.text) }
+  }
+
+  unshown = excerpt.unshown_among(edited)
+  List.filled_by(are_edited.size, from => are_edited[from] and unshown.has(pairs.before[from].text))
+}
+
+// The headings of the blocks in which a line with words is rightly followed.
+fn followed_blocks(pairs: Alignment, are_mistaken: [Bool]) -> Set<Size> {
+  var headings = Set<Size>()
+  for from, line in pairs.before {
+    if line.has_words() and pairs.forward[from] is not none and not are_mistaken[from] {
+      headings.extend(outline.headings_around(pairs.before, from))
+    }
+  }
+
+  headings
+}
+
+pub fn align_with(old_code: [Text], excerpt: Excerpt) -> Alignment {
+  claim result.before.size == old_code.size and result.after.size == excerpt.lines.size
+
+  // A line that the file still has, where it isn't shown, never goes to one that only resembles it.
+  claim every from, line in old_code {
+    if excerpt.leaves_out(line.trim()) and result.forward[from] is some(to) {
+      excerpt.lines[to].trim() == line.trim()
+    }
+  }
+
+  // Any other line with words keeps its partner, whatever copies the file has. No line gains one.
+  claim every from, line in old_code {
+    usual = align_around_omissions(old_code, excerpt).forward[from]
+    may_be_lost = not result.before[from].has_words()
+      or (usual is some(to)
+        and excerpt.lines[to].trim() != line.trim()
+        and excerpt.leaves_out(line.trim()))
+    result.forward[from] == usual or (may_be_lost and result.forward[from] is none)
+  }
+
+  var pairs = align_around_omissions(old_code, excerpt)
+  are_mistaken = mistaken_lines(pairs, excerpt)
+  followed = followed_blocks(pairs, are_mistaken)
+  for from, is_mistaken in are_mistaken {
+    // A line such as `})` isn't followed without the rest of its block.
+    is_stranded = not pairs.before[from].has_words()
+      and pairs.before[from].parent is some(heading)
+      and are_mistaken[heading]
+      and not followed.has(heading)
+    if is_mistaken or is_stranded { pairs.unpair(from) }
   }
 
   pairs

@@ -105,6 +105,22 @@ pub spec fn Excerpt.leaves_out(self, text: Str) -> Bool {
     and any at, line in origin.source { line.text.trim() == text and not origin.picked.has(at) }
 }
 
+// Those of the texts that the file has on a line that the excerpt doesn't show, however it's
+// indented.
+pub fn Excerpt.unshown_among(self, texts: Set<Text>) -> Set<Text> {
+  claim every text: Text { result.has(text) == (texts.has(text) and @leaves_out(text)) }
+
+  var found = Set<Text>()
+  if texts.is_empty() { return found }
+  Origin { source, picked, .. } = @origin else return found
+  are_picked = Set.of(picked)
+  for at, line in source {
+    if texts.has(line.text.trim()) and not are_picked.has(at) { found.add(line.text.trim()) }
+  }
+
+  found
+}
+
 pub fn extract(source: Frozen<List<Line>>, target: Target) -> Excerpt {
   claim if succeeds {
     is_copy_of(result, picks.pick(source, selections.select(source, target)).map(at => source[at]))

@@ -783,10 +783,11 @@ fn problems_below(gap: Str, region: Str) -> Text {
   notes.filter(note => note.is_problem).map(note => note.message).join("\n")
 }
 
-test "an edited line is still followed where it stands, though its old text is between regions" {
+test "an edited line is followed where it stands, unless its old text is between regions" {
   gap = each("send(request, body)", "def g():|  send(request, body)")
   region = each("open()|send(request, body)|close()", "def f():|  send(request, body)")
-  expect problems_below(gap, region) == ""
+  expect problems_below(gap, region) == "lost the highlight on line 4, `send(request, body)`"
+  expect problems_below(gap.replace("send(request, body)", "open()"), region) == ""
 }
 
 test "a line between two regions is lost even if it's there twice, or is hidden" {

@@ -72,6 +72,17 @@ code=0
 test "$code" = 1
 grep -qF 'page.md:2: lost the highlight on line 3, `call_2(value)`' report
 
+# A long sample's code is now above its one region, which has a line like one of its own.
+{
+  program 1 100000 call
+  printf '// sample-begin end\ncall_1(value)\ncall_2(value, 1)\n// sample-end end\n'
+} > app.js
+page 1 100000 call 3 | sed 's/#r0/#end/' > page.md
+code=0
+"$PROGRAM" page.md > report || code=$?
+test "$code" = 1
+grep -qF 'page.md:2: lost the highlight on line 3, `call_2(value)`' report
+
 # 500 samples of a folder and its subfolders, which hold 5,000 files of 200 lines and a large video.
 awk 'BEGIN { for (d = 0; d < 50; d++) printf "src/part%d/lib\n", d }' | xargs mkdir -p
 awk 'BEGIN {
