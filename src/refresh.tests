@@ -303,6 +303,33 @@ test "a mention isn't moved with the sample below if its sentence points elsewhe
   expect outcome(page, "x|a|b").0.contains("line 2<!-- check line -->")
 }
 
+test "a mention of another file's line is flagged, and keeps its number" {
+  (prose, phrase) = each(
+    ("In the file `other.py`, line 2 sets it.", "line 2"),
+    ("Line 2 in the `other.py` file.", "Line 2"),
+    ("Line 2 in `Dockerfile` sets it.", "Line 2"),
+    ("See `other.py` line 2.", "line 2"),
+  )
+  code = "setup()|connect()|db.save()"
+  (page, problems) = outcome(block("js", "connect()|db.save()") + prose, code)
+  expect page == block("js", code) + prose.replace("2", "2<!-- check line -->")
+  expect problems
+    == "7: check \"{phrase}\", and then remove its <!-- check line -->: it's unclear which code it's about"
+  expect outcome(page, code).0 == page
+}
+
+test "other code in backticks doesn't put a mention in doubt" {
+  prose = each(
+    "Line 2 calls `db.save`, which writes the file.",
+    "After `connect()`, line 2 saves.",
+    "We call `db.save` on line 2.",
+    "The rows are in `db`. Line 2 saves them.",
+  )
+  code = "setup()|connect()|db.save()"
+  expect outcome(block("js", "connect()|db.save()") + prose, code)
+    == (block("js", code) + prose.replace("2", "3"), "")
+}
+
 test "mentions count from the number that the first line is given" {
   info = `py linenums="10" hl_lines="2"`
   expect outcome(block(info, "a|b") + "Line 11, not line 2.", "x|a|b").0
