@@ -91,3 +91,56 @@ test "the sample that a sentence points to is never ruled out" (
     expect subject.contains("A")
   }
 }
+
+table Piece  | text: Str {
+  word       | "Make"
+  accent     | "é"
+  digit      | "v2"
+  underscore | "_"
+  dash       | "-"
+  dot        | "."
+  slash      | "/"
+}
+
+table Space | text: Str {
+  plain     | " "
+  wide      | " \t"
+  wrapped   | "\n> "
+  windows   | "\r\n> "
+  unbroken  | "&nbsp;"
+}
+
+table Emphasis | signs: Str {
+  plain        | ""
+  bold         | "**"
+  italic       | "_"
+}
+
+test "a mention beside a name is unclear, however it's spelled, spaced or emphasized" (
+  pieces: List<Piece>,
+  space: Space,
+  on_name: Emphasis,
+  on_mention: Emphasis,
+) {
+  set_time_limit(120s)
+  (wording, is_beside) = each(
+    ("See NAME MENTION.", true),
+    ("In the file NAME, MENTION above sets it.", true),
+    ("See MENTION in NAME.", true),
+    ("See MENTION in the NAME file.", true),
+    ("See NAME on MENTION.", false),
+    ("See NAME. MENTION sets it.", false),
+    ("MENTION sets NAME.", false),
+  )
+  ticks = each("`", "``")
+  name = "{on_name.signs}{ticks}{pieces.map(piece => piece.text).join("")}x{ticks}{on_name.signs}"
+  mention = "{on_mention.signs}{each("line 1", "Lines 1-2 and 4")}{on_mention.signs}"
+  sentence = wording.replace(" ", space.text).replace("NAME", name).replace("MENTION", mention)
+  expect subject_in("A|> {sentence}") == if is_beside { "A?" } else { "A" }
+}
+
+test "text in backticks with any other sign isn't a name" {
+  code = each("f()", "a b", "a=1", "$a", "a→b")
+  expect subject_in(each("A|After `{code}`, line 1 runs.", "A|See line 1 in the `{code}` part."))
+    == "A"
+}
