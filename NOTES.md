@@ -171,6 +171,8 @@
     paragraph just above that block or its sentence has one of those words. Even then it's unclear
     if the sentence also has "above", "previous", "preceding" or "earlier";
   - two or more headings after the last block;
+  - beside a name in backticks, as README.md gives it, even with "above" or "below". Emphasis and line
+    breaks don't part the two, and a name's letters may be of any script. It's flagged as the next kind is;
   - in "line 6 of your config" or "line 6 in `other.py`", though not "line 6 of the sample". So it is
     after "In `other.py`", and in a sentence with "first example" or "step 2", or one that points
     both ways. Such a mention is flagged if it would move in any sample of the page.

@@ -1,4 +1,5 @@
 // Decides which code block a mention of lines is about. Blocks are named by their positions.
+import unicode
 import ./edits { Span }
 import ./links
 import ./mentions { Mention, ends_sentence }
@@ -58,8 +59,41 @@ fn names_code(first: Str, second: Str) -> Bool {
   (is_pick and sample_words.has(second)) or (first == "step" and second.to_int() is not none)
 }
 
+// Whether this text, in backticks, could be the name of a file.
+fn is_name(text: Str) -> Bool {
+  not text.is_empty()
+    and text.chars.all(char => unicode.is_letter(char) or char is '0'..='9' | '_' | '-' | '.' | '/')
+}
+
+// Whether the text has just these words, however they're spaced, wrapped or emphasized.
+fn reads_as(text: [u8], words: [Str]) -> Bool {
+  var at = mentions.skip_gap(text, 0)
+  for word in words {
+    if not text[at..].starts_with_no_case_ascii(word) { return false }
+    at = mentions.skip_gap(text, at + word.size)
+  }
+
+  at == text.size
+}
+
+// Whether the text before a mention ends with a name, and then at most a comma.
+fn ends_with_name(text: Str) -> Bool {
+  (code, some(gap)) = text.cut_last('`') else return false
+  (_, some(name)) = code.trim_end_chars("`").cut_last('`') else return false
+  is_name(name) and (reads_as(gap, []) or reads_as(gap, [","]))
+}
+
+// Whether the text after a mention starts with "in" or "in the", and then a name.
+fn starts_in_name(text: Str) -> Bool {
+  (gap, some(code)) = text.cut('`') else return false
+  (name, some(_)) = code.trim_start_chars("`").cut('`') else return false
+  is_name(name) and (reads_as(gap, ["in"]) or reads_as(gap, ["in", "the"]))
+}
+
 fn hint_for(page: Str, paragraph: Span, mention: Mention, leads_into_code: Bool) -> Hint {
   (before, after) = sentence_around(page, paragraph, mention.span)
+  if ends_with_name(before.of(page)) or starts_in_name(after.of(page)) { return :elsewhere }
+
   following = plain_words(after.of(page))
   if not starts_with_preposition(after.of(page)) and hint_in(following) is some(hint) {
     return hint
