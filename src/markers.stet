@@ -184,7 +184,7 @@ fn starts_comment(line: Str, at: Size) -> Bool {
   is_first_word = not lead.bytes.any(byte => byte.is_letter() or byte.is_digit())
   (is_first_word and comment_in(line.trim()) is not none)
     or openers_after_code.any(opener => lead.ends_with(opener))
-    or last is ";" | ";;" | "'"
+    or last is ";" | ";;" | "'" | `"`
     or (opening_words.has(last) and lead.size < at)
 }
 

@@ -51,6 +51,7 @@ test "a line that looks like a marker and isn't one is garbled" {
     "run() // sample-hide-all",
     "dnl sample-hide-all",
     "# === sample_hide ===",
+    `" sample_hide`,
   )
   expect role_of(line) == :garbled
 }
