@@ -126,6 +126,13 @@ pub fn extract(source: Frozen<List<Line>>, target: Target) -> Excerpt {
     is_copy_of(result, picks.pick(source, selections.select(source, target)).map(at => source[at]))
   }
 
+  // It knows its file, and which of those lines it shows.
+  claim if succeeds {
+    result.origin is some(origin)
+      and origin.source == source
+      and origin.picked == picks.pick(source, selections.select(source, target))
+  }
+
   selection = selections.select(source, target)
   picked = picks.pick(source, selection)
   lines = picked.map(at => source[at])
