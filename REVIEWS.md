@@ -1,4 +1,5 @@
 # Reviews
+Each review is of the tool as it was then. README.md gives the bugs that remain, under "Limits".
 
 ## 2027-01-06, after "Find a region in whichever file has it"
 Tried on the built tool, at 8ddab4f:
