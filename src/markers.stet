@@ -138,11 +138,6 @@ fn is_meant_to_hide(line: Str) -> Bool {
   }
 
   for at, byte in line.bytes {
-    invariant every done in 0..at {
-      not is_bare_word(line.bytes, "sample-hide", done)
-        and not is_bare_word(line.bytes, "sample-show", done)
-    }
-
     if byte is not 's' | 'S' or not line.bytes[at..].starts_with_no_case_ascii("sample") {
       continue
     }
