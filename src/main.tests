@@ -983,3 +983,114 @@ test "whatever fails, a highlight isn't dropped before it has been reported" wit
     expect read_file("a.md") == page or printed.contains("a.md:2: lost the highlight on line 1,")
   })
 }
+
+test "a folder's samples are refreshed inside a list, and around backticks" with scenarios {
+  in_list = """
+    1. Run it:
+
+       <!-- sample: a.py -->
+       ```py hl_lines="1 2"
+       connect()
+       send()
+       ```
+
+       See lines 1-2.
+
+    """
+  notes = sample("a.py", "connect()\nsend()\n")
+  with_tool(() => {
+    write_file("a.py", "setup()\nconnect()\nsend()\n")
+    write_file("n.txt", "```\n")
+    write_file("docs/p.md", in_list)
+    write_file("docs/q.md", "<!-- sample: n.txt -->\n```\n```\n")
+    write_file("docs/notes.txt", notes)
+    stdout =
+      "docs/p.md:3: a.py: the source has changed\ndocs/q.md:1: n.txt: the source has changed\n"
+    expect run_command("docs") == CommandResult { stdout }
+    expect read_file("docs/p.md")
+      == in_list.replace("1-2", "2-3").replace("1 2", "2-3").replace("conn", "setup()\n   conn")
+    expect read_file("docs/q.md") == "<!-- sample: n.txt -->\n````\n```\n````\n"
+    expect read_file("docs/notes.txt") == notes
+    expect run_command("--check docs") == CommandResult {}
+  })
+}
+
+test "the worst of the pages' exit codes is the run's" with scenarios {
+  with_tool(() => {
+    write_file("a.js", "setup()\nconnect()\nsend()\n")
+    write_file("open.md", "<!-- sample: a.js -->\n```js\nconnect()\n\nMore prose.\n")
+    write_file("p.md", sample("a.js", "connect()\nsend()\n"))
+    expect run_command("gone.md open.md p.md") == CommandResult {
+      exit_code: 2,
+      stdout: "open.md:2: page not refreshed: this code block isn't closed\np.md:1: a.js: the source has changed\n",
+      stderr: "refresh-samples: gone.md: no such file or folder\n",
+    }
+  })
+}
+
+test "each sample's numbers are judged by themselves" with scenarios {
+  page = [`{1|2}`, `{3-1}`, "spot=2", `{2-9}`]
+    .map(info => "<!-- sample: a.js -->\n```js {info}\nconnect()\nsend()\n```\n")
+    .join("")
+  stdout = """
+    p.md:1: a.js: not refreshed: can't read the highlighted lines `js \{1|2}`
+    p.md:6: a.js: not refreshed: can't read the highlighted lines `3-1`
+    p.md:11: a.js: the source has changed
+    p.md:11: lines have moved, so check that no number in `js spot=2` is a line's
+    p.md:17: a.js: the source has changed
+    p.md:18: dropped a highlight that was past the sample's last line
+
+    """
+  with_tool(() => {
+    write_file("a.js", "setup()\nconnect()\nsend()\n")
+    write_file("p.md", page)
+    expect run_command("p.md") == CommandResult { exit_code: 1, stdout }
+  })
+}
+
+test "each flagged mention is reported with its own reason" with scenarios {
+  prose = "\nSee lines 1-2.\n\nDraw a line 1 pixel wide.\n"
+  request = "and then remove its <!-- check line -->"
+  stdout = """
+    p.md:1: a.js: the source has changed
+    p.md:9: check "lines 1-2", {request}: its code is gone or has changed
+    p.md:11: check "line 1", {request}: it's unclear which of its numbers are lines
+
+    """
+  with_tool(() => {
+    write_file("a.js", "setup()\nopen()\nclose()\nread()\n")
+    write_file("p.md", sample("a.js", "open()\nread()\nclose()\n") + prose)
+    expect run_command("p.md") == CommandResult { exit_code: 1, stdout }
+  })
+}
+
+test "an edited line is lost if the file has its old text above the region" with scenarios {
+  send = "sendMessage(recipient, subject, body)\n"
+  edited = "connect()\nsendMessage(recipient, subject, body, 3)\n"
+  with_tool(() => {
+    write_file("a.js", send + marked("r", edited))
+    expect_lost(2, "a.js#r", "connect()\n{send}", edited)
+  })
+}
+
+test "highlights follow code into a new function that's called in its place" with scenarios {
+  source =
+    "def main():\n    prepare()\n    serve()\n\ndef prepare():\n    open_db()\n    fill_db()\n"
+  old_code = "def main():\n    open_db()\n    fill_db()\n    serve()\n"
+  with_tool(() => {
+    write_file("a.py", source)
+    write_file("p.md", "<!-- sample: a.py -->\n```py \{2-3}\n{old_code}```\n")
+    expect run_command("p.md") == CommandResult { stdout: "p.md:1: a.py: the source has changed\n" }
+    expect read_file("p.md") == "<!-- sample: a.py -->\n```py \{6-7}\n{source}```\n"
+  })
+}
+
+test "a region that two of a folder's files have is refused, with both names" with scenarios {
+  stdout = "p.md:1: src/#add: not refreshed: the region is marked more than once, in src/a.js and src/b.js\n"
+  with_tool(() => {
+    write_file("src/a.js", marked("add", "one()\n"))
+    write_file("src/b.js", marked("add", "two()\n"))
+    write_file("p.md", sample("src/#add", "old()\n"))
+    expect run_command("p.md") == CommandResult { exit_code: 1, stdout }
+  })
+}
