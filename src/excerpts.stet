@@ -9,11 +9,16 @@ pub data Excerpt {
   indent: Text,  // what the code shared, and has had removed
   lines: List<Text>,
   unfolded: List<FullLine> = [],  // if it has folds, the lines that it would have without them
-  origin: Origin? = none,
+  origin: Origin,
 }
 
 // Where an excerpt's lines are in their file, which all of its excerpts share.
-pub data Origin { source: Frozen<List<Line>>, selection: Selection, picked: List<Size> }
+pub type Origin {
+  pub readonly source: Frozen<List<Line>>,
+  pub readonly selection: Selection,
+  pub readonly picked: List<Size>,
+}
+  claim @selection.fits(@source)
 
 pub data FullLine { text: Text, is_omitted_code: Bool }
 
@@ -81,7 +86,7 @@ fn unfolded(source: [Line], selection: Selection) -> List<FullLine> {
 
 // If there's code between its regions, the excerpt's lines with that code put back.
 pub fn Excerpt.bridged(self) -> List<FullLine> {
-  Origin { source, selection, picked } = @origin else return []
+  Origin { source, selection, picked } = @origin
   start = selection.shown.map(region => region.end).min() else return []
   end = selection.shown.map(region => region.start).max() else return []
   if end <= start { return [] }
@@ -101,8 +106,7 @@ pub fn Excerpt.bridged(self) -> List<FullLine> {
 
 // The file has this text, however it's indented, on a line that the excerpt doesn't show.
 pub spec fn Excerpt.leaves_out(self, text: Str) -> Bool {
-  @origin is some(origin)
-    and any at, line in origin.source { line.text.trim() == text and not origin.picked.has(at) }
+  any at, line in @origin.source { line.text.trim() == text and not @origin.picked.has(at) }
 }
 
 // Those of the texts that the file has on a line that the excerpt doesn't show, however it's
@@ -112,7 +116,7 @@ pub fn Excerpt.unshown_among(self, texts: Set<Text>) -> Set<Text> {
 
   var found = Set<Text>()
   if texts.is_empty() { return found }
-  Origin { source, picked, .. } = @origin else return found
+  Origin { source, picked, .. } = @origin
   are_picked = Set.of(picked)
   for at, line in source {
     if texts.has(line.text.trim()) and not are_picked.has(at) { found.add(line.text.trim()) }
@@ -128,9 +132,8 @@ pub fn extract(source: Frozen<List<Line>>, target: Target) -> Excerpt {
 
   // It knows its file, and which of those lines it shows.
   claim if succeeds {
-    result.origin is some(origin)
-      and origin.source == source
-      and origin.picked == picks.pick(source, selections.select(source, target))
+    result.origin.source == source
+      and result.origin.picked == picks.pick(source, selections.select(source, target))
   }
 
   selection = selections.select(source, target)

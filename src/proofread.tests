@@ -1,10 +1,10 @@
-import ./excerpts { Excerpt }
+import ./helpers { found }
 
 const old_page = "Intro\n\n<!-- sample: a#b -->\n```\nold\n```\n"
 
 // Whether the page passes, if `old` in it is replaced by this and the source has `new`.
 fn passes_with(code: Str, notes: [Note]) -> Bool {
-  lookups: List<Lookup?> = [none, :found(Excerpt { indent: "", lines: ["new"] })]
+  lookups: List<Lookup?> = [none, found("new")]
   passes(old_page.replace("old", code), pages.read(old_page), lookups, notes)
 }
 

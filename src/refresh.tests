@@ -1,15 +1,10 @@
 import ./align
 import ./excerpts { Excerpt }
-import ./markers
-import ./targets
+import ./helpers { excerpt_from, found }
 
 // Bars separate the lines of code.
 fn block(info: Str, code: Str) -> Text {
   "<!-- sample: a#b -->\n```{info}\n{code.replace("|", "\n")}\n```\n"
-}
-
-fn found(code: Str) -> Lookup {
-  :found(Excerpt { indent: "", lines: code.split('|').map(line => Text(line)) })
 }
 
 // The page after every sample is given this code, and the problems that are reported.
@@ -443,8 +438,7 @@ test "a page agrees with the story of its source" (stories: List<Story>, layout:
     }
   }
 
-  excerpt =
-    excerpts.extract(Frozen.of(markers.read_lines(source + "// sample-end b")), targets.read("a#b"))
+  excerpt = excerpt_from(source + "// sample-end b", "a#b")
   refreshed = refresh(model_page(layout, old_code, old_marks, old_prose), _ => :found(excerpt))
   expect spelled_out(refreshed.text) == model_page(layout, new_code, new_marks, new_prose)
   expect refreshed.notes.count(note => note.is_problem) == losses
@@ -736,7 +730,7 @@ fn routes_without(are_folded: [Bool]) -> Excerpt {
     if are_folded[at] { target.add(" {method}") }
   }
 
-  excerpts.extract(Frozen.of(markers.read_lines(source + "listen(router)")), targets.read(target))
+  excerpt_from(source + "listen(router)", target)
 }
 
 test "a line that's now folded is lost, even if a visible one looks like it" {
@@ -781,7 +775,7 @@ fn imports_and(are_shown: [Bool], around: Surroundings, body: Body) -> Excerpt {
     if are_shown[at] { target.add(" {method}") }
   }
 
-  excerpts.extract(Frozen.of(markers.read_lines(source + around.below)), targets.read(target))
+  excerpt_from(source + around.below, target)
 }
 
 test "a line that's now left out between two regions is lost, and one that's shown isn't" {
@@ -802,10 +796,7 @@ test "a line that's now left out between two regions is lost, and one that's sho
 fn problems_below(gap: Str, region: Str) -> Text {
   edited = region.replace("body)", "body, 1)")
   source = "# sample-begin a|start()|# sample-end a|{gap}|# sample-begin b|{edited}|# sample-end b"
-  excerpt = excerpts.extract(
-    Frozen.of(markers.read_lines(source.replace("|", "\n"))),
-    targets.read("f#a b"),
-  )
+  excerpt = excerpt_from(source, "f#a b")
   notes = refresh(block(`py {4}`, "start()|# ...|{region}"), _ => :found(excerpt)).notes
   notes.filter(note => note.is_problem).map(note => note.message).join("\n")
 }
@@ -822,10 +813,7 @@ test "a line between two regions is lost even if it's there twice, or is hidden"
     ("app.get('/users', authenticate, handler)", "app.post('/users', authenticate, handler)")
   gap = each("{get}|{get}", "# sample-hide|{get}|# sample-show", "{get}  # sample-hide|{get}")
   source = "# sample-begin a|start()|# sample-end a|{gap}|# sample-begin b|{post}|# sample-end b"
-  excerpt = excerpts.extract(
-    Frozen.of(markers.read_lines(source.replace("|", "\n"))),
-    targets.read("f#a b"),
-  )
+  excerpt = excerpt_from(source, "f#a b")
   page = block(`py {3}`, "start()|# ...|{get}") + "\nSee line 3."
   expect refresh(page, _ => :found(excerpt)).text
     == block("py", "start()|# ...|{post}") + "\nSee line 3<!-- check line -->."
@@ -842,8 +830,8 @@ table Unshown | source: Str                                       | target: Str 
 test "wherever the file keeps an old line out of sight, it only goes to its own text" {
   (place, get) = (each(Unshown.all), "app.get('/users', authenticate, handler)")
   (unshown, shown) = (each(get, "other()"), get.replace("get", each("get", "post")))
-  source = place.source.replace("OLD", unshown).replace("NEW", shown).replace("|", "\n")
-  excerpt = excerpts.extract(Frozen.of(markers.read_lines(source)), targets.read(place.target))
+  source = place.source.replace("OLD", unshown).replace("NEW", shown)
+  excerpt = excerpt_from(source, place.target)
   partner = align.align_with(["start()", Text(get)], excerpt).forward[1]
   if unshown == get and shown != get { expect partner is none } else { expect partner == 1 }
 }
