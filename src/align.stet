@@ -1,7 +1,6 @@
 // Pairs the lines of an old sample with those of a new one, where the evidence is clear.
 // A diff won't do: among equal lines it picks any that gives a short answer, and it misses moves.
 import ./alignment { Alignment }
-import ./excerpts { Excerpt, FullLine }
 import ./jumps
 import ./outline { Line }
 
@@ -320,17 +319,6 @@ pub fn align(old_code: [Text], new_code: [Text]) -> Alignment {
   pairs
 }
 
-// Aligns the old code with a sample that has the code between its regions put back. The old sample
-// seldom had the lines around that code, so the usual evidence may be missing. But a partner there
-// only costs a highlight, so it's enough that the line's text is there and is no longer shown.
-fn align_bridged(old_code: [Text], bridged: [FullLine]) -> Alignment {
-  claim result.before.size == old_code.size and result.after.size == bridged.size
-
-  var pairs = align(old_code, bridged.map(line => line.text))
-  pair_with_omitted(edit pairs, bridged)
-  pairs
-}
-
 // Whether the old line would have to leave its block, though a line there may be an edit of it.
 fn may_have_stayed(pairs: Alignment, from: Size, to: Size) -> Bool {
   line = pairs.before[from]
@@ -339,17 +327,15 @@ fn may_have_stayed(pairs: Alignment, from: Size, to: Size) -> Bool {
     and pairs.after.any(other => other.parent == heading and outline.is_light_edit(line, other))
 }
 
-fn pair_with_omitted(edit pairs: Alignment, bridged: [FullLine]) {
-  var positions = Map<Str, List<Size>>()
-  for at, line in bridged { positions.get_or_insert(line.text.trim(), []).push(at) }
-
+// Adds to what `align` found, on weaker evidence than it takes: it's enough to have the same text.
+// `candidates` has the positions of the new lines that may be paired so, by their text.
+pub fn pair_by_text(edit pairs: Alignment, candidates: Map<Str, List<Size>>) {
   count = pairs.pair_count()
   matches = sole_lines(pairs.before, pairs.after)
   places = places_of(pairs.before, pairs.after, matches)
   for from, place in places {
     if pairs.forward[from] is not none or not pairs.before[from].has_words() { continue }
-    twins = positions.get(pairs.before[from].text) else continue
-    if twins.any(to => not bridged[to].is_omitted_code) { continue }
+    twins = candidates.get(pairs.before[from].text) else continue
     twin = twins.first_where(to => {
       pairs.backward[to] is none
         and not has_rival(pairs, place, from, to)
@@ -361,127 +347,4 @@ fn pair_with_omitted(edit pairs: Alignment, bridged: [FullLine]) {
 
   // Each of those may settle its block.
   if pairs.pair_count() > count { pair_all(edit pairs, matches) }
-}
-
-// The code between two regions may be most of a file, and usually has none of the old lines.
-fn omits_any(bridged: [FullLine], old_code: [Text]) -> Bool {
-  if bridged.is_empty() { return false }
-  old_lines = Set.of(outline.read(old_code).filter(line => line.has_words()).map(line => line.text))
-  bridged.any(line => line.is_omitted_code and old_lines.has(line.text.trim()))
-}
-
-fn unpair_omitted(edit pairs: Alignment, in_full: Alignment, lines: [FullLine]) {
-  require in_full.before.size == pairs.before.size and in_full.after.size == lines.size
-  claim pairs.before == old pairs.before and pairs.after == old pairs.after
-  claim every from in 0..pairs.before.size {
-    is_omitted = in_full.forward[from] is some(to) and lines[to].is_omitted_code
-    pairs.forward[from] == if is_omitted { none } else { (old pairs.forward)[from] }
-  }
-
-  for from, found in in_full.forward {
-    if found is some(to) and lines[to].is_omitted_code { pairs.unpair(from) }
-  }
-}
-
-// A line that's now folded, or left out between two regions, has no partner, however much a visible
-// line may look like it.
-fn align_around_omissions(old_code: [Text], excerpt: Excerpt) -> Alignment {
-  claim result.before.size == old_code.size and result.after.size == excerpt.lines.size
-
-  // It has the usual pairs, apart from just those whose old line has a partner in such code.
-  claim every from in 0..old_code.size {
-    is_folded = not excerpt.unfolded.is_empty()
-      and align(old_code, excerpt.unfolded.map(line => line.text)).forward[from] is some(to)
-      and excerpt.unfolded[to].is_omitted_code
-    is_between = omits_any(excerpt.bridged(), old_code)
-      and align_bridged(old_code, excerpt.bridged()).forward[from] is some(to)
-      and excerpt.bridged()[to].is_omitted_code
-    result.forward[from]
-      == if is_folded or is_between { none } else { align(old_code, excerpt.lines).forward[from] }
-  }
-
-  var pairs = align(old_code, excerpt.lines)
-  if not excerpt.unfolded.is_empty() {
-    in_full = align(old_code, excerpt.unfolded.map(line => line.text))
-    unpair_omitted(edit pairs, in_full, excerpt.unfolded)
-  }
-
-  bridged = excerpt.bridged()
-  if omits_any(bridged, old_code) {
-    unpair_omitted(edit pairs, align_bridged(old_code, bridged), bridged)
-  }
-
-  pairs
-}
-
-fn is_edited(pairs: Alignment, from: Size) -> Bool {
-  pairs.forward[from] is some(to) and pairs.after[to].text != pairs.before[from].text
-}
-
-// The lines that were taken to be edited, though the file has them unchanged where it isn't shown.
-fn mistaken_lines(pairs: Alignment, excerpt: Excerpt) -> List<Bool> {
-  claim result.size == pairs.before.size
-  claim every from, line in pairs.before {
-    result[from] == (is_edited(pairs, from) and excerpt.leaves_out(line.text))
-  }
-
-  are_edited = List.filled_by(pairs.before.size, from => is_edited(pairs, from))
-  var edited = Set<Text>()
-  for from, line in pairs.before {
-    invariant every done in 0..from {
-      if are_edited[done] { edited.has(pairs.before[done].text) }
-    }
-
-    if are_edited[from] { edited.add(line.text) }
-  }
-
-  unshown = excerpt.unshown_among(edited)
-  List.filled_by(are_edited.size, from => are_edited[from] and unshown.has(pairs.before[from].text))
-}
-
-// The headings of the blocks in which a line with words is rightly followed.
-fn followed_blocks(pairs: Alignment, are_mistaken: [Bool]) -> Set<Size> {
-  var headings = Set<Size>()
-  for from, line in pairs.before {
-    if line.has_words() and pairs.forward[from] is not none and not are_mistaken[from] {
-      headings.extend(outline.headings_around(pairs.before, from))
-    }
-  }
-
-  headings
-}
-
-pub fn align_with(old_code: [Text], excerpt: Excerpt) -> Alignment {
-  claim result.before.size == old_code.size and result.after.size == excerpt.lines.size
-
-  // A line that the file still has, where it isn't shown, never goes to one that only resembles it.
-  claim every from, line in old_code {
-    if excerpt.leaves_out(line.trim()) and result.forward[from] is some(to) {
-      excerpt.lines[to].trim() == line.trim()
-    }
-  }
-
-  // Any other line with words keeps its partner, whatever copies the file has. No line gains one.
-  claim every from, line in old_code {
-    usual = align_around_omissions(old_code, excerpt).forward[from]
-    may_be_lost = not result.before[from].has_words()
-      or (usual is some(to)
-        and excerpt.lines[to].trim() != line.trim()
-        and excerpt.leaves_out(line.trim()))
-    result.forward[from] == usual or (may_be_lost and result.forward[from] is none)
-  }
-
-  var pairs = align_around_omissions(old_code, excerpt)
-  are_mistaken = mistaken_lines(pairs, excerpt)
-  followed = followed_blocks(pairs, are_mistaken)
-  for from, is_mistaken in are_mistaken {
-    // A line such as `})` isn't followed without the rest of its block.
-    is_stranded = not pairs.before[from].has_words()
-      and pairs.before[from].parent is some(heading)
-      and are_mistaken[heading]
-      and not followed.has(heading)
-    if is_mistaken or is_stranded { pairs.unpair(from) }
-  }
-
-  pairs
 }

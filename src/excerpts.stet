@@ -8,7 +8,6 @@ import ./targets { Target }
 pub data Excerpt {
   indent: Text,  // what the code shared, and has had removed
   lines: List<Text>,
-  unfolded: List<FullLine> = [],  // if it has folds, the lines that it would have without them
   origin: Origin,
 }
 
@@ -19,8 +18,6 @@ pub type Origin {
   pub readonly picked: List<Size>,
 }
   claim @selection.fits(@source)
-
-pub data FullLine { text: Text, is_omitted_code: Bool }
 
 pub fn indent_of(text: Str) -> Str {
   claim text.starts_with(result) and every byte in result.bytes { byte is ' ' | '\t' }
@@ -48,7 +45,7 @@ fn shared_indent(lines: [Line]) -> Str {
 }
 
 // A blank line or a marker may have less indentation than the code, and loses what it has of it.
-fn dedent(line: Line, indent: Str) -> Text {
+pub fn dedent(line: Line, indent: Str) -> Text {
   claim if line.role is :code and line.text.starts_with(indent) {
     indent.bytes + result.bytes == line.text.bytes
   }
@@ -74,57 +71,6 @@ pub spec fn is_copy_of(excerpt: Excerpt, lines: [Line]) -> Bool {
     }
 }
 
-fn unfolded(source: [Line], selection: Selection) -> List<FullLine> {
-  proved require selection.fits(source)
-
-  if selection.folded.is_empty() { return [] }
-  picks.pick(source, Selection { shown: selection.shown }).map(at => FullLine {
-    text: dedent(source[at], ""),
-    is_omitted_code: source[at].role is :code and selection.folds(at),
-  })
-}
-
-// If there's code between its regions, the excerpt's lines with that code put back.
-pub fn Excerpt.bridged(self) -> List<FullLine> {
-  Origin { source, selection, picked } = @origin
-  start = selection.shown.map(region => region.end).min() else return []
-  end = selection.shown.map(region => region.start).max() else return []
-  if end <= start { return [] }
-
-  are_picked = Set.of(picked)
-  var lines = List<FullLine>()
-  for at, line in source {
-    if are_picked.has(at) {
-      lines.push(FullLine { text: dedent(line, ""), is_omitted_code: false })
-    } else if start <= at < end and line.role is :code | :garbled and not selection.shows(at) {
-      lines.push(FullLine { text: line.text, is_omitted_code: true })
-    }
-  }
-
-  if lines.size == picked.size { [] } else { lines }
-}
-
-// The file has this text, however it's indented, on a line that the excerpt doesn't show.
-pub spec fn Excerpt.leaves_out(self, text: Str) -> Bool {
-  any at, line in @origin.source { line.text.trim() == text and not @origin.picked.has(at) }
-}
-
-// Those of the texts that the file has on a line that the excerpt doesn't show, however it's
-// indented.
-pub fn Excerpt.unshown_among(self, texts: Set<Text>) -> Set<Text> {
-  claim every text: Text { result.has(text) == (texts.has(text) and @leaves_out(text)) }
-
-  var found = Set<Text>()
-  if texts.is_empty() { return found }
-  Origin { source, picked, .. } = @origin
-  are_picked = Set.of(picked)
-  for at, line in source {
-    if texts.has(line.text.trim()) and not are_picked.has(at) { found.add(line.text.trim()) }
-  }
-
-  found
-}
-
 pub fn extract(source: Frozen<List<Line>>, target: Target) -> Excerpt {
   claim if succeeds {
     is_copy_of(result, picks.pick(source, selections.select(source, target)).map(at => source[at]))
@@ -143,7 +89,6 @@ pub fn extract(source: Frozen<List<Line>>, target: Target) -> Excerpt {
   Excerpt {
     indent,
     lines: lines.map(line => dedent(line, indent)),
-    unfolded: unfolded(source, selection),
     origin: Origin { source, selection, picked },
   }
 }

@@ -1,11 +1,11 @@
 // Plans the edits to a page's samples and mentions, and what to tell its author.
-import ./align
 import ./alignment { Alignment }
 import ./edits { Edit }
 import ./highlights { Highlights }
 import ./mentions { Mention }
 import ./numbering { Numbering }
 import ./options
+import ./out_of_sight
 import ./pages { Block, Sample }
 import ./sources { Lookup }
 import ./subjects { Subject }
@@ -114,7 +114,7 @@ fn plan_sample(page: Str, sample: Sample, lookup: Lookup) -> Plan {
       and fence.code() is some(old_code)
       and if not old_code.all(line => line.is_blank()) {
         result.numbering is some(moved)
-          and moved.pairs == align.align_with(old_code, excerpt)
+          and moved.pairs == out_of_sight.align_with(old_code, excerpt)
           and every list in highlights.read(page, fence.info) {
             rewrites(result.edits, list, moved.pairs)
               and reports_losses(result.notes, list, moved.pairs)
@@ -167,7 +167,7 @@ fn plan_sample(page: Str, sample: Sample, lookup: Lookup) -> Plan {
   // coming.
   if old_code.all(line => line.is_blank()) { return plan }
 
-  pairs = align.align_with(old_code, excerpt)
+  pairs = out_of_sight.align_with(old_code, excerpt)
   var strays = options.strays(page, fence.info, lists.map(list => list.numbers))
   if sample.attributes is some(row) { strays.append(options.strays(page, row, [])) }
   strays.retain(stray => pairs.disturbs(stray.number))

@@ -1,6 +1,7 @@
 import ./align
 import ./excerpts { Excerpt }
 import ./helpers { excerpt_from, found }
+import ./out_of_sight
 
 // Bars separate the lines of code.
 fn block(info: Str, code: Str) -> Text {
@@ -784,7 +785,7 @@ test "a line that's now left out between two regions is lost, and one that's sho
   now = imports_and([each(false, true), each(false, true), true], around, body)
   (method, offset) = (routes[each(0..3)], if body is :no_body { 0 } else { each(0..3) })
   from = (was.lines.find_where(line => line.contains(".{method}(")) else return) + offset
-  partner = align.align_with(was.lines, now).forward[from]
+  partner = out_of_sight.align_with(was.lines, now).forward[from]
   if now.lines.any(line => line.contains(".{method}(")) {
     expect partner == align.align(was.lines, now.lines).forward[from]
   } else {
@@ -832,6 +833,6 @@ test "wherever the file keeps an old line out of sight, it only goes to its own 
   (unshown, shown) = (each(get, "other()"), get.replace("get", each("get", "post")))
   source = place.source.replace("OLD", unshown).replace("NEW", shown)
   excerpt = excerpt_from(source, place.target)
-  partner = align.align_with(["start()", Text(get)], excerpt).forward[1]
+  partner = out_of_sight.align_with(["start()", Text(get)], excerpt).forward[1]
   if unshown == get and shown != get { expect partner is none } else { expect partner == 1 }
 }
