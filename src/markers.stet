@@ -1,4 +1,6 @@
 // The comments that mark regions and hidden stretches in a source file, in any language.
+import ./comments
+import ./quotes
 
 pub type Role =
   | code
@@ -17,42 +19,12 @@ pub fn is_visible_code(line: Line) -> Bool { line.role is :code and not is_blank
 
 pub const hide_word = "sample-hide"
 
-// Quotes are left out, so that a string that holds a marker's words stays code.
-const comment_signs = ascii_set("/#-*;%!<(\{")
-
-// The comments that end before their line does. The first that fits a line is the one it has.
-const enclosures: List<(Text, Text)> = [
-  (`{/*`, `*/}`),
-  (`{ /*`, `*/ }`),
-  (`{{- /*`, `*/ -}}`),
-  (`{{`, `}}`),
-  (`{`, `}`),
-  ("/*", "*/"),
-  ("<!--", "-->"),
-  ("<?php /*", "*/ ?>"),
-  ("<%", "%>"),
-  ("<#", "#>"),
-  ("@*", "*@"),
-  ("(*", "*)"),
-  ("(", ")"),
-]
-
-// What's inside the comment, if that's all the line has.
-fn comment_in(line: Str) -> Str? {
-  if enclosures.first_where(((opener, _)) => line.starts_with(opener)) is some((opener, closer)) {
-    (inside, rest) = line[opener.size..].cut_text(closer)
-    return if (try rest).is_empty() { inside.trim_chars(comment_signs) } else { none }
-  }
-
-  inside = line.trim_start_chars(comment_signs)
-  if inside.size < line.size { inside } else { none }
-}
-
 const marker_words: List<Text> = ["sample-begin", "sample-end", hide_word, "sample-show"]
 const word_signs = ascii_set_where(byte => byte.is_letter() or byte.is_digit() or byte is '_' | '-')
 
 // Whether the line's first word is a marker's, after signs that could open some kind of comment.
-// It's far looser than `comment_in`, so that a spelling that's unknown there can't pass for code.
+// It's far looser than `comments.text_of`, so that a spelling that's unknown there can't pass for
+// code.
 fn starts_like_marker(line: [u8]) -> Bool {
   start = line.find_where(byte => byte.is_letter() or byte.is_digit()) else return false
   (signs, word) = (line[..start], line[start..line.skip(start, word_signs)])
@@ -61,47 +33,7 @@ fn starts_like_marker(line: [u8]) -> Bool {
   }
 
   is_string = signs.any(sign => sign is '"' | '\'' | '`' and line[start..].has(sign))
-  not is_string and (signs.any(sign => comment_signs.has(sign)) or signs.trim_start().has(' '))
-}
-
-// Where the quotes that open at `start` end, if they do. An apostrophe doesn't end them, and nor
-// does a quote that starts a word.
-fn quotes_end(line: [u8], start: Size) -> Size? {
-  var at = start + 1
-  while at < line.size {
-    if line[at] == line[start] {
-      if not (line.get(at + 1)?.is_letter() else false) { return at + 1 }
-      if not line[at - 1].is_letter() { return none }
-      if line[at] != '\'' { return at + 1 }
-    }
-
-    at += if line[at] == '\\' { 2 } else { 1 }
-  }
-
-  none
-}
-
-const letters = ascii_set_where(byte => byte.is_letter())
-const string_prefixes: List<Text> = ["", "b", "e", "f", "n", "r", "t", "u", "br", "fr", "rb", "rf"]
-
-// After a word, a ' is an apostrophe, unless the word is a string's prefix, as in f'{name}'.
-fn opens_quotes(line: [u8], at: Size) -> Bool {
-  if line[at] != '\'' { return line[at] is '"' | '`' }
-  word = line[line[..at].trim_end_chars(letters).size..at]
-  string_prefixes.any(prefix => word.equals_no_case_ascii(prefix))
-}
-
-fn is_in_quotes(line: [u8], position: Size) -> Bool {
-  claim if result {
-    any byte in line { byte is '"' | '\'' | '`' }
-  }
-
-  var at = 0
-  while at < position {
-    at = if opens_quotes(line, at) and quotes_end(line, at) is some(end) { end } else { at + 1 }
-  }
-
-  at > position
+  not is_string and (signs.any(sign => comments.signs.has(sign)) or signs.trim_start().has(' '))
 }
 
 // Whether what's between these is a word, and not part of a name such as sample-hide.txt.
@@ -113,13 +45,9 @@ fn is_whole_word(lead: [u8], rest: [u8]) -> Bool {
   not (word_signs.has(before) or before is '.' | '/' or word_signs.has(after) or after == '/')
 }
 
-const signs_and_spaces = ascii_set_where(byte => comment_signs.has(byte) or byte is ' ' | '\t')
-
 // Whether what's between these comes after signs that could open a comment, and isn't carried on.
 fn follows_signs(lead: [u8], rest: [u8]) -> Bool {
-  signs = lead[lead.trim_end_chars(signs_and_spaces).size..]
-  is_in_name = signs is ['-' | '/'] or not rest.span(word_signs).all(byte => byte == '-')
-  not signs.trim().is_empty() and not is_in_name
+  comments.ends_with_signs(lead) and rest.span(word_signs).all(byte => byte == '-')
 }
 
 // Whether the word is at this position, in any case, outside quotes.
@@ -129,7 +57,7 @@ fn is_word_at(line: [u8], word: [u8], at: Size) -> Bool {
 
   if not line[at..].starts_with_no_case_ascii(word) { return false }
   (lead, rest) = (line[..at], line[at + word.size..])
-  (is_whole_word(lead, rest) or follows_signs(lead, rest)) and not is_in_quotes(line, at)
+  (is_whole_word(lead, rest) or follows_signs(lead, rest)) and not quotes.is_in_quotes(line, at)
 }
 
 fn is_meant_to_hide(line: Str) -> Bool {
@@ -149,40 +77,6 @@ fn is_meant_to_hide(line: Str) -> Bool {
   false
 }
 
-// After code, most of the comment signs are operators, as in `f(sample_hide)` or `2 * sample_hide`.
-const openers_after_code: List<Text> = [
-  "#",
-  "//",
-  "//!",
-  "/*",
-  "/**",
-  "/*!",
-  "<!--",
-  `{-`,
-  `{{!`,
-  `{{!--`,
-  "<%--",
-  "@*",
-  "--[[",
-  "comment %}",
-  "comment%}",
-  "comment -%}",
-]
-
-// These need a space on each side, unlike in `!sample_hide` or `--sample-hide-all`.
-const opening_words: List<Text> = ["--", "%", "!", "(*", "rem", "@rem", "dnl", "::"]
-
-// Whether the word at `at` is the first of a comment.
-fn starts_comment(line: Str, at: Size) -> Bool {
-  lead = line[..at].trim_end()
-  last = lead[(lead.bytes.find_last_where(byte => byte.is_space()) else -1) + 1..].lower_ascii()
-  is_first_word = not lead.bytes.any(byte => byte.is_letter() or byte.is_digit())
-  (is_first_word and comment_in(line.trim()) is not none)
-    or openers_after_code.any(opener => lead.ends_with(opener))
-    or last is ";" | ";;" | "'" | `"`
-    or (opening_words.has(last) and lead.size < at)
-}
-
 // Whether a comment starts here with a hide marker's word that's spelled with _, or is carried on.
 fn is_misspelled_at(line: Str, at: Size) -> Bool {
   word = line.bytes[at..].span(word_signs).lower_ascii()
@@ -190,7 +84,7 @@ fn is_misspelled_at(line: Str, at: Size) -> Bool {
     word != marker.bytes and word.replace("_", "-").strip_prefix(marker) is some([] | ['-', ..])
   })
 
-  is_misspelled and starts_comment(line, at) and not is_in_quotes(line, at)
+  is_misspelled and comments.is_first_word(line, at) and not quotes.is_in_quotes(line, at)
 }
 
 // A marker is a comment that has its line to itself.
@@ -205,12 +99,12 @@ fn role_of(line: Str) -> Role {
     result is not :code
   }
 
-  if not starts_like_marker(line) and not starts_like_marker(after_php_tag(line)) {
+  if not starts_like_marker(comments.without_php_tag(line)) {
     // After code, there's no telling whether that code is meant to be hidden too.
     return if is_meant_to_hide(line) { :garbled } else { :code }
   }
 
-  comment = comment_in(line.trim()) else return :garbled
+  comment = comments.text_of(line.trim()) else return :garbled
   match comment.words().list() {
     ["sample-begin", name, ..] => :begin(name)
     ["sample-end", name, ..] => :end(name)
@@ -230,15 +124,13 @@ pub fn ellipsis(marker: Str, role: Role) -> Text {
   "{opener}...{label}"
 }
 
-fn after_php_tag(line: Str) -> Str { line.trim_start().strip_prefix("<?php") else "" }
-
 // The line has a comment's signs and any spaces, then the word, and then a space, a sign or
 // nothing.
 spec fn is_comment_on(line: [u8], word: [u8]) -> Bool {
   any at in 0..line.size {
     appears_at(line, word, at)
-      and (any i in 0..at { comment_signs.has(line[i]) })
-      and (every i in 0..at { comment_signs.has(line[i]) or line[i] is ' ' | '\t' })
+      and (any i in 0..at { comments.signs.has(line[i]) })
+      and (every i in 0..at { comments.signs.has(line[i]) or line[i] is ' ' | '\t' })
       and ((line.get(at + word.size) else ' ') is ' ' | '\t' | '*' | '}' | '#' | '%'
         or appears_at(line, "-->", at + word.size))
   }
