@@ -23,7 +23,16 @@ const program = """
 
 fn sample(target: Str, code: Str) -> Text { "<!-- sample: {target} -->\n```py\n{code}```\n" }
 
-fn marked(name: Str, code: Str) -> Text { "// sample-begin {name}\n{code}// sample-end {name}\n" }
+table Comment | opener: Str | closer: Str {
+  slashes     | "//"        | ""
+  html        | "<!--"      | " -->"
+}
+
+// The code, as a region with this name.
+fn marked(name: Str, code: Str, comment: Comment = :slashes) -> Text {
+  (opener, closer) = (comment.opener, comment.closer)
+  "{opener} sample-begin {name}{closer}\n{code}{opener} sample-end {name}{closer}\n"
+}
 
 fn stale_page() -> Text { "Intro\n" + sample("app.py#greet", "print(name)\n") + "End" }
 
@@ -31,13 +40,18 @@ fn fresh_page() -> Text {
   "Intro\n" + sample("app.py#greet", "name = input()\n# ...\nprint(name)\n") + "End"
 }
 
-fn with_tool(scene: fn()) {
-  page = stale_page()
-  scenarios.run(main, autostart: false, files: [("app.py", program), ("a.md", page)], scene)
+const greeting_files: List<(Text, Text)> = [("app.py", program), ("a.md", stale_page())]
+
+// Plays the scene on a machine that has the tool and just these files.
+fn with_files(files: [(Text, Text)], scene: fn()) {
+  scenarios.run(main, autostart: false, () => {
+    for (name, text) in files { write_file(name, text) }
+    scene()
+  })
 }
 
 test "a page is refreshed in place, once" with scenarios {
-  with_tool(() => {
+  with_files(greeting_files, () => {
     expect run_command("a.md")
       == CommandResult { stdout: "a.md:2: app.py#greet: the source has changed\n" }
     expect read_file("a.md") == fresh_page()
@@ -55,7 +69,7 @@ test "a sample that can't be had stands, and the others are refreshed" with scen
     ("/etc/passwd#greet", "the file has to be below the root folder"),
     ("", "expected FILE#REGION"),
   )
-  with_tool(() => {
+  with_files(greeting_files, () => {
     broken = "\n" + sample(target, "old\n")
     write_file("a.md", stale_page() + broken)
     stdout =
@@ -67,7 +81,7 @@ test "a sample that can't be had stands, and the others are refreshed" with scen
 
 test "a highlight on code that's now hidden is lost, and the code stays out of the page"
     with scenarios {
-  with_tool(() => {
+  with_files([], () => {
     write_file(
       "a.jsx",
       "// sample-begin a\n\{/*sample-hide validate input*/}\n\{validate(input)}\n\{/*sample-show*/}\n// sample-end a\n",
@@ -80,7 +94,7 @@ test "a highlight on code that's now hidden is lost, and the code stays out of t
 }
 
 test "a hide marker after code doesn't let that code into the page" with scenarios {
-  with_tool(() => {
+  with_files(greeting_files, () => {
     write_file("app.py", "# sample-begin greet\nkey = 1234  # sample-hide\n# sample-end greet\n")
     expect run_command("a.md").exit_code == 1
     expect read_file("a.md") == stale_page()
@@ -88,9 +102,7 @@ test "a hide marker after code doesn't let that code into the page" with scenari
 }
 
 fn expect_garbled(source: Str, target: Str) {
-  with_tool(() => {
-    write_file("s", source)
-    write_file("p.md", sample(target, ""))
+  with_files([("s", source), ("p.md", sample(target, ""))], () => {
     reason = "a line of the region looks like a marker, but isn't one on a line of its own"
     expect run_command("p.md")
       == CommandResult { exit_code: 1, stdout: "p.md:1: {target}: not refreshed: {reason}\n" }
@@ -128,9 +140,7 @@ test "code that only resembles a hide marker is shown" with scenarios {
     # sample-showcase
 
     """
-  with_tool(() => {
-    write_file("c.txt", code)
-    write_file("p.md", sample("c.txt", ""))
+  with_files([("c.txt", code), ("p.md", sample("c.txt", ""))], () => {
     expect run_command("p.md")
       == CommandResult { stdout: "p.md:1: c.txt: the source has changed\n" }
     expect read_file("p.md") == sample("c.txt", code)
@@ -144,7 +154,7 @@ test "a forgotten closing fence costs no prose" with scenarios {
     ("```sh\nls\n```\n", "2: page not refreshed: this code block isn't closed"),
     ("```\nls\n```\n```sh\nls\n```\n", "7: page not refreshed: this code block isn't closed"),
   )
-  with_tool(() => {
+  with_files(greeting_files, () => {
     page = "<!-- sample: app.py#greet -->\n```py\nold\nProse.\n{rest}"
     write_file("a.md", page)
     expect run_command("a.md") == CommandResult { exit_code: 1, stdout: "a.md:{message}\n" }
@@ -153,7 +163,7 @@ test "a forgotten closing fence costs no prose" with scenarios {
 }
 
 test "sources are named from the root" with scenarios {
-  with_tool(() => {
+  with_files(greeting_files, () => {
     write_file("v2/app.py", "# sample-begin greet\nhello()\n# sample-end greet\n")
     expect run_command("--root v2 a.md").exit_code == 0
     expect read_file("a.md") == stale_page().replace("print(name)", "hello()")
@@ -161,7 +171,7 @@ test "sources are named from the root" with scenarios {
 }
 
 test "a page that can't be read doesn't stop the others" with scenarios {
-  with_tool(() => {
+  with_files(greeting_files, () => {
     write_file("latin.md", concat([stale_page(), [0xe9]]))
     expect run_command("gone.md latin.md a.md") == CommandResult {
       exit_code: 2,
@@ -174,7 +184,7 @@ test "a page that can't be read doesn't stop the others" with scenarios {
 }
 
 test "--check reports what would happen, and changes nothing" with scenarios {
-  with_tool(() => {
+  with_files(greeting_files, () => {
     page = stale_page() + "\n" + sample("app.py#greet", "")
     write_file("a.md", page)
     stdout = [2, 7].map(line => "a.md:{line}: app.py#greet: the source has changed\n").join("")
@@ -186,7 +196,7 @@ test "--check reports what would happen, and changes nothing" with scenarios {
 }
 
 test "--check doesn't pass a stale sample whose comment can't be read" with scenarios {
-  with_tool(() => {
+  with_files(greeting_files, () => {
     write_file("a.md", "1. Add this: " + sample("app.py#greet", "old\n"))
     stdout = "a.md:1: app.py#greet: not refreshed: write <!-- sample: FILE#REGION --> on a line of its own\n"
     expect run_command("--check a.md") == CommandResult { exit_code: 1, stdout }
@@ -194,7 +204,7 @@ test "--check doesn't pass a stale sample whose comment can't be read" with scen
 }
 
 test "a slip is reported if the word after sample has a dot inside it" with scenarios {
-  with_shop(() => {
+  with_files(shop_files, () => {
     comments = ["Sample package.json", "sample output.", "sample server.js without list"]
     page = comments.map(comment => "<!-- {comment} -->\n```\nold()\n```\n").join("\n")
     write_file("p.md", page)
@@ -206,7 +216,7 @@ test "a slip is reported if the word after sample has a dot inside it" with scen
 }
 
 test "a folder stands for the Markdown pages below it" with scenarios {
-  with_tool(() => {
+  with_files(greeting_files, () => {
     searched = ["docs/b.md", "docs/c/d.MDX"]
     skipped = ["docs/e.txt", "docs/c/.git/f.md", "docs/node_modules/g.md"]
     for name in searched[..] + skipped { write_file(name, stale_page()) }
@@ -219,14 +229,12 @@ test "a folder stands for the Markdown pages below it" with scenarios {
   })
 }
 
-fn region(text: Str) -> Text { "<!-- sample-begin q -->\n{text}\n<!-- sample-end q -->\n" }
-
 const source_is_page = "not refreshed: the source is a page that this run refreshes"
 
 test "a sample of a region that it's in stands" with scenarios {
   (option, name) = (each("", "--check "), each("a.md", "./a.md"))
-  with_tool(() => {
-    page = region("Hello\n\n" + sample("a.md#q", ""))
+  with_files([], () => {
+    page = marked("q", "Hello\n\n{sample("a.md#q", "")}\n", :html)
     write_file("a.md", page)
     expect run_command("{option}{name}")
       == CommandResult { exit_code: 1, stdout: "{name}:4: a.md#q: {source_is_page}\n" }
@@ -236,12 +244,12 @@ test "a sample of a region that it's in stands" with scenarios {
 
 test "a sample of another page's sample stands, unless that page is outside the run"
     with scenarios {
-  with_tool(() => {
-    write_file("a.md", region(stale_page()))
+  with_files(greeting_files, () => {
+    write_file("a.md", marked("q", "{stale_page()}\n", :html))
     write_file("b.md", sample("a.md#q", "stale\n"))
     stdout = "b.md:1: a.md#q: {source_is_page}\na.md:3: app.py#greet: the source has changed\n"
     expect run_command("b.md a.md") == CommandResult { exit_code: 1, stdout }
-    expect read_file("a.md") == region(fresh_page())
+    expect read_file("a.md") == marked("q", "{fresh_page()}\n", :html)
     expect read_file("b.md") == sample("a.md#q", "stale\n")
 
     expect run_command("b.md")
@@ -251,8 +259,8 @@ test "a sample of another page's sample stands, unless that page is outside the 
 }
 
 test "a page that only quotes a sample is a source like any other" with scenarios {
-  with_tool(() => {
-    write_file("a.md", region("~~~\n{stale_page()}\n~~~"))
+  with_files(greeting_files, () => {
+    write_file("a.md", marked("q", "~~~\n{stale_page()}\n~~~\n", :html))
     write_file("b.md", sample("a.md#q", ""))
     expect run_command(".")
       == CommandResult { stdout: "./b.md:1: a.md#q: the source has changed\n" }
@@ -282,14 +290,18 @@ test "whichever pages are each other's sources, a second run changes nothing" (
   set_time_limit(120s)
   operands = [first][..] + rest.first_items(3)
   names = operands.map(operand => "{operand.spelling.before}{operand.page}.md").join(" ")
-  texts = sources.map(source => region(match source {
-    :no_sample => "Text"
-    :program => sample("app.py#greet", "stale\n")
-    :page(number) => sample("./docs/{number}.md#q", "stale\n")
-  }))
+  texts = sources.map(source => {
+    text = match source {
+      :no_sample => "Text"
+      :program => sample("app.py#greet", "stale\n")
+      :page(number) => sample("./docs/{number}.md#q", "stale\n")
+    }
+
+    marked("q", "{text}\n", :html)
+  })
 
   is_in_run = [0, 1, 2].map(number => operands.any(operand => operand.page == number))
-  with_tool(() => {
+  with_files(greeting_files, () => {
     scenarios.main_host().edit_disk(disk => { disk.ignores_case = true })
     for at, text in texts { write_file("docs/{at}.md", text) }
     first_run = run_command(if is_check { "--check {names}" } else { names })
@@ -393,20 +405,17 @@ const bad_program = """
   secret()
   """
 
-fn with_shop(scene: fn()) {
-  with_tool(() => {
-    write_file("server.js", server)
-    write_file("index.html", index_page)
-    write_file("bad.py", bad_program)
-    write_file("package.json", "\u{feff}\{\n  \"name\": \"shop\"\n}")
-    write_file("my app/empty.txt", "")
-    scene()
-  })
-}
+const shop_files: List<(Text, Text)> = [
+  ("server.js", server),
+  ("index.html", index_page),
+  ("bad.py", bad_program),
+  ("package.json", "\u{feff}\{\n  \"name\": \"shop\"\n}"),
+  ("my app/empty.txt", ""),
+]
 
 // A stale sample of the target gets this code, and then passes --check.
 fn expect_shown(target: Str, code: Str) {
-  with_shop(() => {
+  with_files(shop_files, () => {
     write_file("p.md", sample(target, "old()\n"))
     stdout = "p.md:1: {target}: the source has changed\n"
     expect run_command("--check p.md") == CommandResult { exit_code: 1, stdout }
@@ -476,7 +485,7 @@ test "one bad name leaves the whole sample standing" with scenarios {
     ("index.html#top nav without rest", "rest: {outside}"),
     ("bad.py#a without b", "b: the region is marked more than once"),
   )
-  with_shop(() => {
+  with_files(shop_files, () => {
     page = sample(target, "old()\n")
     write_file("p.md", page + sample("package.json", ""))
     stdout =
@@ -487,7 +496,7 @@ test "one bad name leaves the whole sample standing" with scenarios {
 }
 
 test "highlights and mentions are followed when it's the comment that has changed" with scenarios {
-  with_tool(() => {
+  with_files([], () => {
     write_file(
       "small.js",
       """
@@ -548,7 +557,7 @@ test "a highlight on a line that's now between two regions is lost" with scenari
   list = "app.get('/users', async (req, res) => \{\n  res.json(await db.all())\n})\n"
   add = "app.post('/users', async (req, res) => \{\n  await db.add(req.body)\n})\n"
   imports = "import express from 'express'\n"
-  with_tool(() => {
+  with_files([], () => {
     write_file(
       "server.js",
       marked("imports", imports)
@@ -595,17 +604,13 @@ test "a highlight doesn't jump to a new function that has its old line" with sce
   source = find_user.replace("return None", "raise ValueError(id)")
     + "\n"
     + find_user.replace("user", "order")
-  with_tool(() => {
-    write_file("s.py", source)
-    expect_lost(3, "s.py", find_user, source)
-  })
+  with_files([("s.py", source)], () => { expect_lost(3, "s.py", find_user, source) })
 }
 
 test "a line that's now hidden doesn't give its highlight to one like it" with scenarios {
   get = "app.get('/users', requireLogin, handleUsers)\n"
   post = get.replace("get", "post")
-  with_tool(() => {
-    write_file("s.js", "start()\n// sample-hide\n{get}// sample-show\n{post}")
+  with_files([("s.js", "start()\n// sample-hide\n{get}// sample-show\n{post}")], () => {
     expect_lost(2, "s.js", "start()\n{get}", "start()\n// ...\n{post}")
   })
 }
@@ -614,8 +619,10 @@ test "a line that's now above the first region or below the last is lost" with s
   imports = "import express from 'express'\n"
   list = "app.get('/users', async (request, response) => \{\n  response.json(await db.all())\n})\n"
   add = "app.post('/users', async (request, response) => \{\n  await db.add(request.body)\n})\n"
-  with_tool(() => {
-    write_file("s.js", marked("imports", imports) + marked("list", list) + marked("add", add))
+  files: List<(Text, Text)> = [
+    ("s.js", marked("imports", imports) + marked("list", list) + marked("add", add)),
+  ]
+  with_files(files, () => {
     expect_lost(3, "s.js#imports list", "{imports}// ...\n{add}", imports + list)
     expect_lost(1, "s.js#add", list, add)
     expect_lost(3, "s.js#add", list, add)
@@ -634,8 +641,7 @@ test "a line that's still shown is followed, whatever the rest of its file has" 
       wrapped,
     ),
   )
-  with_tool(() => {
-    write_file("a.js", source)
+  with_files([("a.js", source)], () => {
     write_file(
       "p.md",
       "<!-- sample: a.js#r -->\n```js \{1-2}\n{old_code}```\nIt sends on line 2.\n",
@@ -648,7 +654,7 @@ test "a line that's still shown is followed, whatever the rest of its file has" 
 }
 
 test "a whole file has to be below the root, and can't be a page of the run" with scenarios {
-  with_tool(() => {
+  with_files([], () => {
     standing = sample("../secret.txt", "old()\n") + sample("p.md", "old()\n")
     write_file("secret.txt", "k-123\n")
     write_file("docs/package.json", "\{}\n")
@@ -662,19 +668,6 @@ test "a whole file has to be below the root, and can't be a page of the run" wit
     expect run_command("--root docs docs/p.md") == CommandResult { exit_code: 1, stdout }
     expect read_file("docs/p.md") == standing + sample("package.json", "\{}\n")
   })
-}
-
-// Runs the tool on just these files and a page, p.md, and returns what the page then holds.
-fn after_run(files: [(Text, Text)], page: Str, args: Str, expected: CommandResult) -> Text {
-  var saved = ""
-  scenarios.run(main, autostart: false, () => {
-    for (name, text) in files { write_file(name, text) }
-    write_file("p.md", page)
-    expect run_command(args) == expected
-    saved = read_file("p.md") else panic("the page is still there")
-  })
-
-  saved
 }
 
 const add_route = "app.post('/users', addUser)\n"
@@ -694,7 +687,11 @@ test "a folder stands for the file below it that has the region" with scenarios 
     + sample("./#list", list_route)
     + sample("./src/routes/#add", "{add_route}// ...\n")
     + sample("my tools/#seed", "db.fill(10)\n")
-  expect after_run(files, page, "--check p.md", CommandResult {}) == page
+  with_files(files, () => {
+    write_file("p.md", page)
+    expect run_command("--check p.md") == CommandResult {}
+    expect read_file("p.md") == page
+  })
 }
 
 test "the file has to have every region before without" with scenarios {
@@ -707,7 +704,11 @@ test "the file has to have every region before without" with scenarios {
   ]
   page = sample("src/#imports app without list", "{express}// ...\n{app}// ...\n{add_route}")
     + sample("src/#pool imports", "{pg}\n{pool}")
-  expect after_run(files, page, "--check p.md", CommandResult {}) == page
+  with_files(files, () => {
+    write_file("p.md", page)
+    expect run_command("--check p.md") == CommandResult {}
+    expect read_file("p.md") == page
+  })
 }
 
 test "highlights and mentions follow a region that has moved and changed" with scenarios {
@@ -722,24 +723,27 @@ test "highlights and mentions follow a region that has moved and changed" with s
   stale = "{opening} \{2}\n{ask}\n{greet}\n{closing} 2.\n"
   fresh = "{opening} \{3}\n{ask}\n{strip}\n{greet}\n{closing} 3.\n"
   stdout = "p.md:1: src/#greet: the source has changed\n"
-  expect after_run(files, stale, "--root app p.md", CommandResult { stdout }) == fresh
-  expect after_run(files, fresh, "--check --root app p.md", CommandResult {}) == fresh
+  with_files(files, () => {
+    write_file("p.md", stale)
+    expect run_command("--root app p.md") == CommandResult { stdout }
+    expect read_file("p.md") == fresh
+    expect run_command("--check --root app p.md") == CommandResult {}
+    expect read_file("p.md") == fresh
+  })
 }
 
 const not_found = "not found in the folder"
 
-fn folder_files() -> List<(Text, Text)> {
-  [
-    ("src/a.js", marked("add", add_route) + marked("two", "") + marked("many", "")),
-    ("src/b.js", marked("list", list_route) + marked("many", "")),
-    ("src/c.js", "// sample-begin open\nopen()\n// sample-end shut\n// sample-end two\n"),
-    ("src/d/e.js", "echo(\"sample-begin cart\")\n" + marked("cart-total", marked("many", ""))),
-    ("src/.cache/b.js", marked("cached", "cached()\n")),
-    ("src/.env", marked("dotted", "dotted()\n")),
-    ("src/node_modules/x/c.js", marked("vendor", "vendor()\n")),
-    ("src2/d.js", marked("other", "other()\n")),
-  ]
-}
+const folder_files: List<(Text, Text)> = [
+  ("src/a.js", marked("add", add_route) + marked("two", "") + marked("many", "")),
+  ("src/b.js", marked("list", list_route) + marked("many", "")),
+  ("src/c.js", "// sample-begin open\nopen()\n// sample-end shut\n// sample-end two\n"),
+  ("src/d/e.js", "echo(\"sample-begin cart\")\n" + marked("cart-total", marked("many", ""))),
+  ("src/.cache/b.js", marked("cached", "cached()\n")),
+  ("src/.env", marked("dotted", "dotted()\n")),
+  ("src/node_modules/x/c.js", marked("vendor", "vendor()\n")),
+  ("src2/d.js", marked("other", "other()\n")),
+]
 
 test "a sample of a folder stands unless just one file has its regions, and they're sound"
     with scenarios {
@@ -770,20 +774,27 @@ test "a sample of a folder stands unless just one file has its regions, and they
   )
   page = sample(target, "old()\n")
   stdout = "p.md:1: {target}: not refreshed: {reason}\n"
-  expect after_run(folder_files(), page, "p.md", CommandResult { exit_code: 1, stdout }) == page
+  with_files(folder_files, () => {
+    write_file("p.md", page)
+    expect run_command("p.md") == CommandResult { exit_code: 1, stdout }
+    expect read_file("p.md") == page
+  })
 }
 
 test "a hidden file is searched, and so is a hidden folder that's named" with scenarios {
   page = sample("src/#dotted", "dotted()\n")
     + sample("src/.cache/#cached", "cached()\n")
     + sample("src/node_modules/#vendor", "vendor()\n")
-  expect after_run(folder_files(), page, "--check p.md", CommandResult {}) == page
+  with_files(folder_files, () => {
+    write_file("p.md", page)
+    expect run_command("--check p.md") == CommandResult {}
+    expect read_file("p.md") == page
+  })
 }
 
 test "a file that isn't UTF-8 is passed over, but not one that can't be read" with scenarios {
   denied = each("b.js", "c")
-  with_tool(() => {
-    write_file("src/a.js", marked("add", add_route))
+  with_files([("src/a.js", marked("add", add_route))], () => {
     write_file("src/b.js", concat([marked("add", "old()\n"), [0xe9]]))
     write_file("src/c/d.js", "")
     write_file("p.md", sample("src/#add", add_route))
@@ -797,8 +808,7 @@ test "a file that isn't UTF-8 is passed over, but not one that can't be read" wi
 
 test "a long file is searched just if all of it is UTF-8" with scenarios {
   text = " ".repeat(each(0..4)) + "🙂".repeat(2000) + "\n" + marked("add", add_route)
-  with_tool(() => {
-    write_file("src/a.js", text)
+  with_files([("src/a.js", text)], () => {
     write_file("src/b.js", concat([[0xe9], text]))
     write_file("src/c.js", concat([text, [0xe9]]))
     write_file("p.md", sample("src/#add", add_route))
@@ -807,8 +817,8 @@ test "a long file is searched just if all of it is UTF-8" with scenarios {
 }
 
 test "a page that the search finds is judged as if it had been named" with scenarios {
-  with_tool(() => {
-    write_file("a.md", region(fresh_page()))
+  with_files(greeting_files, () => {
+    write_file("a.md", marked("q", "{fresh_page()}\n", :html))
     write_file("b.md", sample("./#q", "stale\n"))
     expect run_command("b.md a.md")
       == CommandResult { exit_code: 1, stdout: "b.md:1: ./#q: {source_is_page}\n" }
@@ -819,10 +829,12 @@ test "a page that the search finds is judged as if it had been named" with scena
 test "a marker that a run removes from a sample doesn't leave work for a second run"
     with scenarios {
   (pasted_target, pages) = (each("a.js#add", "./#add"), each("a.md b.md", "b.md a.md"))
-  with_tool(() => {
-    write_file("a.js", marked("add", add_route))
-    write_file("a.md", sample(pasted_target, marked("add", add_route)))
-    write_file("b.md", sample("./#add", "old()\n"))
+  files: List<(Text, Text)> = [
+    ("a.js", marked("add", add_route)),
+    ("a.md", sample(pasted_target, marked("add", add_route))),
+    ("b.md", sample("./#add", "old()\n")),
+  ]
+  with_files(files, () => {
     expect run_command(pages).exit_code == 0
     expect read_file("a.md") == sample(pasted_target, add_route)
     expect read_file("b.md") == sample("./#add", add_route)
@@ -834,7 +846,7 @@ test "a marker that stays in a page counts, as in any other file" with scenarios
   code = marked("add", add_route)
   (page, args) =
     each(("{fresh_page()}\n```\n{code}```\n", "a.md b.md"), (sample("a.js#add", code), "b.md"))
-  with_tool(() => {
+  with_files(greeting_files, () => {
     write_file("a.js", code)
     write_file("a.md", page)
     write_file("b.md", sample("./#add", "old()\n"))
@@ -868,14 +880,10 @@ const file_names: List<Text> = [
   "src/a.js", "src/b c/d/e#f.py", "src/.g", "src/.h/i.js", "src/j/node_modules/k.js", "src2/l.js",
 ]
 
-fn highlighted(target: Str, code: Str) -> Text {
-  sample(target, code).replace("```py", "```py \{1}") + "\nSee line 1.\n"
-}
-
 test "a sample of a folder fares just as one of its file does" (files: [List<Piece>; 6])
     with scenarios {
   set_time_limit(120s)
-  with_tool(() => {
+  with_files([], () => {
     for at, pieces in files { write_file(file_names[at], text_of(pieces)) }
     for names in ["a", "b a", "a without b"] {
       shown = names.cut_text(" without ").0.words().list()
@@ -883,7 +891,7 @@ test "a sample of a folder fares just as one of its file does" (files: [List<Pie
         shown.all(name => files[at].first_items(4).any(piece => piece.marks(name)))
       })
 
-      page = highlighted("src/#{names}", "first()\n")
+      page = pointing_at(1, "src/#{names}", "first()\n")
       write_file("p.md", page)
       by_folder = run_command("p.md")
       [holder] = holders else {
@@ -914,10 +922,12 @@ test "moving a region to another file in its folder changes nothing on the page"
 ) with scenarios {
   set_time_limit(120s)
   code = marked("moved", "start()\n{text_of(inside)}")
-  with_tool(() => {
-    write_file("src/a.js", from.around(code))
-    write_file("src/b/c.js", to.around(""))
-    write_file("p.md", highlighted("src/#moved", "start()\nold()\n"))
+  files: List<(Text, Text)> = [
+    ("src/a.js", from.around(code)),
+    ("src/b/c.js", to.around("")),
+    ("p.md", pointing_at(1, "src/#moved", "start()\nold()\n")),
+  ]
+  with_files(files, () => {
     if run_command("p.md").exit_code != 0 { return }
     page = read_file("p.md")
 
@@ -933,18 +943,18 @@ test "moving a region to another file in its folder changes nothing on the page"
 
 test "two runs at once act as if one ran after the other" with scenarios {
   second = each("a.md", "--check a.md", ".")
-  with_tool(() => check_concurrent("a.md", second))
+  with_files(greeting_files, () => check_concurrent("a.md", second))
 }
 
 test "a folder is searched while another run saves a page in it" with scenarios {
-  with_tool(() => {
+  with_files(greeting_files, () => {
     write_file("b.md", sample("./#greet", "stale\n"))
     check_concurrent("b.md", each("a.md", "b.md"))
   })
 }
 
 test "whatever fails, a region that two files have isn't shown" with scenarios {
-  with_tool(() => {
+  with_files([], () => {
     page = sample("src/#add", "old()\n")
     for name in ["src/a.js", "src/b/c.js"] { write_file(name, marked("add", add_route)) }
     write_file("p.md", page)
@@ -954,8 +964,8 @@ test "whatever fails, a region that two files have isn't shown" with scenarios {
 }
 
 test "a page is still known as a source while another run saves it" with scenarios {
-  with_tool(() => {
-    write_file("a.md", region(stale_page()))
+  with_files(greeting_files, () => {
+    write_file("a.md", marked("q", "{stale_page()}\n", :html))
     write_file("b.md", sample("a.md#q", "stale\n"))
     check_concurrent("--check b.md a.md", "a.md")
   })
@@ -971,11 +981,11 @@ test "what an editor saves while the report is printed isn't overwritten"
 }
 
 test "whatever fails, the page is the old one or the new one" with scenarios {
-  with_tool(() => check_all_or_nothing("a.md"))
+  with_files(greeting_files, () => check_all_or_nothing("a.md"))
 }
 
 test "whatever fails, a highlight isn't dropped before it has been reported" with scenarios {
-  with_tool(() => {
+  with_files(greeting_files, () => {
     page = sample("app.py#greet", "gone()\n").replace("```py", "```py \{1}")
     write_file("a.md", page)
     var printed = ""
@@ -998,12 +1008,14 @@ test "a folder's samples are refreshed inside a list, and around backticks" with
 
     """
   notes = sample("a.py", "connect()\nsend()\n")
-  with_tool(() => {
-    write_file("a.py", "setup()\nconnect()\nsend()\n")
-    write_file("n.txt", "```\n")
-    write_file("docs/p.md", in_list)
-    write_file("docs/q.md", "<!-- sample: n.txt -->\n```\n```\n")
-    write_file("docs/notes.txt", notes)
+  files: List<(Text, Text)> = [
+    ("a.py", "setup()\nconnect()\nsend()\n"),
+    ("n.txt", "```\n"),
+    ("docs/p.md", in_list),
+    ("docs/q.md", "<!-- sample: n.txt -->\n```\n```\n"),
+    ("docs/notes.txt", notes),
+  ]
+  with_files(files, () => {
     stdout =
       "docs/p.md:3: a.py: the source has changed\ndocs/q.md:1: n.txt: the source has changed\n"
     expect run_command("docs") == CommandResult { stdout }
@@ -1016,10 +1028,12 @@ test "a folder's samples are refreshed inside a list, and around backticks" with
 }
 
 test "the worst of the pages' exit codes is the run's" with scenarios {
-  with_tool(() => {
-    write_file("a.js", "setup()\nconnect()\nsend()\n")
-    write_file("open.md", "<!-- sample: a.js -->\n```js\nconnect()\n\nMore prose.\n")
-    write_file("p.md", sample("a.js", "connect()\nsend()\n"))
+  files: List<(Text, Text)> = [
+    ("a.js", "setup()\nconnect()\nsend()\n"),
+    ("open.md", "<!-- sample: a.js -->\n```js\nconnect()\n\nMore prose.\n"),
+    ("p.md", sample("a.js", "connect()\nsend()\n")),
+  ]
+  with_files(files, () => {
     expect run_command("gone.md open.md p.md") == CommandResult {
       exit_code: 2,
       stdout: "open.md:2: page not refreshed: this code block isn't closed\np.md:1: a.js: the source has changed\n",
@@ -1041,9 +1055,7 @@ test "each sample's numbers are judged by themselves" with scenarios {
     p.md:18: dropped a highlight that was past the sample's last line
 
     """
-  with_tool(() => {
-    write_file("a.js", "setup()\nconnect()\nsend()\n")
-    write_file("p.md", page)
+  with_files([("a.js", "setup()\nconnect()\nsend()\n"), ("p.md", page)], () => {
     expect run_command("p.md") == CommandResult { exit_code: 1, stdout }
   })
 }
@@ -1057,9 +1069,11 @@ test "each flagged mention is reported with its own reason" with scenarios {
     p.md:11: check "line 1", {request}: it's unclear which of its numbers are lines
 
     """
-  with_tool(() => {
-    write_file("a.js", "setup()\nopen()\nclose()\nread()\n")
-    write_file("p.md", sample("a.js", "open()\nread()\nclose()\n") + prose)
+  files: List<(Text, Text)> = [
+    ("a.js", "setup()\nopen()\nclose()\nread()\n"),
+    ("p.md", sample("a.js", "open()\nread()\nclose()\n") + prose),
+  ]
+  with_files(files, () => {
     expect run_command("p.md") == CommandResult { exit_code: 1, stdout }
   })
 }
@@ -1067,8 +1081,7 @@ test "each flagged mention is reported with its own reason" with scenarios {
 test "an edited line is lost if the file has its old text above the region" with scenarios {
   send = "sendMessage(recipient, subject, body)\n"
   edited = "connect()\nsendMessage(recipient, subject, body, 3)\n"
-  with_tool(() => {
-    write_file("a.js", send + marked("r", edited))
+  with_files([("a.js", send + marked("r", edited))], () => {
     expect_lost(2, "a.js#r", "connect()\n{send}", edited)
   })
 }
@@ -1077,9 +1090,11 @@ test "highlights follow code into a new function that's called in its place" wit
   source =
     "def main():\n    prepare()\n    serve()\n\ndef prepare():\n    open_db()\n    fill_db()\n"
   old_code = "def main():\n    open_db()\n    fill_db()\n    serve()\n"
-  with_tool(() => {
-    write_file("a.py", source)
-    write_file("p.md", "<!-- sample: a.py -->\n```py \{2-3}\n{old_code}```\n")
+  files: List<(Text, Text)> = [
+    ("a.py", source),
+    ("p.md", "<!-- sample: a.py -->\n```py \{2-3}\n{old_code}```\n"),
+  ]
+  with_files(files, () => {
     expect run_command("p.md") == CommandResult { stdout: "p.md:1: a.py: the source has changed\n" }
     expect read_file("p.md") == "<!-- sample: a.py -->\n```py \{6-7}\n{source}```\n"
   })
@@ -1087,10 +1102,12 @@ test "highlights follow code into a new function that's called in its place" wit
 
 test "a region that two of a folder's files have is refused, with both names" with scenarios {
   stdout = "p.md:1: src/#add: not refreshed: the region is marked more than once, in src/a.js and src/b.js\n"
-  with_tool(() => {
-    write_file("src/a.js", marked("add", "one()\n"))
-    write_file("src/b.js", marked("add", "two()\n"))
-    write_file("p.md", sample("src/#add", "old()\n"))
+  files: List<(Text, Text)> = [
+    ("src/a.js", marked("add", "one()\n")),
+    ("src/b.js", marked("add", "two()\n")),
+    ("p.md", sample("src/#add", "old()\n")),
+  ]
+  with_files(files, () => {
     expect run_command("p.md") == CommandResult { exit_code: 1, stdout }
   })
 }
