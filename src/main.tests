@@ -5,45 +5,13 @@ import system { FakeDisk }
 import server/scenarios {
   CommandResult, check_all_or_nothing, check_concurrent, read_file, run_command, write_file,
 }
-
-const program = """
-  def main():
-      # sample-begin greet
-      name = input()
-      # sample-hide
-      log(name)
-      # sample-show
-      print(name)
-      # sample-end greet
-      # sample-begin twice
-      # sample-end twice
-      # sample-begin twice
-      # sample-end twice
-  """
-
-fn sample(target: Str, code: Str) -> Text { "<!-- sample: {target} -->\n```py\n{code}```\n" }
-
-table Comment | opener: Str | closer: Str {
-  slashes     | "//"        | ""
-  html        | "<!--"      | " -->"
+import ./runs {
+  add_route, expect_lost, fresh_page, greeting_files, marked, pointing_at, sample, source_is_page,
+  stale_page,
 }
-
-// The code, as a region with this name.
-fn marked(name: Str, code: Str, comment: Comment = :slashes) -> Text {
-  (opener, closer) = (comment.opener, comment.closer)
-  "{opener} sample-begin {name}{closer}\n{code}{opener} sample-end {name}{closer}\n"
-}
-
-fn stale_page() -> Text { "Intro\n" + sample("app.py#greet", "print(name)\n") + "End" }
-
-fn fresh_page() -> Text {
-  "Intro\n" + sample("app.py#greet", "name = input()\n# ...\nprint(name)\n") + "End"
-}
-
-const greeting_files: List<(Text, Text)> = [("app.py", program), ("a.md", stale_page())]
 
 // Plays the scene on a machine that has the tool and just these files.
-fn with_files(files: [(Text, Text)], scene: fn()) {
+pub fn with_files(files: [(Text, Text)], scene: fn()) {
   scenarios.run(main, autostart: false, () => {
     for (name, text) in files { write_file(name, text) }
     scene()
@@ -228,8 +196,6 @@ test "a folder stands for the Markdown pages below it" with scenarios {
     for name in skipped { expect read_file(name) == stale_page() }
   })
 }
-
-const source_is_page = "not refreshed: the source is a page that this run refreshes"
 
 test "a sample of a region that it's in stands" with scenarios {
   (option, name) = (each("", "--check "), each("a.md", "./a.md"))
@@ -577,28 +543,6 @@ test "a highlight on a line that's now between two regions is lost" with scenari
   })
 }
 
-// A sample with a highlight and a mention on one line.
-fn pointing_at(number: Int, target: Str, code: Str) -> Text {
-  sample(target, code).replace("```py", "```py \{{number}}") + "See line {number}.\n"
-}
-
-// Expects that line's highlight and mention to be lost and reported, as its code is replaced.
-fn expect_lost(number: Int, target: Str, old_code: Str, new_code: Str) {
-  write_file("p.md", pointing_at(number, target, old_code))
-  request = "check \"line {number}\", and then remove its <!-- check line -->"
-  stdout = """
-    p.md:1: {target}: the source has changed
-    p.md:2: lost the highlight on line {number}, `{old_code.lines()[number - 1].trim()}`
-    p.md:{new_code.lines().size + 4}: {request}: its code is gone or has changed
-
-    """
-  page = sample(target, new_code) + "See line {number}<!-- check line -->.\n"
-  expect run_command("p.md") == CommandResult { exit_code: 1, stdout }
-  expect read_file("p.md") == page
-  expect run_command("p.md").exit_code == 1
-  expect read_file("p.md") == page
-}
-
 test "a highlight doesn't jump to a new function that has its old line" with scenarios {
   find_user = "def find_user(id):\n    if not id:\n        return None\n    return users[id]\n"
   source = find_user.replace("return None", "raise ValueError(id)")
@@ -670,7 +614,6 @@ test "a whole file has to be below the root, and can't be a page of the run" wit
   })
 }
 
-const add_route = "app.post('/users', addUser)\n"
 const list_route = "app.get('/users', listUsers)\n"
 
 test "a folder stands for the file below it that has the region" with scenarios {

@@ -1,19 +1,9 @@
 import ./align
 import ./excerpts { Excerpt }
-import ./helpers { excerpt_from, found }
+import ./helpers {
+  Container, Layout, Space, block, excerpt_from, found, model_page, outcome, prose_after,
+}
 import ./out_of_sight
-
-// Bars separate the lines of code.
-fn block(info: Str, code: Str) -> Text {
-  "<!-- sample: a#b -->\n```{info}\n{code.replace("|", "\n")}\n```\n"
-}
-
-// The page after every sample is given this code, and the problems that are reported.
-fn outcome(page: Str, code: Str) -> (Text, Text) {
-  refreshed = refresh(page, _ => found(code))
-  problems = refreshed.numbered_notes().filter(((_, note)) => note.is_problem)
-  (refreshed.text, problems.map(((line, note)) => "{line}: {note.message}").join("\n"))
-}
 
 test "highlights move with their lines, and a new line among them isn't highlighted" {
   expect outcome(block(`js {2-3}`, "a|b|c"), "x|a|b|y|c") == (block(`js {3,5}`, "x|a|b|y|c"), "")
@@ -172,11 +162,6 @@ test "no notation leaves a highlight behind unreported" (
 
 test "a fence can grow as its highlights go" {
   expect outcome(block(`{1}`, "a"), "```").0 == "<!-- sample: a#b -->\n````\n```\n````\n"
-}
-
-// What becomes of prose below a sample, when that goes from `before` to `after`.
-fn prose_after(prose: Str, before: Str, after: Str) -> Text {
-  outcome(block("", before) + prose, after).0.trim_prefix(block("", after))
 }
 
 test prose_after {
@@ -372,21 +357,6 @@ type Fate = kept | deleted | hidden | kept_below_new_line
 
 data Story { fate: Fate, is_highlighted: Bool, is_mentioned: Bool }
 
-table Layout | margin: Str | ending: Str {
-  plain      | ""          | "\n"
-  windows    | ""          | "\r\n"
-  in_list    | "   "       | "\n"
-  in_quote   | "> "        | "\n"
-}
-
-fn model_page(layout: Layout, code: [Text], highlighted: [Int], prose: [Text]) -> Text {
-  list = highlighted.map(number => "{number}").join(",")
-  info = if highlighted.is_empty() { "" } else { " \{{list}}" }
-  head: List<Text> = ["# Title é", "<!-- sample: a#b -->", "```js{info}"]
-  lines = head + code + [Text("```")] + prose
-  lines.map(line => layout.margin + line + layout.ending).join("")
-}
-
 // Spells out ranges such as 2-4, so that the model needn't know how lists are shortened.
 fn spelled_out(page: Str) -> Text {
   (head, some(rest)) = page.cut('{') else return page
@@ -485,19 +455,6 @@ test "a highlight below a block holds it back just as data-line on its opening l
   }
 }
 
-// `opener` starts something that holds other blocks, and `margin` starts each of their lines.
-table Container | opener: Str     | margin: Str {
-  bullet        | "- Step"        | "  "
-  wide_bullet   | "- Step"        | "    "
-  number        | "10. Step"      | "    "
-  quote         | "> Note"        | "> "
-  admonition    | "!!! note"      | "    "
-  component     | "<Tab>"         | "    "
-  components    | "<A>\n  <B>"    | "    "
-  definition    | "Term\n:   Use" | "    "
-  footnote      | "[^1]: Note"    | "    "
-}
-
 // Each line 2 in these is a mention, and no line 1 is.
 table Passage | text: Str {
   plain       | "See line 2."
@@ -508,10 +465,6 @@ table Passage | text: Str {
   script      | "<script>\nline 1\n\nline 1\n</script>"
   preformat   | "<div><pre>\nline 1\n\nline 1\n</pre></div>"
   indented    | "Output:\n\n    line 1"
-}
-
-fn Container.around(self, inside: Str) -> Text {
-  "{@opener}\n{@margin}\n" + inside.split('\n').map(line => "{@margin}{line}").join("\n")
 }
 
 test "prose is followed and code is let be, at any depth" (
@@ -568,12 +521,6 @@ test "no link is changed, and the prose around it is still followed" (
   (refreshed, problems) = outcome(page, "x|y|a|b")
   expect problems == ""
   expect refreshed.cut_last_text("```").1 == page.replace("line 2", "line 4").cut_last_text("```").1
-}
-
-table Space | text: Str {
-  nothing   | ""
-  space     | " "
-  newline   | "\n"
 }
 
 test "however its comment is spelled, a sample is refreshed or reported" (a: Space, b: Space) {
