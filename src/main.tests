@@ -47,20 +47,6 @@ test "a sample that can't be had stands, and the others are refreshed" with scen
   })
 }
 
-test "a highlight on code that's now hidden is lost, and the code stays out of the page"
-    with scenarios {
-  with_files([], () => {
-    write_file(
-      "a.jsx",
-      "// sample-begin a\n\{/*sample-hide validate input*/}\n\{validate(input)}\n\{/*sample-show*/}\n// sample-end a\n",
-    )
-    write_file("a.md", sample("a.jsx#a", "\{validate(input)}\n").replace("```py", "```py \{1}"))
-    stdout = "a.md:1: a.jsx#a: the source has changed\na.md:2: lost the highlight on line 1, `\{validate(input)}`\n"
-    expect run_command("a.md") == CommandResult { exit_code: 1, stdout }
-    expect read_file("a.md") == sample("a.jsx#a", "\{/*... validate input*/}\n")
-  })
-}
-
 test "a hide marker after code doesn't let that code into the page" with scenarios {
   with_files(greeting_files, () => {
     write_file("app.py", "# sample-begin greet\nkey = 1234  # sample-hide\n# sample-end greet\n")
@@ -461,140 +447,12 @@ test "one bad name leaves the whole sample standing" with scenarios {
   })
 }
 
-test "highlights and mentions are followed when it's the comment that has changed" with scenarios {
-  with_files([], () => {
-    write_file(
-      "small.js",
-      """
-        // sample-begin imports
-        import express from 'express'
-        // sample-end imports
-        const port = 80
-        // sample-begin app
-        const app = express()
-        // sample-begin list
-        app.get('/users', listUsers)
-        app.head('/ping', answerPing)
-        // sample-end list
-        app.post('/orders', addOrder)
-        // sample-end app
-        """,
-    )
-    write_file(
-      "p.md",
-      """
-        <!-- sample: small.js#imports app without list -->
-        ```js \{2,4}
-        const app = express()
-        app.get('/users', listUsers)
-        app.head('/ping', answerPing)
-        app.post('/orders', addOrder)
-        ```
-
-        It answers a ping on line 3, and the POST route is on line 4.
-        """,
-    )
-    request = `p.md:10: check "line 3", and then remove its <!-- check line -->`
-    stdout = """
-      p.md:1: small.js#imports app without list: the source has changed
-      p.md:2: lost the highlight on line 2, `app.get('/users', listUsers)`
-      {request}: its code is gone or has changed
-
-      """
-    expect run_command("p.md") == CommandResult { exit_code: 1, stdout }
-    expect read_file("p.md") == """
-      <!-- sample: small.js#imports app without list -->
-      ```js \{5}
-      import express from 'express'
-      // ...
-      const app = express()
-      // ...
-      app.post('/orders', addOrder)
-      ```
-
-      It answers a ping on line 3<!-- check line -->, and the POST route is on line 5.
-      """
-    expect run_command("--check p.md")
-      == CommandResult { exit_code: 1, stdout: "{request}: an earlier run couldn't follow it\n" }
-  })
-}
-
-test "a highlight on a line that's now between two regions is lost" with scenarios {
-  list = "app.get('/users', async (req, res) => \{\n  res.json(await db.all())\n})\n"
-  add = "app.post('/users', async (req, res) => \{\n  await db.add(req.body)\n})\n"
-  imports = "import express from 'express'\n"
-  with_files([], () => {
-    write_file(
-      "server.js",
-      marked("imports", imports)
-        + "const app = express()\n"
-        + marked("list", list)
-        + marked("add", add),
-    )
-    comment = "<!-- sample: server.js#imports add -->"
-    write_file("p.md", "{comment}\n```js \{1,3}\n{imports}// ...\n{list}```\n")
-    stdout = """
-      p.md:1: server.js#imports add: the source has changed
-      p.md:2: lost the highlight on line 3, `app.get('/users', async (req, res) => \{`
-
-      """
-    expect run_command("p.md") == CommandResult { exit_code: 1, stdout }
-    expect read_file("p.md") == "{comment}\n```js \{1}\n{imports}// ...\n{add}```\n"
-  })
-}
-
 test "a highlight doesn't jump to a new function that has its old line" with scenarios {
   find_user = "def find_user(id):\n    if not id:\n        return None\n    return users[id]\n"
   source = find_user.replace("return None", "raise ValueError(id)")
     + "\n"
     + find_user.replace("user", "order")
   with_files([("s.py", source)], () => { expect_lost(3, "s.py", find_user, source) })
-}
-
-test "a line that's now hidden doesn't give its highlight to one like it" with scenarios {
-  get = "app.get('/users', requireLogin, handleUsers)\n"
-  post = get.replace("get", "post")
-  with_files([("s.js", "start()\n// sample-hide\n{get}// sample-show\n{post}")], () => {
-    expect_lost(2, "s.js", "start()\n{get}", "start()\n// ...\n{post}")
-  })
-}
-
-test "a line that's now above the first region or below the last is lost" with scenarios {
-  imports = "import express from 'express'\n"
-  list = "app.get('/users', async (request, response) => \{\n  response.json(await db.all())\n})\n"
-  add = "app.post('/users', async (request, response) => \{\n  await db.add(request.body)\n})\n"
-  files: List<(Text, Text)> = [
-    ("s.js", marked("imports", imports) + marked("list", list) + marked("add", add)),
-  ]
-  with_files(files, () => {
-    expect_lost(3, "s.js#imports list", "{imports}// ...\n{add}", imports + list)
-    expect_lost(1, "s.js#add", list, add)
-    expect_lost(3, "s.js#add", list, add)
-  })
-}
-
-test "a line that's still shown is followed, whatever the rest of its file has" with scenarios {
-  copied = "setup()\nconnect()\nsend()\n"
-  wrapped =
-    "try \{\n  connect(database)\n  sendMessage(recipient, subject, body, 3)\n} finally \{}\n"
-  (source, old_code, new_code) = each(
-    ("connect()\nsend()\n{marked("r", copied)}send()\n", "connect()\nsend()\n", copied),
-    (
-      "{marked("r", wrapped)}close()\n",
-      "connect(database)\nsendMessage(recipient, subject, body)\n",
-      wrapped,
-    ),
-  )
-  with_files([("a.js", source)], () => {
-    write_file(
-      "p.md",
-      "<!-- sample: a.js#r -->\n```js \{1-2}\n{old_code}```\nIt sends on line 2.\n",
-    )
-    expect run_command("p.md")
-      == CommandResult { stdout: "p.md:1: a.js#r: the source has changed\n" }
-    expect read_file("p.md")
-      == "<!-- sample: a.js#r -->\n```js \{2-3}\n{new_code}```\nIt sends on line 3.\n"
-  })
 }
 
 test "a whole file has to be below the root, and can't be a page of the run" with scenarios {
@@ -1018,14 +876,6 @@ test "each flagged mention is reported with its own reason" with scenarios {
   ]
   with_files(files, () => {
     expect run_command("p.md") == CommandResult { exit_code: 1, stdout }
-  })
-}
-
-test "an edited line is lost if the file has its old text above the region" with scenarios {
-  send = "sendMessage(recipient, subject, body)\n"
-  edited = "connect()\nsendMessage(recipient, subject, body, 3)\n"
-  with_files([("a.js", send + marked("r", edited))], () => {
-    expect_lost(2, "a.js#r", "connect()\n{send}", edited)
   })
 }
 

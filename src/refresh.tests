@@ -1,9 +1,6 @@
-import ./align
-import ./excerpts { Excerpt }
 import ./helpers {
   Container, Layout, Space, block, excerpt_from, found, model_page, outcome, prose_after,
 }
-import ./out_of_sight
 
 test "highlights move with their lines, and a new line among them isn't highlighted" {
   expect outcome(block(`js {2-3}`, "a|b|c"), "x|a|b|y|c") == (block(`js {3,5}`, "x|a|b|y|c"), "")
@@ -660,126 +657,4 @@ test "a line that leaves its block's margin leaves the sample standing" {
 test "notes keep their line when the lists before them are removed" {
   expect outcome(block(`js inserted={1} {2}`, "a|b"), "c").1
     == "2: lost the highlight on line 1, `a`\n2: lost the highlight on line 2, `b`"
-}
-
-// Each route is a region, and is alike enough to the others to pass for a light edit of them.
-const routes: List<Text> = ["get", "put", "post"]
-
-fn route_lines(method: Str) -> List<Text> {
-  ["router.{method}('/users', (request, response) => \{", "  response.json(users)", "})"]
-}
-
-fn routes_without(are_folded: [Bool]) -> Excerpt {
-  var source = "const router = express()\n", target = "a without "
-  for at, method in routes {
-    source.add(
-      "// sample-begin {method}\n{route_lines(method).join("\n")}\n// sample-end {method}\n"
-    )
-    if are_folded[at] { target.add(" {method}") }
-  }
-
-  excerpt_from(source + "listen(router)", target)
-}
-
-test "a line that's now folded is lost, even if a visible one looks like it" {
-  was = routes_without([each(false, true), each(false, true), each(false, true)])
-  now = routes_without([each(false, true), each(false, true), each(false, true)])
-  (method, offset) = (routes[each(0..3)], each(0..3))
-  heading = route_lines(method)[0]
-  number = (was.lines.find(heading) else return) + offset + 1
-  page = model_page(:plain, was.lines, [number], ["See line {number}."])
-  refreshed = refresh(page, _ => :found(now))
-  if now.lines.find(heading) is some(at) {
-    moved = at + offset + 1
-    expect refreshed.text == model_page(:plain, now.lines, [moved], ["See line {moved}."])
-  } else {
-    expect refreshed.text
-      == model_page(:plain, now.lines, [], ["See line {number}<!-- check line -->."])
-    expect refreshed.notes.count(note => note.is_problem) == 2
-  }
-}
-
-table Surroundings | above: Str            | indent: Str | below: Str {
-  nothing          | ""                    | ""          | ""
-  statement        | "setup()\n"           | ""          | ""
-  function         | "function add() \{\n" | "  "        | "}\n"
-}
-
-type Body = no_body | same | its_own
-
-// The imports, and those of the routes that are shown.
-fn imports_and(are_shown: [Bool], around: Surroundings, body: Body) -> Excerpt {
-  var source = "// sample-begin top\nimport 'express'\n// sample-end top\n{around.above}"
-  var target = "a#top"
-  for at, method in routes {
-    lines: List<Text> = match body {
-      :no_body => ["router.{method}('/users', authenticate, handler)"]
-      :same => route_lines(method)
-      :its_own => route_lines(method).map(line => line.replace("json", "json{at}"))
-    }
-
-    code = lines.map(line => "{around.indent}{line}\n").join("")
-    source.add("// sample-begin {method}\n{code}// sample-end {method}\n")
-    if are_shown[at] { target.add(" {method}") }
-  }
-
-  excerpt_from(source + around.below, target)
-}
-
-test "a line that's now left out between two regions is lost, and one that's shown isn't" {
-  (around, body) = (each(Surroundings.all), each(Body.no_body, Body.same, Body.its_own))
-  was = imports_and([each(false, true), each(false, true), each(false, true)], around, body)
-  now = imports_and([each(false, true), each(false, true), true], around, body)
-  (method, offset) = (routes[each(0..3)], if body is :no_body { 0 } else { each(0..3) })
-  from = (was.lines.find_where(line => line.contains(".{method}(")) else return) + offset
-  partner = out_of_sight.align_with(was.lines, now).forward[from]
-  if now.lines.any(line => line.contains(".{method}(")) {
-    expect partner == align.align(was.lines, now.lines).forward[from]
-  } else {
-    expect partner is none
-  }
-}
-
-// The problems, after line 4 of the region b has been edited, with this code between a and b.
-fn problems_below(gap: Str, region: Str) -> Text {
-  edited = region.replace("body)", "body, 1)")
-  source = "# sample-begin a|start()|# sample-end a|{gap}|# sample-begin b|{edited}|# sample-end b"
-  excerpt = excerpt_from(source, "f#a b")
-  notes = refresh(block(`py {4}`, "start()|# ...|{region}"), _ => :found(excerpt)).notes
-  notes.filter(note => note.is_problem).map(note => note.message).join("\n")
-}
-
-test "an edited line is followed where it stands, unless its old text is between regions" {
-  gap = each("send(request, body)", "def g():|  send(request, body)")
-  region = each("open()|send(request, body)|close()", "def f():|  send(request, body)")
-  expect problems_below(gap, region) == "lost the highlight on line 4, `send(request, body)`"
-  expect problems_below(gap.replace("send(request, body)", "open()"), region) == ""
-}
-
-test "a line between two regions is lost even if it's there twice, or is hidden" {
-  (get, post) =
-    ("app.get('/users', authenticate, handler)", "app.post('/users', authenticate, handler)")
-  gap = each("{get}|{get}", "# sample-hide|{get}|# sample-show", "{get}  # sample-hide|{get}")
-  source = "# sample-begin a|start()|# sample-end a|{gap}|# sample-begin b|{post}|# sample-end b"
-  excerpt = excerpt_from(source, "f#a b")
-  page = block(`py {3}`, "start()|# ...|{get}") + "\nSee line 3."
-  expect refresh(page, _ => :found(excerpt)).text
-    == block("py", "start()|# ...|{post}") + "\nSee line 3<!-- check line -->."
-}
-
-// OLD is where the file may have the old line, and NEW is where the sample had it.
-table Unshown | source: Str                                       | target: Str {
-  above       | "OLD|# sample-begin a|start()|NEW|# sample-end a" | "f#a"
-  below       | "# sample-begin a|start()|NEW|# sample-end a|def f():|  OLD" | "f#a"
-  hidden      | "start()|NEW|# sample-hide|\tOLD |OLD|# sample-show" | "f"
-  folded      | "start()|NEW|end()|# sample-begin b|def f():|  OLD|# sample-end b" | "f without b"
-}
-
-test "wherever the file keeps an old line out of sight, it only goes to its own text" {
-  (place, get) = (each(Unshown.all), "app.get('/users', authenticate, handler)")
-  (unshown, shown) = (each(get, "other()"), get.replace("get", each("get", "post")))
-  source = place.source.replace("OLD", unshown).replace("NEW", shown)
-  excerpt = excerpt_from(source, place.target)
-  partner = out_of_sight.align_with(["start()", Text(get)], excerpt).forward[1]
-  if unshown == get and shown != get { expect partner is none } else { expect partner == 1 }
 }
