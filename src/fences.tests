@@ -1,3 +1,7 @@
+import server/scenarios { CommandResult, read_file, run_command, write_file }
+import ./main { with_files }
+import ./runs { greeting_files }
+
 fn fence_in(page: Str) -> Fence {
   block = rows.split(page)
   read(block, opening_bar(block[0]) else fail Unclosed { at: 0 })
@@ -59,4 +63,19 @@ test "a line of spaces is kept" { expect code_in("```\n  \n```") == "  " }
 
 test "a fence that's indented inside the code is code" {
   expect code_in("```\n    ```py\n    ```\n```") == "    ```py|    ```"
+}
+
+test "a forgotten closing fence costs no prose" with scenarios {
+  (rest, message) = each(
+    ("", "2: page not refreshed: this code block isn't closed"),
+    ("```\nls\n```\n", "7: page not refreshed: this code block isn't closed"),
+    ("```sh\nls\n```\n", "2: page not refreshed: this code block isn't closed"),
+    ("```\nls\n```\n```sh\nls\n```\n", "7: page not refreshed: this code block isn't closed"),
+  )
+  with_files(greeting_files, () => {
+    page = "<!-- sample: app.py#greet -->\n```py\nold\nProse.\n{rest}"
+    write_file("a.md", page)
+    expect run_command("a.md") == CommandResult { exit_code: 1, stdout: "a.md:{message}\n" }
+    expect read_file("a.md") == page
+  })
 }

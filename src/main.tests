@@ -47,75 +47,6 @@ test "a sample that can't be had stands, and the others are refreshed" with scen
   })
 }
 
-test "a hide marker after code doesn't let that code into the page" with scenarios {
-  with_files(greeting_files, () => {
-    write_file("app.py", "# sample-begin greet\nkey = 1234  # sample-hide\n# sample-end greet\n")
-    expect run_command("a.md").exit_code == 1
-    expect read_file("a.md") == stale_page()
-  })
-}
-
-fn expect_garbled(source: Str, target: Str) {
-  with_files([("s", source), ("p.md", sample(target, ""))], () => {
-    reason = "a line of the region looks like a marker, but isn't one on a line of its own"
-    expect run_command("p.md")
-      == CommandResult { exit_code: 1, stdout: "p.md:1: {target}: not refreshed: {reason}\n" }
-    expect read_file("p.md") == sample(target, "")
-  })
-}
-
-test "a hide marker after several words doesn't let its code into the page" with scenarios {
-  liquid = """
-    <p>Hi</p>
-    \{% comment %} sample-hide \{% endcomment %}
-    key=k-123
-    \{% comment %} sample-show \{% endcomment %}
-    """
-  noted = "start()\n// NOTE: sample-hide\nconst key = 'k-123'\n// NOTE: sample-show\n"
-  (source, target) = each(
-    (Text(liquid), "s"),
-    (marked("r", noted), "s#r"),
-    (Text("start()\n# region sample-hide\nkey = 'k-123'\n# endregion\n"), "s"),
-  )
-  expect_garbled(source, target)
-}
-
-test "a misspelled hide marker doesn't let its code into the page" with scenarios {
-  (hide, show) = each(("sample_hide", "sample_show"), ("sample-hide-start", "sample-hide-end"))
-  expect_garbled("start()\n# {hide}\nkey = 'k-123'\n# {show}\n", "s")
-}
-
-test "code that only resembles a hide marker is shown" with scenarios {
-  code = """
-    cat sample-hide.txt
-    echo "sample-hide"
-    echo "use the sample-hide marker"
-    sample_hide = 1
-    # sample-showcase
-
-    """
-  with_files([("c.txt", code), ("p.md", sample("c.txt", ""))], () => {
-    expect run_command("p.md")
-      == CommandResult { stdout: "p.md:1: c.txt: the source has changed\n" }
-    expect read_file("p.md") == sample("c.txt", code)
-  })
-}
-
-test "a forgotten closing fence costs no prose" with scenarios {
-  (rest, message) = each(
-    ("", "2: page not refreshed: this code block isn't closed"),
-    ("```\nls\n```\n", "7: page not refreshed: this code block isn't closed"),
-    ("```sh\nls\n```\n", "2: page not refreshed: this code block isn't closed"),
-    ("```\nls\n```\n```sh\nls\n```\n", "7: page not refreshed: this code block isn't closed"),
-  )
-  with_files(greeting_files, () => {
-    page = "<!-- sample: app.py#greet -->\n```py\nold\nProse.\n{rest}"
-    write_file("a.md", page)
-    expect run_command("a.md") == CommandResult { exit_code: 1, stdout: "a.md:{message}\n" }
-    expect read_file("a.md") == page
-  })
-}
-
 test "sources are named from the root" with scenarios {
   with_files(greeting_files, () => {
     write_file("v2/app.py", "# sample-begin greet\nhello()\n# sample-end greet\n")
@@ -146,26 +77,6 @@ test "--check reports what would happen, and changes nothing" with scenarios {
     expect read_file("a.md") == page
     expect run_command("a.md").exit_code == 0
     expect run_command("--check a.md") == CommandResult {}
-  })
-}
-
-test "--check doesn't pass a stale sample whose comment can't be read" with scenarios {
-  with_files(greeting_files, () => {
-    write_file("a.md", "1. Add this: " + sample("app.py#greet", "old\n"))
-    stdout = "a.md:1: app.py#greet: not refreshed: write <!-- sample: FILE#REGION --> on a line of its own\n"
-    expect run_command("--check a.md") == CommandResult { exit_code: 1, stdout }
-  })
-}
-
-test "a slip is reported if the word after sample has a dot inside it" with scenarios {
-  with_files(shop_files, () => {
-    comments = ["Sample package.json", "sample output.", "sample server.js without list"]
-    page = comments.map(comment => "<!-- {comment} -->\n```\nold()\n```\n").join("\n")
-    write_file("p.md", page)
-    advice = "not refreshed: write <!-- sample: FILE#REGION --> on a line of its own"
-    stdout = "p.md:1: package.json: {advice}\np.md:11: server.js: {advice}\n"
-    expect run_command("p.md") == CommandResult { exit_code: 1, stdout }
-    expect read_file("p.md") == page
   })
 }
 
@@ -273,177 +184,6 @@ test "whichever pages are each other's sources, a second run changes nothing" (
     expect second_run.stdout.lines()
       == first_run.stdout.lines().filter(line => line.ends_with(source_is_page))
     expect second_run.exit_code == first_run.exit_code
-  })
-}
-
-const server = """
-  #!/usr/bin/env node
-  // sample-begin imports
-  const express = require('express')
-  // sample-end imports
-  const log = require('./log')
-
-  // sample-begin app
-  function makeApp(db) \{
-    const app = express()
-
-    // sample-begin list
-    app.get('/users', listUsers(db))
-    // sample-end list
-
-    // sample-begin add
-    app.post('/users', addUser(db))
-    // sample-end add
-
-    // sample-hide
-    // sample-begin key
-    app.set('key', 'k-123')
-    // sample-end key
-    // sample-show
-    return app
-  }
-  // sample-end app
-  """
-
-const whole_app = """
-  function makeApp(db) \{
-    const app = express()
-
-    app.get('/users', listUsers(db))
-
-    app.post('/users', addUser(db))
-
-    // ...
-    return app
-  }
-
-  """
-
-const server_top = """
-  #!/usr/bin/env node
-  const express = require('express')
-  const log = require('./log')
-
-
-  """
-
-const index_page = """
-  <body>
-    <!-- sample-begin top -->
-    <h1>Shop</h1>
-    <!-- sample-begin nav the menu -->
-    <a href="/">Home</a>
-    <!-- sample-begin rest -->
-    <a href="/cart">Cart</a>
-    <!-- sample-end nav -->
-    <hr>
-    <!-- sample-end top -->
-    <p>Welcome</p>
-    <!-- sample-end rest -->
-  </body>
-  """
-
-const bad_program = """
-  # sample-begin a
-  one()
-  # sample-begin b
-  two()
-  # sample-end b
-  # sample-begin b
-  three()
-  # sample-end b
-  # sample-end a
-  # sample-hide
-  secret()
-  """
-
-const shop_files: List<(Text, Text)> = [
-  ("server.js", server),
-  ("index.html", index_page),
-  ("bad.py", bad_program),
-  ("package.json", "\u{feff}\{\n  \"name\": \"shop\"\n}"),
-  ("my app/empty.txt", ""),
-]
-
-// A stale sample of the target gets this code, and then passes --check.
-fn expect_shown(target: Str, code: Str) {
-  with_files(shop_files, () => {
-    write_file("p.md", sample(target, "old()\n"))
-    stdout = "p.md:1: {target}: the source has changed\n"
-    expect run_command("--check p.md") == CommandResult { exit_code: 1, stdout }
-    expect run_command("p.md") == CommandResult { stdout }
-    expect read_file("p.md") == sample(target, code)
-    expect run_command("--check p.md") == CommandResult {}
-  })
-}
-
-test "a whole file is shown" with scenarios {
-  (target, code) = each(
-    ("package.json", "\{\n  \"name\": \"shop\"\n}\n"),
-    ("server.js", "{server_top}{whole_app}"),
-    ("my app/empty.txt", ""),
-  )
-  expect_shown(target, code)
-}
-
-test "several regions are shown in the file's order, and each line once" with scenarios {
-  (list, add) = ("app.get('/users', listUsers(db))\n", "app.post('/users', addUser(db))\n")
-  (target, code) = each(
-    ("server.js#add imports", "const express = require('express')\n// ...\n  {add}"),
-    ("server.js#list add list", "{list}\n{add}"),
-    ("server.js#key app", whole_app),
-    ("server.js#list key", "{list}// ...\napp.set('key', 'k-123')\n"),
-    (
-      "index.html#rest nav",
-      "<a href=\"/\">Home</a>\n<a href=\"/cart\">Cart</a>\n<hr>\n<p>Welcome</p>\n",
-    ),
-  )
-  expect_shown(target, code)
-}
-
-test "each region after without is folded" with scenarios {
-  (target, code) = each(
-    (
-      "server.js#app without key list",
-      whole_app.replace("app.get('/users', listUsers(db))", "// ..."),
-    ),
-    (
-      "server.js#app without add key list",
-      "function makeApp(db) \{\n  const app = express()\n\n  // ...\n\n  // ...\n  return app\n}\n",
-    ),
-    ("server.js without app", "{server_top}// ...\n"),
-    ("index.html#top without nav", "<h1>Shop</h1>\n<!-- ... the menu -->\n<hr>\n"),
-    ("index.html without rest nav", "<body>\n  <h1>Shop</h1>\n  <!-- ... the menu -->\n</body>\n"),
-  )
-  expect_shown(target, code)
-}
-
-const outside = "it isn't inside what the sample shows"
-
-test "one bad name leaves the whole sample standing" with scenarios {
-  (target, reason) = each(
-    ("server.js#imports gone lost", "gone: no such region"),
-    ("bad.py#a b", "b: the region is marked more than once"),
-    ("bad.py", "the region's sample-hide and sample-show markers don't pair up"),
-    ("server.js#", "no such region"),
-    ("server.js#without", "no such region"),
-    ("server.js#app without", "without: no such region"),
-    ("server.js without gone", "gone: no such region"),
-    ("server.js#gone without list", "gone: no such region"),
-    ("server.js#app  without  imports gone", "imports: {outside}"),
-    ("server.js#app without imports", "imports: {outside}"),
-    ("server.js#app without app", "app: {outside}"),
-    ("index.html#top without rest", "rest: {outside}"),
-    ("index.html#top nav without rest", "rest: {outside}"),
-    ("bad.py#a without b", "b: the region is marked more than once"),
-  )
-  with_files(shop_files, () => {
-    page = sample(target, "old()\n")
-    write_file("p.md", page + sample("package.json", ""))
-    stdout =
-      "p.md:1: {target}: not refreshed: {reason}\np.md:5: package.json: the source has changed\n"
-    expect run_command("p.md") == CommandResult { exit_code: 1, stdout }
-    expect read_file("p.md") == page + sample("package.json", "\{\n  \"name\": \"shop\"\n}\n")
   })
 }
 

@@ -1,3 +1,7 @@
+import server/scenarios { CommandResult, read_file, run_command, write_file }
+import ./main { with_files }
+import ./runs { greeting_files, marked, sample, stale_page }
+
 test role_of {
   "// sample-begin setup"         => :begin("setup")
   "\t#sample-end setup"           => :end("setup")
@@ -135,4 +139,58 @@ test "a file's regions are the names in its begin and end markers" (lines: List<
   expect region_names(text) == Set.of(read_lines(text).filter_map(line => {
     if line.role is :begin(name) | :end(name) { Text(name) } else { none }
   }))
+}
+
+test "a hide marker after code doesn't let that code into the page" with scenarios {
+  with_files(greeting_files, () => {
+    write_file("app.py", "# sample-begin greet\nkey = 1234  # sample-hide\n# sample-end greet\n")
+    expect run_command("a.md").exit_code == 1
+    expect read_file("a.md") == stale_page()
+  })
+}
+
+fn expect_garbled(source: Str, target: Str) {
+  with_files([("s", source), ("p.md", sample(target, ""))], () => {
+    reason = "a line of the region looks like a marker, but isn't one on a line of its own"
+    expect run_command("p.md")
+      == CommandResult { exit_code: 1, stdout: "p.md:1: {target}: not refreshed: {reason}\n" }
+    expect read_file("p.md") == sample(target, "")
+  })
+}
+
+test "a hide marker after several words doesn't let its code into the page" with scenarios {
+  liquid = """
+    <p>Hi</p>
+    \{% comment %} sample-hide \{% endcomment %}
+    key=k-123
+    \{% comment %} sample-show \{% endcomment %}
+    """
+  noted = "start()\n// NOTE: sample-hide\nconst key = 'k-123'\n// NOTE: sample-show\n"
+  (source, target) = each(
+    (Text(liquid), "s"),
+    (marked("r", noted), "s#r"),
+    (Text("start()\n# region sample-hide\nkey = 'k-123'\n# endregion\n"), "s"),
+  )
+  expect_garbled(source, target)
+}
+
+test "a misspelled hide marker doesn't let its code into the page" with scenarios {
+  (hide, show) = each(("sample_hide", "sample_show"), ("sample-hide-start", "sample-hide-end"))
+  expect_garbled("start()\n# {hide}\nkey = 'k-123'\n# {show}\n", "s")
+}
+
+test "code that only resembles a hide marker is shown" with scenarios {
+  code = """
+    cat sample-hide.txt
+    echo "sample-hide"
+    echo "use the sample-hide marker"
+    sample_hide = 1
+    # sample-showcase
+
+    """
+  with_files([("c.txt", code), ("p.md", sample("c.txt", ""))], () => {
+    expect run_command("p.md")
+      == CommandResult { stdout: "p.md:1: c.txt: the source has changed\n" }
+    expect read_file("p.md") == sample("c.txt", code)
+  })
 }

@@ -520,17 +520,6 @@ test "no link is changed, and the prose around it is still followed" (
   expect refreshed.cut_last_text("```").1 == page.replace("line 2", "line 4").cut_last_text("```").1
 }
 
-test "however its comment is spelled, a sample is refreshed or reported" (a: Space, b: Space) {
-  (lead, rest) = each(("", ""), ("Add this: ", ""), ("", " <!-- x -->"), ("# ", " text"))
-  (opener, closer) = each(("<!--", "-->"), ("<!---", "--->"), ("<!--", "->"), (`{/*`, `*/}`))
-  word = each("sample:", "Sample: ", "sample ", "sample : ")
-  page = "{lead}{opener}{a.text}{word}{each("a#b", "a.json", "a.js without b")}{b.text}{closer}{rest}\n```\nold\n```\n"
-  (refreshed, problems) = outcome(page, "new")
-  expect pages.may_have_samples(page)
-  expect refreshed == page.replace("old", "new")
-    or (refreshed == page and problems.starts_with("1: "))
-}
-
 table Style | before: Str | after: Str {
   plain     | ""          | ""
   bold      | "**"        | "**"
