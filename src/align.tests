@@ -1,3 +1,7 @@
+import server/scenarios { CommandResult, read_file, run_command }
+import ./main { with_files }
+import ./runs { expect_lost }
+
 fn code_of(text: Str) -> List<Text> { text.split('|').map(line => Text(line)) }
 
 // The new number of each old line, or a dash if it's lost. Bars separate the lines.
@@ -177,6 +181,7 @@ table Common | text: Str        | edited: Str {
 }
 
 type LineFate = kept | edited | below_new_line | deleted | commented_out | described | hidden
+
 type FunctionFate = kept | deleted | moved_to_end | below_new_function(List<Common>)
 
 data Function { fate: FunctionFate, body: List<(Common, LineFate)> }
@@ -368,4 +373,26 @@ test "code that's only wrapped in new blocks is followed" (
       expect found == after.find_where(line => line.trim() == before[from].trim())
     }
   }
+}
+
+test "a highlight doesn't jump to a new function that has its old line" with scenarios {
+  find_user = "def find_user(id):\n    if not id:\n        return None\n    return users[id]\n"
+  source = find_user.replace("return None", "raise ValueError(id)")
+    + "\n"
+    + find_user.replace("user", "order")
+  with_files([("s.py", source)], () => { expect_lost(3, "s.py", find_user, source) })
+}
+
+test "highlights follow code into a new function that's called in its place" with scenarios {
+  source =
+    "def main():\n    prepare()\n    serve()\n\ndef prepare():\n    open_db()\n    fill_db()\n"
+  old_code = "def main():\n    open_db()\n    fill_db()\n    serve()\n"
+  files: List<(Text, Text)> = [
+    ("a.py", source),
+    ("p.md", "<!-- sample: a.py -->\n```py \{2-3}\n{old_code}```\n"),
+  ]
+  with_files(files, () => {
+    expect run_command("p.md") == CommandResult { stdout: "p.md:1: a.py: the source has changed\n" }
+    expect read_file("p.md") == "<!-- sample: a.py -->\n```py \{6-7}\n{source}```\n"
+  })
 }

@@ -1,3 +1,5 @@
+import ./helpers { block, outcome }
+
 fn lists_in(info: Str) -> List<Highlights> { read(info, Span { start: 0, end: info.size }) }
 
 fn listed(info: Str) -> Text {
@@ -84,4 +86,79 @@ test "a rewritten list has exactly its lines" (drawn: List<Position>) {
   for at in 0..10 {
     expect lists.any(list => covers(list.ranges, at + 1)) == positions.has(at)
   }
+}
+
+test "highlights move with their lines, and a new line among them isn't highlighted" {
+  expect outcome(block(`js {2-3}`, "a|b|c"), "x|a|b|y|c") == (block(`js {3,5}`, "x|a|b|y|c"), "")
+}
+
+test "a lost highlight is dropped and reported" {
+  expect outcome(block(`js {1-2}`, "a|b"), "x|b")
+    == (block(`js {2}`, "x|b"), "2: lost the highlight on line 1, `a`")
+  expect outcome(block(`js {2-9999999999}`, "a|b"), "b")
+    == (block(`js {1}`, "b"), "2: dropped a highlight that was past the sample's last line")
+}
+
+test "an empty block keeps the highlights that it was given" {
+  expect outcome(block(`js {2}`, ""), "a|b") == (block(`js {2}`, "a|b"), "")
+}
+
+test "highlights that can't be read leave the sample standing" {
+  page = block(`js {3-1}`, "a")
+  expect outcome(page, "b")
+    == (page, "1: a#b: not refreshed: can't read the highlighted lines `3-1`")
+}
+
+test "a fence can grow as its highlights go" {
+  expect outcome(block(`{1}`, "a"), "```").0 == "<!-- sample: a#b -->\n````\n```\n````\n"
+}
+
+test "notes keep their line when the lists before them are removed" {
+  expect outcome(block(`js inserted={1} {2}`, "a|b"), "c").1
+    == "2: lost the highlight on line 1, `a`\n2: lost the highlight on line 2, `b`"
+}
+
+test "a highlight that's only in the page's code leaves the sample standing" {
+  page = each(
+    block("js", "connect()|send() // [!code highlight]"),
+    block("js", "connect()|// highlight-next-line|send()"),
+    block(`{code-block} js`, ":emphasize-lines: 2||connect()|send()"),
+  )
+  expect outcome(page, "setup()|connect()|send()")
+    == (page, "1: a#b: not refreshed: its code has highlights that the source doesn't")
+}
+
+test "a highlight that's in the source's code too doesn't hold the sample back" {
+  code = "setup()|connect()|send(data) // [!code highlight]"
+  expect outcome(block("js", "connect()|send() // [!code highlight]"), code)
+    == (block("js", code), "")
+}
+
+// Written out from the tools that read them, and not from the list that the code has.
+table CodeLine | text: Str                              | is_highlight: Bool {
+  plain        | "run()"                                | false
+  lookalike    | "highlight(line) // [code] [!note]"    | false
+  vitepress    | "run() // [!code highlight]"           | true
+  diff         | "run() # [!code ++]"                   | true
+  next_line    | "// highlight-next-line"               | true
+  same_line    | "run() /* highlight-line */"           | true
+  stretch      | "<!-- highlight-start -->"             | true
+  myst         | ":emphasize-lines: 2"                  | true
+  two_in_one   | "run() // [!code focus] [!code error]" | true
+}
+
+test "a sample stands just if it would be left with fewer highlights in its code" (
+  before: List<CodeLine>,
+  after: List<CodeLine>,
+) {
+  old_code = "old()|" + before.map(line => line.text).join("|")
+  new_code = "new()|" + after.map(line => line.text).join("|")
+  page = block("js", old_code)
+  expected = if before.count(line => line.is_highlight) > after.count(line => line.is_highlight) {
+    (page, "1: a#b: not refreshed: its code has highlights that the source doesn't")
+  } else {
+    (block("js", new_code), "")
+  }
+
+  expect outcome(page, new_code) == expected
 }

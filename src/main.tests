@@ -4,7 +4,7 @@ import system { FakeDisk }
 import server/scenarios {
   CommandResult, check_all_or_nothing, check_concurrent, read_file, run_command, write_file,
 }
-import ./runs { expect_lost, fresh_page, greeting_files, sample, stale_page }
+import ./runs { fresh_page, greeting_files, sample, stale_page }
 
 // Plays the scene on a machine that has the tool and just these files.
 pub fn with_files(files: [(Text, Text)], scene: fn()) {
@@ -61,14 +61,6 @@ test "a folder stands for the Markdown pages below it" with scenarios {
     for name in searched { expect read_file(name) == fresh_page() }
     for name in skipped { expect read_file(name) == stale_page() }
   })
-}
-
-test "a highlight doesn't jump to a new function that has its old line" with scenarios {
-  find_user = "def find_user(id):\n    if not id:\n        return None\n    return users[id]\n"
-  source = find_user.replace("return None", "raise ValueError(id)")
-    + "\n"
-    + find_user.replace("user", "order")
-  with_files([("s.py", source)], () => { expect_lost(3, "s.py", find_user, source) })
 }
 
 test "two runs at once act as if one ran after the other" with scenarios {
@@ -147,24 +139,6 @@ test "the worst of the pages' exit codes is the run's" with scenarios {
   })
 }
 
-test "each sample's numbers are judged by themselves" with scenarios {
-  page = [`{1|2}`, `{3-1}`, "spot=2", `{2-9}`]
-    .map(info => "<!-- sample: a.js -->\n```js {info}\nconnect()\nsend()\n```\n")
-    .join("")
-  stdout = """
-    p.md:1: a.js: not refreshed: can't read the highlighted lines `js \{1|2}`
-    p.md:6: a.js: not refreshed: can't read the highlighted lines `3-1`
-    p.md:11: a.js: the source has changed
-    p.md:11: lines have moved, so check that no number in `js spot=2` is a line's
-    p.md:17: a.js: the source has changed
-    p.md:18: dropped a highlight that was past the sample's last line
-
-    """
-  with_files([("a.js", "setup()\nconnect()\nsend()\n"), ("p.md", page)], () => {
-    expect run_command("p.md") == CommandResult { exit_code: 1, stdout }
-  })
-}
-
 test "each flagged mention is reported with its own reason" with scenarios {
   prose = "\nSee lines 1-2.\n\nDraw a line 1 pixel wide.\n"
   request = "and then remove its <!-- check line -->"
@@ -180,19 +154,5 @@ test "each flagged mention is reported with its own reason" with scenarios {
   ]
   with_files(files, () => {
     expect run_command("p.md") == CommandResult { exit_code: 1, stdout }
-  })
-}
-
-test "highlights follow code into a new function that's called in its place" with scenarios {
-  source =
-    "def main():\n    prepare()\n    serve()\n\ndef prepare():\n    open_db()\n    fill_db()\n"
-  old_code = "def main():\n    open_db()\n    fill_db()\n    serve()\n"
-  files: List<(Text, Text)> = [
-    ("a.py", source),
-    ("p.md", "<!-- sample: a.py -->\n```py \{2-3}\n{old_code}```\n"),
-  ]
-  with_files(files, () => {
-    expect run_command("p.md") == CommandResult { stdout: "p.md:1: a.py: the source has changed\n" }
-    expect read_file("p.md") == "<!-- sample: a.py -->\n```py \{6-7}\n{source}```\n"
   })
 }

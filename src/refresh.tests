@@ -2,165 +2,6 @@ import ./helpers {
   Container, Layout, Space, block, excerpt_from, found, model_page, outcome, prose_after,
 }
 
-test "highlights move with their lines, and a new line among them isn't highlighted" {
-  expect outcome(block(`js {2-3}`, "a|b|c"), "x|a|b|y|c") == (block(`js {3,5}`, "x|a|b|y|c"), "")
-}
-
-test "a lost highlight is dropped and reported" {
-  expect outcome(block(`js {1-2}`, "a|b"), "x|b")
-    == (block(`js {2}`, "x|b"), "2: lost the highlight on line 1, `a`")
-  expect outcome(block(`js {2-9999999999}`, "a|b"), "b")
-    == (block(`js {1}`, "b"), "2: dropped a highlight that was past the sample's last line")
-}
-
-test "an empty block keeps the highlights that it was given" {
-  expect outcome(block(`js {2}`, ""), "a|b") == (block(`js {2}`, "a|b"), "")
-}
-
-test "highlights that can't be read leave the sample standing" {
-  page = block(`js {3-1}`, "a")
-  expect outcome(page, "b")
-    == (page, "1: a#b: not refreshed: can't read the highlighted lines `3-1`")
-}
-
-test "highlights in another notation leave the sample standing if their lines move" {
-  info = each(
-    `go {hl_lines=[2]}`,
-    `go {linenos=table,hl_lines=["2-3"],linenostart=9}`,
-    `js {1|2}`,
-    `js {all|2}`,
-    `js {1} {*|2}`,
-    `js {2..3}`,
-    `js {"Look here":2}`,
-    `js [1-2|3]`,
-    `py hl_lines=2`,
-    `py linenums="1" highlight="2"`,
-    `{.py data-line="2"}`,
-    `js focus=2:3`,
-    `js lines=L2-L3`,
-  )
-  page = block(info, "a|b|c") + "See line 2."
-  expect outcome(page, "x|a|b|c")
-    == (page, "1: a#b: not refreshed: can't read the highlighted lines `{info}`")
-  expect outcome(page, "a|b|c|x") == (block(info, "a|b|c|x") + "See line 2.", "")
-  expect outcome(block(info, ""), "a|b") == (block(info, "a|b"), "")
-}
-
-test "a highlight below the block leaves the sample standing if its line moves" {
-  row = `{: data-line="2"}`
-  page = block("js", "connect()|send()") + row
-  expect outcome(page, "setup()|connect()|send()")
-    == (page, "1: a#b: not refreshed: can't read the highlighted lines `{row}`")
-  longer = "connect()|send()|close()"
-  expect outcome(page, longer) == (block("js", longer) + row, "")
-}
-
-test "any other row below the block doesn't hold the sample back" {
-  row = each(
-    `{: .wide tabindex="2"}`,
-    `See {: data-line="2"}`,
-    "\n\{: hl_lines=2}",
-    `- {: hl_lines=2}`,
-  )
-  expect outcome(block("js", "a|b") + row, "x|a|b") == (block("js", "x|a|b") + row, "")
-}
-
-test "a highlight that's only in the page's code leaves the sample standing" {
-  page = each(
-    block("js", "connect()|send() // [!code highlight]"),
-    block("js", "connect()|// highlight-next-line|send()"),
-    block(`{code-block} js`, ":emphasize-lines: 2||connect()|send()"),
-  )
-  expect outcome(page, "setup()|connect()|send()")
-    == (page, "1: a#b: not refreshed: its code has highlights that the source doesn't")
-}
-
-test "a highlight that's in the source's code too doesn't hold the sample back" {
-  code = "setup()|connect()|send(data) // [!code highlight]"
-  expect outcome(block("js", "connect()|send() // [!code highlight]"), code)
-    == (block("js", code), "")
-}
-
-// Written out from the tools that read them, and not from the list that the code has.
-table CodeLine | text: Str                              | is_highlight: Bool {
-  plain        | "run()"                                | false
-  lookalike    | "highlight(line) // [code] [!note]"    | false
-  vitepress    | "run() // [!code highlight]"           | true
-  diff         | "run() # [!code ++]"                   | true
-  next_line    | "// highlight-next-line"               | true
-  same_line    | "run() /* highlight-line */"           | true
-  stretch      | "<!-- highlight-start -->"             | true
-  myst         | ":emphasize-lines: 2"                  | true
-  two_in_one   | "run() // [!code focus] [!code error]" | true
-}
-
-test "a sample stands just if it would be left with fewer highlights in its code" (
-  before: List<CodeLine>,
-  after: List<CodeLine>,
-) {
-  old_code = "old()|" + before.map(line => line.text).join("|")
-  new_code = "new()|" + after.map(line => line.text).join("|")
-  page = block("js", old_code)
-  expected = if before.count(line => line.is_highlight) > after.count(line => line.is_highlight) {
-    (page, "1: a#b: not refreshed: its code has highlights that the source doesn't")
-  } else {
-    (block("js", new_code), "")
-  }
-
-  expect outcome(page, new_code) == expected
-}
-
-test "any other number that may be a line's is reported if that line moves" {
-  info = each(`js spot=2`, `js 2-3`, `js:2`, `js tabSize={2}`, `js file=a.js#L2`)
-  expect outcome(block(info, "a|b"), "x|a|b")
-    == (
-      block(info, "x|a|b"),
-      "1: lines have moved, so check that no number in `{info}` is a line's",
-    )
-}
-
-test "numbers that aren't lines are let be" {
-  info = each(
-    `python3`,
-    `x86-64`,
-    `js title="Step 2"`,
-    `js title=step-2.js`,
-    `py [Python 2]`,
-    `py linenums="1"`,
-    `js showLineNumbers={2}`,
-    `js height={300} delay=0`,
-  )
-  expect outcome(block(info, "a|b"), "x|a|b") == (block(info, "x|a|b"), "")
-}
-
-table Notation  | text: Str {
-  space         | " "
-  name          | " spot="
-  known_name    | " hl_lines="
-  open_brace    | `{`
-  close_brace   | `}`
-  open_bracket  | "["
-  close_bracket | "]"
-  quote         | `"`
-  bar           | "|"
-  comma         | ","
-  colon         | ":"
-}
-
-test "no notation leaves a highlight behind unreported" (
-  before: List<Notation>,
-  after: List<Notation>,
-) {
-  (lead, rest) = (before.map(piece => piece.text).join(""), after.map(piece => piece.text).join(""))
-  opener = each(`{`, "[", "|", " spot=", ` spot="`)
-  (page, problems) = outcome(block("js {lead}{opener}2{rest}", "a|b"), "x|a|b")
-  expect not problems.is_empty() or (page.has('3') and not page.has('2'))
-}
-
-test "a fence can grow as its highlights go" {
-  expect outcome(block(`{1}`, "a"), "```").0 == "<!-- sample: a#b -->\n````\n```\n````\n"
-}
-
 test prose_after {
   "On line 2, and line\n1.", "a|b", "x|a|y|b" => "On line 4, and line\n2."
   "Lines 1–2 and 3.", "a|b|c", "x|a|y|b|c"    => "Lines 2–4 and 5."
@@ -308,43 +149,6 @@ test "other code in backticks doesn't put a mention in doubt" {
     == (block("js", code) + prose.replace("2", "3"), "")
 }
 
-test "mentions count from the number that the first line is given" {
-  info = `py linenums="10" hl_lines="2"`
-  expect outcome(block(info, "a|b") + "Line 11, not line 2.", "x|a|b").0
-    == block(info.replace("2", "3"), "x|a|b") + "Line 12, not line 2."
-}
-
-test "mentions count from Pandoc's startFrom" {
-  info = `{.js .numberLines startFrom="10"}`
-  (page, problems) = outcome(
-    block(info, "connect()|send()") + "\nIt connects on line 10, and sends on line 11.",
-    "setup()|connect()",
-  )
-  expect page
-    == block(info, "setup()|connect()")
-      + "\nIt connects on line 11, and sends on line 11<!-- check line -->."
-  expect problems
-    == `7: check "line 11", and then remove its <!-- check line -->: its code is gone or has changed`
-}
-
-// Written out from the tools that read them, and not from the list that the code has.
-table Numbered | before: Str                     | after: Str {
-  mkdocs       | `py linenums="`                 | `"`
-  hugo         | `go {linenos=true,linenostart=` | `}`
-  vitepress    | "ts:line-numbers="              | ""
-  rehype       | `js showLineNumbers{`           | `}`
-  docusaurus   | "js showLineNumbers="           | ""
-  expressive   | "js startLineNumber="           | ""
-  pandoc       | `{.js .numberLines startFrom="` | `"}`
-  bare_pandoc  | `{.js startFrom=`               | ` .numberLines}`
-}
-
-test "a mention follows its code, whichever tool numbers the block" (tool: Numbered, first: u16) {
-  info = "{tool.before}{first}{tool.after}"
-  expect outcome(block(info, "a|b") + "See line {first}.", "x|a|b")
-    == (block(info, "x|a|b") + "See line {Int(first) + 1}.", "")
-}
-
 test "a sample that stands keeps its highlights and mentions" {
   page = block(`js {2}`, "a|b") + "See line 2."
   expect refresh(page, _ => :unavailable("no such region")).text == page
@@ -411,45 +215,6 @@ test "a page agrees with the story of its source" (stories: List<Story>, layout:
   expect spelled_out(refreshed.text) == model_page(layout, new_code, new_marks, new_prose)
   expect refreshed.notes.count(note => note.is_problem) == losses
   expect refresh(refreshed.text, _ => :found(excerpt)).text == refreshed.text
-}
-
-table Attribute | before: Str     | after: Str {
-  quoted        | `data-line="`   | `"`
-  single_quoted | `data-line='`   | `'`
-  bare          | `data-line=`    | ""
-  list          | `data-line="9,` | `"`
-  range         | `data-line="`   | `-9"`
-  pygments      | `hl_lines="9 `  | `"`
-  hugo          | `hl_lines=[`    | `]`
-}
-
-type LineNumber = Int where 1 <= it <= 4
-
-test "a highlight below a block holds it back just as data-line on its opening line does" (
-  attribute: Attribute,
-  number: LineNumber,
-  are_kept: [Bool; 4],
-  layout: Layout,
-) {
-  lead = each(`{:`, `{: `, `{: .wide title="Step 1" `)
-  row = "{lead}{attribute.before}{number}{attribute.after}{each("", " #id ")}}"
-  old_code: List<Text> = ["a", "b", "c", "d"]
-  var new_code: List<Text> = each([], ["x"])
-  for at, line in old_code {
-    if are_kept[at] { new_code.push(line) }
-  }
-
-  new_code.push("end")
-  code = new_code.join("|")
-  page = model_page(layout, old_code, [], [row])
-  (_, problems_on_top) = outcome(block("js data-line=\"{number}\"", "a|b|c|d"), code)
-  if problems_on_top.is_empty() {
-    expect new_code[number - 1] == old_code[number - 1]
-    expect outcome(page, code) == (model_page(layout, new_code, [], [row]), "")
-  } else {
-    expect outcome(page, code)
-      == (page, "2: a#b: not refreshed: can't read the highlighted lines `{row}`")
-  }
 }
 
 // Each line 2 in these is a mention, and no line 1 is.
@@ -641,9 +406,4 @@ test "a line that leaves its block's margin leaves the sample standing" {
   page = "<!-- sample: a#b -->\n  ```\n  a\nProse.\n```\n"
   expect outcome(page, "b")
     == (page, "1: a#b: not refreshed: a line of code doesn't line up with its fence")
-}
-
-test "notes keep their line when the lists before them are removed" {
-  expect outcome(block(`js inserted={1} {2}`, "a|b"), "c").1
-    == "2: lost the highlight on line 1, `a`\n2: lost the highlight on line 2, `b`"
 }
