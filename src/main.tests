@@ -138,21 +138,3 @@ test "the worst of the pages' exit codes is the run's" with scenarios {
     }
   })
 }
-
-test "each flagged mention is reported with its own reason" with scenarios {
-  prose = "\nSee lines 1-2.\n\nDraw a line 1 pixel wide.\n"
-  request = "and then remove its <!-- check line -->"
-  stdout = """
-    p.md:1: a.js: the source has changed
-    p.md:9: check "lines 1-2", {request}: its code is gone or has changed
-    p.md:11: check "line 1", {request}: it's unclear which of its numbers are lines
-
-    """
-  files: List<(Text, Text)> = [
-    ("a.js", "setup()\nopen()\nclose()\nread()\n"),
-    ("p.md", sample("a.js", "open()\nread()\nclose()\n") + prose),
-  ]
-  with_files(files, () => {
-    expect run_command("p.md") == CommandResult { exit_code: 1, stdout }
-  })
-}

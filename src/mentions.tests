@@ -1,3 +1,5 @@
+import ./helpers { block, outcome, prose_after }
+
 fn Item.written(self) -> Text {
   if @last is some(last) { "{@first.value}-{last.value}" } else { "{@first.value}" }
 }
@@ -35,4 +37,80 @@ test found_in {
   "change line 3 to 5"                              => "3-5?"
   "on lines 3-5, 2 files are opened"                => "3-5+2?"
   "lines 1 and 2 and 3 more"                        => "1+2+3?"
+}
+
+test "a mention is found whatever its number's style" {
+  prose = each("On line `2`.", "On line #2.", "On line _2_.", "On _line_ 2.", "On line number 2.")
+  expect prose_after(prose, "a|b", "x|a|b") == prose.replace("2", "3")
+}
+
+test "a list of lines isn't taken for one large number" {
+  code = List.filled_by(100, at => "call_{at}()").join("|")
+  expect prose_after("See lines 99,100.", code, "x|{code}") == "See lines 100,101."
+}
+
+test "a mention that's wrapped before its number isn't taken for a list" {
+  expect prose_after("See line\n2. Then go.", "a|b", "x|a|b")
+    == "See line\n2<!-- check line -->. Then go."
+}
+
+test "a mention isn't half renumbered" {
+  prose = each("See lines 2—3", "See lines 2/3", "See lines 2 thru 3", "Lines 1 (setup) and 3")
+  expect prose_after(prose, "a|b|c", "x|a|b|c") == "{prose}<!-- check line -->"
+}
+
+table Style | before: Str | after: Str {
+  plain     | ""          | ""
+  bold      | "**"        | "**"
+  italic    | "_"         | "_"
+  code      | "`"         | "`"
+  hash      | "#"         | ""
+}
+
+table Link | text: Str {
+  space    | " "
+  wrap     | " \n"
+  hyphen   | "-"
+  em_dash  | "—"
+  entity   | "&mdash;"
+  escaped  | "\\-"
+  dots     | "..."
+  slash    | "/"
+  plus     | "+"
+  comma    | ","
+  and_word | " and "
+  up_to    | " up to "
+  thru     | " thru "
+}
+
+test "however its numbers are joined, a mention moves whole or is reported" (
+  style: Style,
+  first: Link,
+  rest: List<Link>,
+) {
+  joint = each("", " (setup) ") + first.text + rest.first_items(2).map(link => link.text).join("")
+  lead = each("Line ", "Lines ", "Lines 1 and ")
+  (two, three) = ("{style.before}2{style.after}", "{style.before}3{style.after}")
+  (page, problems) = outcome(block("", "a|b|c") + "{lead}{two}{joint}{three}. Next.", "a|b|x|c")
+
+  // These start a new sentence, list or paragraph.
+  is_one_phrase =
+    not [". ", "\n- ", "\n+ "].any(sign => joint.contains(sign)) and joint.count("\n") < 2
+  if is_one_phrase { expect not page.has('3') or problems.contains("check") }
+}
+
+test "a count beside the word line isn't renumbered" {
+  prose = each("Run this line 2 times.", "On line 1 - 2 retries.", "Lines 1 and 2 more.")
+  expect prose_after(prose, "a|b", "a|x|b") == prose.replace("2", "2<!-- check line -->")
+}
+
+test "a count is never changed, whichever sentence it's in" {
+  sentence = each(
+    "{each("Draw a", "Repeat this", "Indent each", "Move the", "Move the last")} line 2",
+    "{each("Repeat these", "Indent all", "Print")} lines 2",
+    "On line 1 {each("-", "--", "–", "—")} 2",
+    "On {each("line 1", "lines 1-1")}{each(",", ";", ":", ".")} 2",
+  )
+  prose = "{sentence} {each("times", "pixels wide", "spaces", "more")}."
+  expect prose_after(prose, "a|b", "a|x|b").replace("<!-- check line -->", "") == prose
 }

@@ -1,3 +1,5 @@
+import ./helpers { block, outcome }
+
 // In `layout`, bars separate blocks, A and B are samples, and OUT is another code block.
 fn subject_in(layout: Str) -> Text {
   page = layout.split('|')
@@ -143,4 +145,49 @@ test "text in backticks with any other sign isn't a name" {
   code = each("f()", "a b", "a=1", "$a", "a→b")
   expect subject_in(each("A|After `{code}`, line 1 runs.", "A|See line 1 in the `{code}` part."))
     == "A"
+}
+
+test "each mention follows its own sample" {
+  page = block("", "a|b") + "See line 1. See line 1 below.\n" + block("", "b|c")
+  expect outcome(page, "x|a|b|c").0.contains("See line 2. See line 3 below.")
+}
+
+test "a mention of an earlier sample isn't left stale" {
+  between = each("", "# Next\n")
+  prose = each("Line 2 of the first example.", "In the first example, line 2.")
+  page = block("", "a|b") + between + block("", "x|a|b") + prose
+  expect outcome(page, "x|a|b").0.contains("2<!-- check line -->")
+}
+
+test "a mention isn't moved with the sample below if its sentence points elsewhere" {
+  prose = each("# Next\nIn the code above, line 2 did it.\n", "It's on line 2 below the loop.\n")
+  page = block("", "x|a|b") + prose + block("", "a|b")
+  expect outcome(page, "x|a|b").0.contains("line 2<!-- check line -->")
+}
+
+test "a mention of another file's line is flagged, and keeps its number" {
+  (prose, phrase) = each(
+    ("In the file `other.py`, line 2 sets it.", "line 2"),
+    ("Line 2 in the `other.py` file.", "Line 2"),
+    ("Line 2 in `Dockerfile` sets it.", "Line 2"),
+    ("See `other.py` line 2.", "line 2"),
+  )
+  code = "setup()|connect()|db.save()"
+  (page, problems) = outcome(block("js", "connect()|db.save()") + prose, code)
+  expect page == block("js", code) + prose.replace("2", "2<!-- check line -->")
+  expect problems
+    == "7: check \"{phrase}\", and then remove its <!-- check line -->: it's unclear which code it's about"
+  expect outcome(page, code).0 == page
+}
+
+test "other code in backticks doesn't put a mention in doubt" {
+  prose = each(
+    "Line 2 calls `db.save`, which writes the file.",
+    "After `connect()`, line 2 saves.",
+    "We call `db.save` on line 2.",
+    "The rows are in `db`. Line 2 saves them.",
+  )
+  code = "setup()|connect()|db.save()"
+  expect outcome(block("js", "connect()|db.save()") + prose, code)
+    == (block("js", code) + prose.replace("2", "3"), "")
 }
