@@ -1,3 +1,4 @@
+// Samples that name a folder: which file is chosen, what's searched, and moving a region.
 import file_details
 import server/scenarios { CommandResult, check_concurrent, read_file, run_command, write_file }
 import ./main { with_files }

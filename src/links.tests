@@ -1,3 +1,4 @@
+// Telling mentions from links.
 import ./helpers { Container, block, outcome, prose_after }
 
 test "a line's number in a link's definition or title isn't a mention" {

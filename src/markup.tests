@@ -1,3 +1,4 @@
+// Telling mentions from code and HTML.
 import ./helpers { Container, block, outcome, prose_after }
 
 test "a line's number in code isn't a mention" {

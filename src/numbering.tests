@@ -1,3 +1,4 @@
+// The new numbers of the lines and ranges that prose mentions.
 import ./helpers { prose_after }
 
 test prose_after {

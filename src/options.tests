@@ -1,3 +1,4 @@
+// The other numbers on a block's opening line or below it, and the number of its first line.
 import server/scenarios { CommandResult, run_command }
 import ./helpers { Layout, block, model_page, outcome }
 import ./main { with_files }

@@ -1,3 +1,5 @@
+// Old lines that are now folded, between two regions, hidden, or outside the regions, in that
+// order.
 import server/scenarios { CommandResult, read_file, run_command, write_file }
 import ./helpers { block, excerpt_from, model_page }
 import ./main { with_files }

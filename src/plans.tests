@@ -1,3 +1,4 @@
+// Samples that stand, and mentions that are flagged.
 import server/scenarios { CommandResult, run_command }
 import ./helpers { Layout, Space, block, model_page, outcome, prose_after }
 import ./main { with_files }

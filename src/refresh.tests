@@ -1,3 +1,4 @@
+// What holds of a whole page, whatever is in it.
 import ./helpers { Layout, block, excerpt_from, found, model_page, outcome }
 
 type Fate = kept | deleted | hidden | kept_below_new_line

@@ -1,3 +1,4 @@
+// Which files can be sources: those below the root, unless they're pages that the run refreshes.
 import server/scenarios { CommandResult, check_concurrent, read_file, run_command, write_file }
 import ./main { with_files }
 import ./runs { fresh_page, greeting_files, marked, sample, source_is_page, stale_page }

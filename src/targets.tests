@@ -1,3 +1,4 @@
+// What a sample can show: a whole file, several regions, and folds.
 import server/scenarios { CommandResult, read_file, run_command, write_file }
 import ./main { with_files }
 import ./runs { sample }
