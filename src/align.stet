@@ -1,8 +1,8 @@
 // Pairs the lines of an old sample with those of a new one, where the evidence is clear.
 // A diff won't do: among equal lines it picks any that gives a short answer, and it misses moves.
 import ./alignment { Alignment }
-import ./jumps
-import ./outline { Line }
+import ./copies
+import ./outline { Line, heading_of }
 
 // The position of each key that occurs once, and none for one that's repeated.
 fn sole_positions<K: Key + Copy>(keys: [K]) -> Map<K, Size?> {
@@ -28,31 +28,10 @@ fn neighbors(lines: [Line], at: Size) -> [Size?; 2] {
   [above, below.map(found => Size(at + 1 + found))]
 }
 
-fn heading_of(lines: [Line], at: Size) -> Str { lines[lines[at].parent else return ""].text }
-
-// The lines that occur once in each sample, apart from those that may have been copied to another
-// block and then edited where they were.
+// The lines that occur once in each sample, apart from those that may be copies.
 fn sole_lines(before: [Line], after: [Line]) -> List<Size?> {
   var matches = sole_matches(before.map(line => line.text[..]), after.map(line => line.text[..]))
-  jumps.drop_copied_blocks(edit matches, before, after)
-  var is_matched = List.filled(after.size, false)
-  for found in matches {
-    if found is some(to) { is_matched[to] = true }
-  }
-
-  var unmatched = Map<Str, List<Size>>()  // by their headings
-  for at in 0..after.size {
-    if not is_matched[at] { unmatched.get_or_insert(heading_of(after, at), []).push(at) }
-  }
-
-  for from in 0..before.size {
-    to = matches[from] else continue
-    heading = heading_of(before, from)
-    if heading == heading_of(after, to) { continue }
-    stayed = unmatched.get(heading) else continue
-    if stayed.any(at => outline.is_light_edit(before[from], after[at])) { matches[from] = none }
-  }
-
+  copies.drop_from(edit matches, before, after)
   matches
 }
 
@@ -280,7 +259,7 @@ fn search(edit pairs: Alignment) {
   var matches = sole_lines(pairs.before, pairs.after)
   loop {
     pair_all(edit pairs, matches)
-    jumped = jumps.find(pairs)
+    jumped = copies.find_jumps(pairs)
     was_misled = jumped.any(from => matches[from] is not none)
     for from in jumped {
       pairs.unpair(from)

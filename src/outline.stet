@@ -151,6 +151,9 @@ fn parents_of(code: [Text]) -> List<Size?> {
   parents
 }
 
+// The text of the line that heads this one's block, which is empty if it's in none.
+pub fn heading_of(lines: [Line], at: Size) -> Str { lines[lines[at].parent else return ""].text }
+
 // The lines that head the blocks around this one, from the inside out.
 pub fn headings_around(lines: [Line], at: Size) -> List<Size> {
   var headings = List<Size>(), parent = lines[at].parent

@@ -1,7 +1,38 @@
-// Finds where what looks like a move to another block may be a copy: the line was changed or
-// deleted, and the other block has its old text.
+// Tells a line that has moved to another block from one that may only have been copied there: the
+// line itself was changed or deleted, and the other block has its old text. If there's no telling,
+// the line is lost.
+//
+// align.stet asks twice. `drop_from` weeds out the matches that its search starts from, and
+// `find_jumps` judges the pairs that it ends with, when it's known which lines are new.
 import ./alignment { Alignment }
-import ./outline { Line }
+import ./outline { Line, heading_of }
+
+// `matches` has the new position of each old line that occurs once in each sample.
+pub fn drop_from(edit matches: [Size?], before: [Line], after: [Line]) {
+  drop_copied_blocks(edit matches, before, after)
+  drop_copied_lines(edit matches, before, after)
+}
+
+// A line under a new heading may be a copy if its old heading has what may be an edit of it.
+fn drop_copied_lines(edit matches: [Size?], before: [Line], after: [Line]) {
+  var is_matched = List.filled(after.size, false)
+  for found in matches {
+    if found is some(to) { is_matched[to] = true }
+  }
+
+  var unmatched = Map<Str, List<Size>>()  // by their headings
+  for at in 0..after.size {
+    if not is_matched[at] { unmatched.get_or_insert(heading_of(after, at), []).push(at) }
+  }
+
+  for from in 0..before.size {
+    to = matches[from] else continue
+    heading = heading_of(before, from)
+    if heading == heading_of(after, to) { continue }
+    stayed = unmatched.get(heading) else continue
+    if stayed.any(at => outline.is_light_edit(before[from], after[at])) { matches[from] = none }
+  }
+}
 
 fn counts_of(lines: [Line]) -> Map<Text, Int> {
   var counts = Map<Text, Int>()
@@ -9,25 +40,24 @@ fn counts_of(lines: [Line]) -> Map<Text, Int> {
   counts
 }
 
-// An old line and a new one have the same headings as far out as `kept`. That's under `left` in the
-// old sample, and under `entered` in the new.
-data Parting { kept: Text, left: Size, entered: Size? }
+// An old line and a new one have the same headings as far out as `shared`. Beyond that they part:
+// it's under `old_parent` in the old sample, and under `new_parent` in the new.
+data Parting { shared: Text, old_parent: Size, new_parent: Size? }
 
 // There's none if they share no heading, or if the new line only has more of them.
 fn parting_of(before: [Line], after: [Line], from: Size, to: Size) -> Parting? {
-  var left = try before[from].parent, parting: Parting? = none
+  var old_parent = try before[from].parent, parting: Parting? = none
   for at in outline.headings_around(after, to) {
-    if after[at].text != before[left].text { continue }
-    left = try before[left].parent
-    parting = Parting { kept: after[at].text, left, entered: after[at].parent }
+    if after[at].text != before[old_parent].text { continue }
+    old_parent = try before[old_parent].parent
+    parting = Parting { shared: after[at].text, old_parent, new_parent: after[at].parent }
   }
 
   parting
 }
 
 // Many functions may have a block such as `if not id:`, so it doesn't lead from one to another.
-// `matches` has the new position of each old line that occurs once in each sample.
-pub fn drop_copied_blocks(edit matches: [Size?], before: [Line], after: [Line]) {
+fn drop_copied_blocks(edit matches: [Size?], before: [Line], after: [Line]) {
   partings = List.filled_by(before.size, from => parting_of(before, after, from, try matches[from]))
   if partings.all(parting => parting is none) { return }
 
@@ -38,13 +68,21 @@ pub fn drop_copied_blocks(edit matches: [Size?], before: [Line], after: [Line]) 
   }
 
   for from, parting in partings {
-    Parting { kept, left, entered } = parting else continue
-    was = old_counts.get(kept) else panic("both samples have the heading")
-    now = new_counts.get(kept) else panic("both samples have the heading")
-    is_still_there = new_counts.has(before[left].text)
-    is_renamed = not is_still_there and parents.has((left, entered))
-    are_both_old = is_still_there and entered is some(at) and old_counts.has(after[at].text)
-    if (now > was and not is_renamed) or (was > 1 and are_both_old) { matches[from] = none }
+    Parting { shared, old_parent, new_parent } = parting else continue
+    old_count = old_counts.get(shared) else panic("both samples have the heading")
+    new_count = new_counts.get(shared) else panic("both samples have the heading")
+    is_still_there = new_counts.has(before[old_parent].text)
+
+    // If the heading has gained a twin, this block may be the new one. It isn't if its function has
+    // only been renamed, which shows in another of that function's lines coming along.
+    is_renamed = not is_still_there and parents.has((old_parent, new_parent))
+    may_be_new_block = new_count > old_count and not is_renamed
+
+    // If it had a twin already, and both functions are in both samples, each may have kept its own
+    // block. The other's has then only come to have this line's text.
+    are_both_old = is_still_there and new_parent is some(at) and old_counts.has(after[at].text)
+    may_be_other_block = old_count > 1 and are_both_old
+    if may_be_new_block or may_be_other_block { matches[from] = none }
   }
 }
 
@@ -74,7 +112,8 @@ fn successors_in(pairs: Alignment) -> List<Size?> {
   successors
 }
 
-// The headings of two blocks of the new sample.
+// The block that a line has left and the one that it has entered. Both are in the new sample, and
+// are given by the positions of their headings there.
 data Crossing { left: Size, entered: Size }
 
 // There's none for a line that's only wrapped in a block, or only taken out of one.
@@ -87,8 +126,9 @@ fn crossing_of(pairs: Alignment, successors: [Size?], from: Size, to: Size) -> C
   }
 }
 
-// A blank line is in the same blocks as the next line of code. Any other line stands for itself.
-fn next_code(lines: [Line]) -> List<Size> {
+// For each line, the position of the one that says which blocks it's in. That's its own, except
+// that a blank line is in the same blocks as the next line of code.
+fn anchors_in(lines: [Line]) -> List<Size> {
   var positions = List.filled_by(lines.size, at => Size(at))
   for at in reverse 1..lines.size {
     if lines[at - 1].text.is_empty() { positions[at - 1] = positions[at] }
@@ -112,14 +152,14 @@ fn new_lines_in(pairs: Alignment) -> Map<Size, List<Size>> {
 
 // The old lines that have gone from a block that's still there into another, unless that's plainly
 // a move: neither block has a new line, or the other is a new function that the first now calls.
-pub fn find(pairs: Alignment) -> List<Size> {
+pub fn find_jumps(pairs: Alignment) -> List<Size> {
   var crossings = Map<Crossing, List<Size>>(), jumped = List<Size>()
   successors = successors_in(pairs)
-  (old_code, new_code) = (next_code(pairs.before), next_code(pairs.after))
+  (old_anchors, new_anchors) = (anchors_in(pairs.before), anchors_in(pairs.after))
   for from, found in pairs.forward {
     to = found else continue
     if successors[from] != to { jumped.push(from) }
-    crossing = crossing_of(pairs, successors, old_code[from], new_code[to]) else continue
+    crossing = crossing_of(pairs, successors, old_anchors[from], new_anchors[to]) else continue
     crossings.get_or_insert(crossing, []).push(from)
   }
 
