@@ -2,7 +2,7 @@
 // A diff won't do: among equal lines it picks any that gives a short answer, and it misses moves.
 import ./alignment { Alignment }
 import ./copies
-import ./outline { Line, heading_of }
+import ./outline { SampleLine, heading_of }
 
 // The position of each key that occurs once, and none for one that's repeated.
 fn sole_positions<K: Key + Copy>(keys: [K]) -> Map<K, Size?> {
@@ -22,14 +22,14 @@ fn sole_matches<K: Key + Copy>(before: [K], after: [K]) -> List<Size?> {
 }
 
 // The positions of the nearest lines with words, above and below this one.
-fn neighbors(lines: [Line], at: Size) -> [Size?; 2] {
+fn neighbors(lines: [SampleLine], at: Size) -> [Size?; 2] {
   above = lines[..at].find_last_where(line => line.has_words())
   below = lines[at + 1..].find_where(line => line.has_words())
   [above, below.map(found => Size(at + 1 + found))]
 }
 
 // The lines that occur once in each sample, apart from those that may be copies.
-fn sole_lines(before: [Line], after: [Line]) -> List<Size?> {
+fn sole_lines(before: [SampleLine], after: [SampleLine]) -> List<Size?> {
   var matches = sole_matches(before.map(line => line.text[..]), after.map(line => line.text[..]))
   copies.drop_from(edit matches, before, after)
   matches
@@ -40,7 +40,7 @@ fn sole_lines(before: [Line], after: [Line]) -> List<Size?> {
 data Place { start: Size, end: Size }
 
 // A landmark is a line with words that occurs once in each sample, under the same heading.
-fn places_of(before: [Line], after: [Line], matches: [Size?]) -> List<Place> {
+fn places_of(before: [SampleLine], after: [SampleLine], matches: [Size?]) -> List<Place> {
   landmarks = List.filled_by(before.size, from => {
     to = try matches[from]
     is_landmark = before[from].has_words() and heading_of(before, from) == heading_of(after, to)
@@ -70,7 +70,7 @@ fn has_rival(pairs: Alignment, place: Place, from: Size, to: Size) -> Bool {
 }
 
 // Whether the line at `next` is below the end of the block that the one at `at` is in.
-fn is_past_block(lines: [Line], at: Size, next: Size) -> Bool {
+fn is_past_block(lines: [SampleLine], at: Size, next: Size) -> Bool {
   next > at and (lines[next].parent else -1) < (lines[at].parent else -1)
 }
 
@@ -150,7 +150,7 @@ fn sole_match(start: Int, end: Int, matches: fn(Int) -> Bool) -> Size? {
 }
 
 // Where `part` is in `whole`, if it's there just once.
-fn sole_run(whole: [Line], part: [Line]) -> Size? {
+fn sole_run(whole: [SampleLine], part: [SampleLine]) -> Size? {
   sole_match(0, whole.size - part.size + 1, start => {
     every at, line in part { whole[start + at].text == line.text }
   })
@@ -167,7 +167,7 @@ fn has_left_block(pairs: Alignment, from: Size, to: Size) -> Bool {
 
 // The positions in `part` that are sure, if it's the run at `start` in `whole`. Those at an end
 // that `whole` also starts or ends with aren't, since the twin there may be the real one.
-fn sure_part(whole: [Line], part: [Line], start: Size) -> (Size, Size) {
+fn sure_part(whole: [SampleLine], part: [SampleLine], start: Size) -> (Size, Size) {
   var first = 0, end = part.size
   extra = whole.size - part.size
   while start > 0 and first < end and whole[first].text == part[first].text { first += 1 }

@@ -1,10 +1,10 @@
 // Which line of a new sample each line of the old one became. The search for pairs (align.stet)
 // is a heuristic, so the rules that any pair has to meet are kept here, out of its reach.
-import ./outline { Line }
+import ./outline { SampleLine }
 
 pub type Alignment {
-  pub readonly before: List<Line>,
-  pub readonly after: List<Line>,
+  pub readonly before: List<SampleLine>,
+  pub readonly after: List<SampleLine>,
   pub readonly forward: List<Size?>,
   pub readonly backward: List<Size?>,
 }
@@ -16,7 +16,7 @@ pub type Alignment {
     }
   }
 
-pub fn Alignment.new(take before: List<Line>, take after: List<Line>) -> Alignment {
+pub fn Alignment.new(take before: List<SampleLine>, take after: List<SampleLine>) -> Alignment {
   forward = List<Size?>.filled(before.size, none)
   backward = List<Size?>.filled(after.size, none)
   Alignment { before, after, forward, backward }

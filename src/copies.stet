@@ -5,16 +5,16 @@
 // align.stet asks twice. `drop_from` weeds out the matches that its search starts from, and
 // `find_jumps` judges the pairs that it ends with, when it's known which lines are new.
 import ./alignment { Alignment }
-import ./outline { Line, heading_of }
+import ./outline { SampleLine, heading_of }
 
 // `matches` has the new position of each old line that occurs once in each sample.
-pub fn drop_from(edit matches: [Size?], before: [Line], after: [Line]) {
+pub fn drop_from(edit matches: [Size?], before: [SampleLine], after: [SampleLine]) {
   drop_copied_blocks(edit matches, before, after)
   drop_copied_lines(edit matches, before, after)
 }
 
 // A line under a new heading may be a copy if its old heading has what may be an edit of it.
-fn drop_copied_lines(edit matches: [Size?], before: [Line], after: [Line]) {
+fn drop_copied_lines(edit matches: [Size?], before: [SampleLine], after: [SampleLine]) {
   var is_matched = List.filled(after.size, false)
   for found in matches {
     if found is some(to) { is_matched[to] = true }
@@ -34,7 +34,7 @@ fn drop_copied_lines(edit matches: [Size?], before: [Line], after: [Line]) {
   }
 }
 
-fn counts_of(lines: [Line]) -> Map<Text, Int> {
+fn counts_of(lines: [SampleLine]) -> Map<Text, Int> {
   var counts = Map<Text, Int>()
   for line in lines { counts.increment(line.text) }
   counts
@@ -45,7 +45,7 @@ fn counts_of(lines: [Line]) -> Map<Text, Int> {
 data Parting { shared: Text, old_parent: Size, new_parent: Size? }
 
 // There's none if they share no heading, or if the new line only has more of them.
-fn parting_of(before: [Line], after: [Line], from: Size, to: Size) -> Parting? {
+fn parting_of(before: [SampleLine], after: [SampleLine], from: Size, to: Size) -> Parting? {
   var old_parent = try before[from].parent, parting: Parting? = none
   for at in outline.headings_around(after, to) {
     if after[at].text != before[old_parent].text { continue }
@@ -57,7 +57,7 @@ fn parting_of(before: [Line], after: [Line], from: Size, to: Size) -> Parting? {
 }
 
 // Many functions may have a block such as `if not id:`, so it doesn't lead from one to another.
-fn drop_copied_blocks(edit matches: [Size?], before: [Line], after: [Line]) {
+fn drop_copied_blocks(edit matches: [Size?], before: [SampleLine], after: [SampleLine]) {
   partings = List.filled_by(before.size, from => parting_of(before, after, from, try matches[from]))
   if partings.all(parting => parting is none) { return }
 
@@ -86,7 +86,7 @@ fn drop_copied_blocks(edit matches: [Size?], before: [Line], after: [Line]) {
   }
 }
 
-fn headings_by_subject(lines: [Line]) -> Map<Text, List<Size>> {
+fn headings_by_subject(lines: [SampleLine]) -> Map<Text, List<Size>> {
   var headings = Map<Text, List<Size>>()
   for at in Set.of(lines.filter_map(line => line.parent)) {
     subject = outline.subject_of(lines[at].text) else continue
@@ -128,7 +128,7 @@ fn crossing_of(pairs: Alignment, successors: [Size?], from: Size, to: Size) -> C
 
 // For each line, the position of the one that says which blocks it's in. That's its own, except
 // that a blank line is in the same blocks as the next line of code.
-fn anchors_in(lines: [Line]) -> List<Size> {
+fn anchors_in(lines: [SampleLine]) -> List<Size> {
   var positions = List.filled_by(lines.size, at => Size(at))
   for at in reverse 1..lines.size {
     if lines[at - 1].text.is_empty() { positions[at - 1] = positions[at] }

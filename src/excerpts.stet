@@ -1,5 +1,5 @@
 // Turns the parts of a source file that a sample names into the lines of a sample.
-import ./markers { Line, is_blank, is_visible_code }
+import ./markers { SourceLine, is_blank, is_visible_code }
 import ./picks
 import ./regions
 import ./selections { Selection }
@@ -13,7 +13,7 @@ pub data Excerpt {
 
 // Where an excerpt's lines are in their file, which all of its excerpts share.
 pub type Origin {
-  pub readonly source: Frozen<List<Line>>,
+  pub readonly source: Frozen<List<SourceLine>>,
   pub readonly selection: Selection,
   pub readonly picked: List<Size>,
 }
@@ -26,7 +26,7 @@ pub fn indent_of(text: Str) -> Str {
 }
 
 // A tab is never taken to equal some number of spaces.
-fn shared_indent(lines: [Line]) -> Str {
+fn shared_indent(lines: [SourceLine]) -> Str {
   claim every byte in result.bytes { byte is ' ' | '\t' }
   claim every line in lines {
     if is_visible_code(line) { line.text.starts_with(result) }
@@ -45,7 +45,7 @@ fn shared_indent(lines: [Line]) -> Str {
 }
 
 // A blank line or a marker may have less indentation than the code, and loses what it has of it.
-pub fn dedent(line: Line, indent: Str) -> Text {
+pub fn dedent(line: SourceLine, indent: Str) -> Text {
   claim if line.role is :code and line.text.starts_with(indent) {
     indent.bytes + result.bytes == line.text.bytes
   }
@@ -57,7 +57,7 @@ pub fn dedent(line: Line, indent: Str) -> Text {
 }
 
 // The excerpt has a line for each of these. Where that's code, only the indentation is missing.
-pub spec fn is_copy_of(excerpt: Excerpt, lines: [Line]) -> Bool {
+pub spec fn is_copy_of(excerpt: Excerpt, lines: [SourceLine]) -> Bool {
   excerpt.lines.size == lines.size
     and (every byte in excerpt.indent.bytes { byte is ' ' | '\t' })
     and every at, line in lines {
@@ -71,7 +71,7 @@ pub spec fn is_copy_of(excerpt: Excerpt, lines: [Line]) -> Bool {
     }
 }
 
-pub fn extract(source: Frozen<List<Line>>, target: Target) -> Excerpt {
+pub fn extract(source: Frozen<List<SourceLine>>, target: Target) -> Excerpt {
   claim if succeeds {
     is_copy_of(result, picks.pick(source, selections.select(source, target)).map(at => source[at]))
   }
@@ -95,8 +95,8 @@ pub fn extract(source: Frozen<List<Line>>, target: Target) -> Excerpt {
 
 // A region that's moved to another file, unchanged, shows the same lines there, or else is refused.
 pub proof fn moving_changes_nothing(
-  from: Frozen<List<Line>>,
-  to: Frozen<List<Line>>,
+  from: Frozen<List<SourceLine>>,
+  to: Frozen<List<SourceLine>>,
   before: Target,
   after: Target,
 ) {

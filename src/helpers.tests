@@ -12,7 +12,7 @@ pub fn excerpt_from(source: Str, target: Str) -> Excerpt {
 
 // A whole file that has just these lines of code, whatever is in them. Bars separate them.
 pub fn found(code: Str) -> Lookup {
-  source = code.split('|').map(text => markers.Line { text, role: :code })
+  source = code.split('|').map(text => markers.SourceLine { text, role: :code })
   :found(excerpts.extract(Frozen.of(source), targets.read("a")) catch _ { panic("code is sound") })
 }
 

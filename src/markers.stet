@@ -11,12 +11,12 @@ pub type Role =
   | show
   | garbled  // it looks like a marker, but can't be read as one
 
-pub data Line { text: Text, role: Role }
+pub data SourceLine { text: Text, role: Role }
 
 // Other white space, such as a no-break space, is part of the code.
 pub fn is_blank(text: Str) -> Bool { text.bytes.all(byte => byte is ' ' | '\t') }
 
-pub fn is_visible_code(line: Line) -> Bool { line.role is :code and not is_blank(line.text) }
+pub fn is_visible_code(line: SourceLine) -> Bool { line.role is :code and not is_blank(line.text) }
 
 fn role_of(line: Str) -> Role {
   // Neither marker of a hidden stretch passes for code, whichever signs its comment has.
@@ -54,13 +54,13 @@ pub fn ellipsis(marker: Str, role: Role) -> Text {
   "{opener}...{label}"
 }
 
-pub fn read_lines(source: Str) -> List<Line> {
+pub fn read_lines(source: Str) -> List<SourceLine> {
   claim result.size == source.lines().size
   claim every at, line in result {
     line.text == source.lines()[at] and line.role == role_of(line.text)
   }
 
-  source.lines().map(text => Line { text, role: role_of(text) })
+  source.lines().map(text => SourceLine { text, role: role_of(text) })
 }
 
 // The names in the file's begin and end markers. It's far quicker than reading every line's role.

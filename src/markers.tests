@@ -129,7 +129,7 @@ test "among any words, a hide marker's word is code just if it's in quotes or in
 
 test "line endings and a byte order mark aren't part of a line" {
   expect read_lines("\u{feff}# sample-hide\r\n a \r\n")
-    == [Line { text: "# sample-hide", role: :hide }, Line { text: " a ", role: :code }]
+    == [SourceLine { text: "# sample-hide", role: :hide }, SourceLine { text: " a ", role: :code }]
 }
 
 test "a file's regions are the names in its begin and end markers" (lines: List<(List<Sign>, u8)>) {

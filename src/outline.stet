@@ -1,7 +1,7 @@
 // What we know about a sample's lines without knowing their language: their words and nesting.
 import ./excerpts
 
-pub data Line {
+pub data SampleLine {
   text: Text,                // trimmed, so that a line is still itself after it's indented
   words: List<Text>,         // sorted
   weight: Int,               // of all the words
@@ -10,7 +10,7 @@ pub data Line {
 }
 
 // A line such as "}" or a blank one is too common to be recognized by its text.
-pub fn Line.has_words(self) -> Bool { not @words.is_empty() }
+pub fn SampleLine.has_words(self) -> Bool { not @words.is_empty() }
 
 const separators = ascii_set_where(byte => byte is not 'a'..='z' | 'A'..='Z' | '0'..='9' | '_')
 
@@ -72,14 +72,14 @@ fn share_most_code(first: Str, second: Str) -> Bool {
   )
 }
 
-pub fn is_light_edit(first: Line, second: Line) -> Bool {
+pub fn is_light_edit(first: SampleLine, second: SampleLine) -> Bool {
   share_most_words(first.words, second.words, first.weight + second.weight)
     and first.is_in_long_comment == second.is_in_long_comment
     and opening_signs(first.text) == opening_signs(second.text)
     and share_most_code(first.text, second.text)
 }
 
-pub fn are_alike(first: Line, second: Line) -> Bool {
+pub fn are_alike(first: SampleLine, second: SampleLine) -> Bool {
   (first.text == second.text and first.is_in_long_comment == second.is_in_long_comment)
     or is_light_edit(first, second)
 }
@@ -88,12 +88,12 @@ pub fn are_alike(first: Line, second: Line) -> Bool {
 pub fn subject_of(text: Str) -> Str? { text[..try text.find_in(ascii_set("=:("))].trim_end() }
 
 // The name that a heading gives its block, such as `load` in `def load(path):`.
-pub fn name_of(heading: Line) -> Str? {
+pub fn name_of(heading: SampleLine) -> Str? {
   (try subject_of(heading.text)).split_in(separators).filter(word => not word.is_empty()).last()
 }
 
 // Looser than `are_alike`: it's enough to cast doubt on another partner, but not to pair two lines.
-pub fn may_have_become(before: Line, after: Line) -> Bool {
+pub fn may_have_become(before: SampleLine, after: SampleLine) -> Bool {
   are_alike(before, after)
     or (subject_of(before.text) is some(subject) and subject_of(after.text) == subject)
 }
@@ -152,10 +152,12 @@ fn parents_of(code: [Text]) -> List<Size?> {
 }
 
 // The text of the line that heads this one's block, which is empty if it's in none.
-pub fn heading_of(lines: [Line], at: Size) -> Str { lines[lines[at].parent else return ""].text }
+pub fn heading_of(lines: [SampleLine], at: Size) -> Str {
+  lines[lines[at].parent else return ""].text
+}
 
 // The lines that head the blocks around this one, from the inside out.
-pub fn headings_around(lines: [Line], at: Size) -> List<Size> {
+pub fn headings_around(lines: [SampleLine], at: Size) -> List<Size> {
   var headings = List<Size>(), parent = lines[at].parent
   while parent is some(heading) {
     headings.push(heading)
@@ -165,14 +167,14 @@ pub fn headings_around(lines: [Line], at: Size) -> List<Size> {
   headings
 }
 
-pub fn read(code: [Text]) -> List<Line> {
+pub fn read(code: [Text]) -> List<SampleLine> {
   claim result.size == code.size and every at, line in result { line.text == code[at].trim() }
 
   parents = parents_of(code)
   are_in_long_comment = long_comments_in(code)
   List.filled_by(code.size, at => {
     words = words_of(code[at])
-    Line {
+    SampleLine {
       text: code[at].trim(),
       words,
       weight: total_weight(words),

@@ -1,16 +1,16 @@
 // Picks the lines of a source file that a sample shows, by their positions. A marker is only picked
 // to be an ellipsis.
-import ./markers { Line }
+import ./markers { SourceLine }
 import ./regions { Bounds, Stretch }
 import ./selections { Selection }
 
 // Only the hide markers inside a region count, so one sample can show what another hides.
-spec fn hides(source: [Line], region: Stretch, at: Int) -> Bool {
+spec fn hides(source: [SourceLine], region: Stretch, at: Int) -> Bool {
   region.start <= at < region.end <= source.size
     and regions.open_hides(source[region.start..at]) > 0
 }
 
-fn mark_hidden(edit are_hidden: [Bool], source: [Line], region: Stretch) {
+fn mark_hidden(edit are_hidden: [Bool], source: [SourceLine], region: Stretch) {
   require region.end <= source.size == are_hidden.size
   claim every at in 0..source.size {
     are_hidden[at] == ((old are_hidden)[at] or hides(source, region, at))
@@ -50,7 +50,7 @@ fn gap_after(region: Stretch, shown: [Stretch]) -> Bounds? {
 }
 
 // A line that only looks like a marker may be code, so it isn't left out without an ellipsis.
-fn has_code(source: [Line], gap: Bounds) -> Bool {
+fn has_code(source: [SourceLine], gap: Bounds) -> Bool {
   lines = source[gap.begin + 1..gap.end]
   lines.any(line => markers.is_visible_code(line) or line.role is :garbled)
     or regions.has_lone_marker(source, lines)
@@ -61,7 +61,7 @@ fn is_omitted(omissions: [Bounds], at: Int) -> Bool {
 }
 
 // Each starts with the marker that becomes its ellipsis, and leaves out the rest through its end.
-fn omissions_in(source: [Line], selection: Selection) -> List<Bounds> {
+fn omissions_in(source: [SourceLine], selection: Selection) -> List<Bounds> {
   proved require selection.fits(source)
   claim every fold in selection.folded { result.has(fold) }
   claim every omission in result {
@@ -103,7 +103,7 @@ spec fn is_nearest_above(region: Stretch, shown: [Stretch], at: Int) -> Bool {
 
 // Any code in the gap below this region is in one of the omissions.
 spec fn omits_code_after(
-  source: [Line],
+  source: [SourceLine],
   shown: [Stretch],
   omissions: [Bounds],
   region: Stretch,
@@ -126,7 +126,7 @@ proof fn nearest_above(shown: [Stretch], at: Int) {
   if shown.size > 0 { nearest_above(shown[..shown.size - 1], at) }
 }
 
-spec fn is_concealed(source: [Line], selection: Selection, at: Int) -> Bool {
+spec fn is_concealed(source: [SourceLine], selection: Selection, at: Int) -> Bool {
   selection.folds(at) or any region in selection.shown { hides(source, region, at) }
 }
 
@@ -143,7 +143,7 @@ spec fn is_in_order(positions: [Size]) -> Bool {
 }
 
 // No code is left out between two lines, unless the first of them is an ellipsis.
-spec fn marks_omissions(source: [Line], positions: [Size]) -> Bool {
+spec fn marks_omissions(source: [SourceLine], positions: [Size]) -> Bool {
   (every at in positions { at < source.size }) and every i in 1..positions.size {
     if source[positions[i - 1]].role is :code {
       every at in positions[i - 1] + 1..positions[i] { not markers.is_visible_code(source[at]) }
@@ -152,7 +152,7 @@ spec fn marks_omissions(source: [Line], positions: [Size]) -> Bool {
 }
 
 // A region's code is shown, and its hide markers are ellipses, unless they're hidden or folded.
-spec fn is_wanted(source: [Line], selection: Selection, at: Int) -> Bool {
+spec fn is_wanted(source: [SourceLine], selection: Selection, at: Int) -> Bool {
   0 <= at < source.size
     and selection.shows(at)
     and source[at].role is :code | :hide
@@ -160,7 +160,7 @@ spec fn is_wanted(source: [Line], selection: Selection, at: Int) -> Bool {
 }
 
 // Any other line starts a fold, or else is between two regions and is blank or the end of one.
-spec fn is_allowed(source: [Line], selection: Selection, at: Int) -> Bool {
+spec fn is_allowed(source: [SourceLine], selection: Selection, at: Int) -> Bool {
   0 <= at < source.size
     and not is_concealed(source, selection, at)
     and if selection.shows(at) {
@@ -171,7 +171,7 @@ spec fn is_allowed(source: [Line], selection: Selection, at: Int) -> Bool {
     }
 }
 
-fn hidden_lines(source: [Line], shown: [Stretch]) -> List<Bool> {
+fn hidden_lines(source: [SourceLine], shown: [Stretch]) -> List<Bool> {
   proved require every region in shown { region.end <= source.size }
   claim result.size == source.size
   claim every at in 0..source.size {
@@ -185,7 +185,7 @@ fn hidden_lines(source: [Line], shown: [Stretch]) -> List<Bool> {
 }
 
 // A hidden line is just below another, or below the marker that hides it.
-proof fn hidden_below_marker(source: [Line], selection: Selection, at: Int) {
+proof fn hidden_below_marker(source: [SourceLine], selection: Selection, at: Int) {
   claim if any region in selection.shown { hides(source, region, at) } {
     (any region in selection.shown { hides(source, region, at - 1) })
       or (selection.shows(at - 1) and source[at - 1].role is :hide)
@@ -193,7 +193,7 @@ proof fn hidden_below_marker(source: [Line], selection: Selection, at: Int) {
 }
 
 // The lines to show, if every omission had an ellipsis of its own.
-fn candidates(source: [Line], selection: Selection) -> List<Size> {
+fn candidates(source: [SourceLine], selection: Selection) -> List<Size> {
   proved require selection.fits(source)
   claim is_in_order(result)
   claim marks_omissions(source, result)
@@ -241,12 +241,12 @@ fn candidates(source: [Line], selection: Selection) -> List<Size> {
   picked
 }
 
-fn is_new_ellipsis(line: Line) -> Bool { line.role is :begin(_) | :end(_) }
+fn is_new_ellipsis(line: SourceLine) -> Bool { line.role is :begin(_) | :end(_) }
 
-fn is_blank_code(line: Line) -> Bool { line.role is :code and markers.is_blank(line.text) }
+fn is_blank_code(line: SourceLine) -> Bool { line.role is :code and markers.is_blank(line.text) }
 
 // Only a blank line or a new ellipsis is merged away, and only into a new ellipsis above it.
-spec fn is_kept_or_merged(source: [Line], kept: [Size], at: Size) -> Bool {
+spec fn is_kept_or_merged(source: [SourceLine], kept: [Size], at: Size) -> Bool {
   kept.has(at)
     or (at < source.size
       and (is_blank_code(source[at]) or is_new_ellipsis(source[at]))
@@ -254,7 +254,7 @@ spec fn is_kept_or_merged(source: [Line], kept: [Size], at: Size) -> Bool {
 }
 
 // If only blank lines come between two new ellipses, the second goes, and so do those lines.
-fn merge_ellipses(source: [Line], positions: [Size]) -> List<Size> {
+fn merge_ellipses(source: [SourceLine], positions: [Size]) -> List<Size> {
   proved require is_in_order(positions) and marks_omissions(source, positions)
   claim is_in_order(result) and marks_omissions(source, result)
   claim every at in result { positions.has(at) }
@@ -278,7 +278,7 @@ fn merge_ellipses(source: [Line], positions: [Size]) -> List<Size> {
   kept
 }
 
-pub fn pick(source: [Line], selection: Selection) -> List<Size> {
+pub fn pick(source: [SourceLine], selection: Selection) -> List<Size> {
   proved require selection.fits(source)
   claim is_in_order(result)
   claim marks_omissions(source, result)
@@ -291,20 +291,20 @@ pub fn pick(source: [Line], selection: Selection) -> List<Size> {
 }
 
 // What a region shows by itself, which depends on nothing but its own lines.
-pub spec fn unhidden(lines: [Line]) -> [Line] {
+pub spec fn unhidden(lines: [SourceLine]) -> [SourceLine] {
   last = lines.last() else return []
   above = lines[..lines.size - 1]
   is_shown = last.role is :code | :hide and regions.open_hides(above) <= 0
   unhidden(above) + if is_shown { [last] } else { [] }
 }
 
-spec fn is_unhidden(source: [Line], start: Int, at: Int) -> Bool {
+spec fn is_unhidden(source: [SourceLine], start: Int, at: Int) -> Bool {
   0 <= start <= at < source.size
     and source[at].role is :code | :hide
     and regions.open_hides(source[start..at]) <= 0
 }
 
-proof fn lines_at_unhidden(source: [Line], start: Int, end: Int, positions: [Size]) {
+proof fn lines_at_unhidden(source: [SourceLine], start: Int, end: Int, positions: [Size]) {
   require 0 <= start <= end <= source.size and is_in_order(positions)
   require every at in positions { at < end and is_unhidden(source, start, at) }
   require every at in start..end {
@@ -320,7 +320,7 @@ proof fn lines_at_unhidden(source: [Line], start: Int, end: Int, positions: [Siz
   }
 }
 
-pub proof fn picks_unhidden(source: [Line], selection: Selection) {
+pub proof fn picks_unhidden(source: [SourceLine], selection: Selection) {
   require selection.fits(source) and selection.shown.size == 1 and selection.folded.is_empty()
   claim pick(source, selection).map(at => source[at])
     == unhidden(source[selection.shown[0].start..selection.shown[0].end])

@@ -1,5 +1,5 @@
 // Finds a named region of a source file, and checks that the markers in it are sound.
-import ./markers { Line, Role }
+import ./markers { SourceLine, Role }
 
 pub table Problem | message: Str {
   missing         | "no such region"
@@ -10,8 +10,13 @@ pub table Problem | message: Str {
   outside         | "it isn't inside what the sample shows"
 }
 
-spec fn begins(lines: [Line], name: Text) -> Int { lines.count(line => line.role == :begin(name)) }
-spec fn ends(lines: [Line], name: Text) -> Int { lines.count(line => line.role == :end(name)) }
+spec fn begins(lines: [SourceLine], name: Text) -> Int {
+  lines.count(line => line.role == :begin(name))
+}
+
+spec fn ends(lines: [SourceLine], name: Text) -> Int {
+  lines.count(line => line.role == :end(name))
+}
 
 // The positions of a region's two markers.
 pub data Bounds { begin: Size, end: Size } where begin < end
@@ -23,7 +28,7 @@ pub fn Stretch.holds(self, at: Int) -> Bool { @start <= at < @end }
 
 pub fn Bounds.inside(self) -> Stretch { Stretch { start: @begin + 1, end: @end } }
 
-pub fn find(lines: [Line], name: Text) -> Bounds {
+pub fn find(lines: [SourceLine], name: Text) -> Bounds {
   // A region is found exactly when it's marked once, with its markers in order.
   claim if succeeds {
     begins(lines, name) == 1
@@ -60,7 +65,7 @@ fn opposite(role: Role) -> Role? {
 
 // Whether a begin or end marker in the region has no opposite in its file. It may then be code that
 // only looks like a marker, as the CSS `#sample-end {` does.
-pub fn has_lone_marker(source: [Line], region: [Line]) -> Bool {
+pub fn has_lone_marker(source: [SourceLine], region: [SourceLine]) -> Bool {
   claim result == any line in region {
     opposite(line.role) is some(role) and every other in source { other.role != role }
   }
@@ -80,12 +85,12 @@ pub fn has_lone_marker(source: [Line], region: [Line]) -> Bool {
 }
 
 // How many hidden stretches are open after these lines.
-pub spec fn open_hides(lines: [Line]) -> Int {
+pub spec fn open_hides(lines: [SourceLine]) -> Int {
   lines.count(line => line.role is :hide) - lines.count(line => line.role is :show)
 }
 
 // No line is garbled, and a begin or end marker is only one if its file has the other.
-spec fn has_clear_markers(source: [Line], lines: [Line]) -> Bool {
+spec fn has_clear_markers(source: [SourceLine], lines: [SourceLine]) -> Bool {
   every line in lines {
     line.role is not :garbled
       and (if line.role is :begin(name) {
@@ -98,7 +103,7 @@ spec fn has_clear_markers(source: [Line], lines: [Line]) -> Bool {
 }
 
 // The region's markers are clear, and its hide markers pair up inside it.
-pub spec fn is_sound(source: [Line], region: Stretch) -> Bool {
+pub spec fn is_sound(source: [SourceLine], region: Stretch) -> Bool {
   if region.end > source.size { return false }
   lines = source[region.start..region.end]
   has_clear_markers(source, lines)
@@ -106,7 +111,7 @@ pub spec fn is_sound(source: [Line], region: Stretch) -> Bool {
     and every at in 0..=lines.size { open_hides(lines[..at]) >= 0 }
 }
 
-pub fn check(source: [Line], region: Stretch) {
+pub fn check(source: [SourceLine], region: Stretch) {
   require region.end <= source.size
   claim succeeds == is_sound(source, region)
 

@@ -2,7 +2,7 @@ import ./picks
 import ./selections { Selection }
 
 // Each part of `source` between bars is a line.
-fn lines_of(source: Str) -> List<Line> { markers.read_lines(source.replace("|", "\n")) }
+fn lines_of(source: Str) -> List<SourceLine> { markers.read_lines(source.replace("|", "\n")) }
 
 fn kept_of(source: Str) -> Text {
   lines = lines_of(source)

@@ -1,12 +1,12 @@
 // Finds the regions that a target names in its file, or says which name is bad.
-import ./markers { Line }
+import ./markers { SourceLine }
 import ./regions { Bounds, Problem, Stretch }
 import ./targets { Target }
 
 pub data Selection { shown: List<Stretch>, folded: List<Bounds> = [] }
 
 // Each region reaches to its markers or to the file's ends, and each fold starts inside a region.
-pub spec fn Selection.fits(self, source: [Line]) -> Bool {
+pub spec fn Selection.fits(self, source: [SourceLine]) -> Bool {
   (every region in @shown {
     region.end <= source.size
       and (region.start == 0 or source[region.start - 1].role is :begin(_))
@@ -31,7 +31,7 @@ pub fn Refusal.reason(self) -> Text {
   if @name is some(name) { "{name}: {@problem.message}" } else { @problem.message }
 }
 
-fn sound_region(source: [Line], name: Text) -> Bounds {
+fn sound_region(source: [SourceLine], name: Text) -> Bounds {
   bounds = regions.find(source, name)
   regions.check(source, bounds.inside())
   bounds
@@ -42,7 +42,7 @@ fn is_inside(fold: Bounds, shown: [Stretch]) -> Bool {
   shown.any(region => region.holds(fold.begin) and region.holds(fold.end))
 }
 
-pub fn select(source: [Line], target: Target) -> Selection {
+pub fn select(source: [SourceLine], target: Target) -> Selection {
   claim if succeeds { result.fits(source) }
 
   // It has just the regions that are named, or else the whole file, and they're all sound.

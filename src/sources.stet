@@ -3,7 +3,7 @@ import file_details
 import io
 import ./excerpts { Excerpt }
 import ./folders { Choice, Marked }
-import ./markers { Line }
+import ./markers { SourceLine }
 import ./pages
 import ./targets { Target }
 
@@ -19,7 +19,7 @@ type Search = done(List<Marked>) | failed(Text)
 pub type Sources {
   root: Path,
   run_pages: List<Path>,
-  files: Map<Text, Frozen<List<Line>>> = Map(),
+  files: Map<Text, Frozen<List<SourceLine>>> = Map(),
   changing: Set<Text> = Set(),            // the files that turned out to be among the run's pages
   searches: Map<Text, Search> = Map(),    // by folder
   regions: Map<Text, Set<Text>> = Map(),  // by file
