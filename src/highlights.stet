@@ -3,6 +3,7 @@
 import ./alignment { Alignment }
 import ./edits { Edit, Span }
 import ./options
+import ./signs { list_signs }
 
 // Lines are numbered from 1, and both ends are included.
 pub data Range { first: Int, last: Int } where 1 <= first <= last
@@ -20,8 +21,6 @@ pub data Unreadable { numbers: Text }
 pub fn covers(ranges: [Range], number: Int) -> Bool {
   ranges.any(range => range.first <= number <= range.last)
 }
-
-const list_signs = ascii_set("0123456789-, ")
 
 fn read_range(text: Str) -> Range? {
   (from, to) = text.cut('-')

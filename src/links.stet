@@ -55,7 +55,7 @@ pub fn target_end(text: [u8], start: Size) -> Size? {
 // The label in the brackets at `start`, without regard to case or spacing, and where they end.
 fn label_at(page: Str, paragraph: Span, start: Size) -> (Text, Size)? {
   end = try enclosed_end(page.bytes[..paragraph.end], start, '[', ']')
-  (page[start + 1..end - 1].words().filter(word => word != ">").join(" ").lower_ascii(), end)
+  (rows.words_of(page[start + 1..end - 1]).join(" ").lower_ascii(), end)
 }
 
 // The label of the definition at `start`, such as [label]: guide.html "Title", and where it ends.

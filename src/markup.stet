@@ -1,7 +1,8 @@
 // The parts of a paragraph that aren't prose: escapes, inline code, HTML and links.
 import ./links
 
-const name_signs = ascii_set_where(byte => byte.is_letter() or byte.is_digit() or byte is '-' | '.')
+const tag_name_signs =
+  ascii_set_where(byte => byte.is_letter() or byte.is_digit() or byte is '-' | '.')
 
 const code_elements: List<Text> = ["code", "kbd", "samp", "tt", "pre", "script", "style"]
 
@@ -13,7 +14,7 @@ pub fn size_through(text: [u8], start: Size, closer: [u8]) -> Size? {
 // The name of the element whose opening tag the text starts with.
 pub fn tag_name(text: [u8]) -> [u8]? {
   rest = try text.strip_prefix("<")
-  name = rest[..rest.skip(0, name_signs)]
+  name = rest[..rest.skip(0, tag_name_signs)]
   next = rest.get(name.size) else ' '
   if (try name.get(0)).is_letter() and (next.is_space() or next is '>' | '/') { name } else { none }
 }

@@ -3,6 +3,7 @@ import ./edits { Span }
 import ./links
 import ./markup
 import ./rows
+import ./signs { digits, list_signs, word_signs }
 
 pub data Number { value: Int, span: Span }
 
@@ -15,8 +16,6 @@ pub data Mention {
   is_doubtful: Bool,  // some of its numbers may not be lines, as in "change line 3 to 5"
 }
 
-const digits = ascii_set("0123456789")
-
 // Each of its numbers is a run of digits inside it.
 pub spec fn Mention.has_its_digits(self, page: [u8]) -> Bool {
   every item in @items {
@@ -27,10 +26,6 @@ pub spec fn Mention.has_its_digits(self, page: [u8]) -> Bool {
 spec fn Mention.has_digits(self, number: Number, page: [u8]) -> Bool {
   @span.holds(number.span) and number.span.has_only(page, digits)
 }
-
-const word_signs = ascii_set_where(byte => byte.is_letter() or byte.is_digit() or byte is '_' | '-')
-
-const list_signs = ascii_set("0123456789-, ")
 
 // Whether the backtick at `at` opens or closes inline code that has only numbers.
 fn is_around_numbers(text: [u8], at: Size) -> Bool {

@@ -1,6 +1,7 @@
 // The options that have numbers, on a code block's opening line or in the row below the block,
 // apart from the lists of highlights that can be read (highlights.stet).
 import ./edits { Span }
+import ./signs { digits }
 
 const first_line_options: List<Text> = [
   "linenums=", "linenostart=", "line-numbers=", "showLineNumbers", "startLineNumber=",
@@ -13,18 +14,18 @@ const value_openers = ascii_set(`="'{`)
 pub fn first_line_in(info: Str) -> u32 {
   numbers = first_line_options.filter_map(option => {
     value = (try info.cut_text(option).1).trim_start_chars(value_openers)
-    u32.of(try value.bytes[..value.bytes.skip(0, ascii_set("0123456789"))].parse_digits(10))
+    u32.of(try value.bytes[..value.bytes.skip(0, digits)].parse_digits(10))
   })
 
   numbers.first() else 1
 }
 
-const name_signs = ascii_set_where(byte => byte.is_letter() or byte is '_' | '-')
+const option_name_signs = ascii_set_where(byte => byte.is_letter() or byte is '_' | '-')
 
 // The name of the option whose value follows `lead`, as in mark= or startLine:.
 pub fn name_before(lead: Str) -> Str? {
   rest = try (lead.strip_suffix("=") else lead.strip_suffix(":"))
-  rest[rest.trim_end_chars(name_signs).size..]
+  rest[rest.trim_end_chars(option_name_signs).size..]
 }
 
 // Whether the number that follows `lead` is the one beside the block's first line.
@@ -48,10 +49,11 @@ pub data Stray {
   row: Span,           // the options that it's among
 }
 
-const digits = ascii_set("0123456789")
-const list_signs = ascii_set(`0123456789L ,;.-*"'`)
+// What may come before a number in a list of any notation, as in `L2-L3`, `2..3` or `["2-3"]`.
+const notation_signs = ascii_set(`0123456789L ,;.-*"'`)
 
-const word_signs =
+// What a name with a number in it is made of, as in `step-2.js`.
+const file_name_signs =
   ascii_set_where(byte => byte.is_letter() or byte.is_digit() or byte is '_' | '-' | '.')
 
 const highlight_words: List<Text> = ["line", "hl", "high", "mark", "emph", "focus"]
@@ -65,11 +67,12 @@ fn is_in_title(lead: Str) -> Bool {
 fn stray_at(page: Str, row: Span, start: Size, end: Size) -> Stray? {
   info = row.of(page)
   number = try info[start..end].parse_digits(10)
-  word = info[info[..start].trim_end_chars(word_signs).size..info.bytes.skip(end, word_signs)]
+  word =
+    info[info[..start].trim_end_chars(file_name_signs).size..info.bytes.skip(end, file_name_signs)]
   is_in_name = word.bytes.any(byte => byte.is_letter() and byte != 'L')
   if is_in_name or sets_first_line(info[..start]) { return none }
 
-  lead = info[..start].trim_end_chars(list_signs)
+  lead = info[..start].trim_end_chars(notation_signs)
   name = name_before(lead.trim_end_chars(ascii_set("\{[("))) else ""
   if not name.is_empty() {
     is_about_lines = highlight_words.any(part => name.lower_ascii().contains(part))

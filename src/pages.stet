@@ -3,6 +3,7 @@ import ./edits { Span }
 import ./fences { Fence }
 import ./markup
 import ./rows { Row }
+import ./signs { digits }
 
 // A comment such as <!-- sample: src/app.py#setup -->, and the code block below it.
 pub data Sample {
@@ -134,7 +135,7 @@ fn raw_element(row: Row) -> Str? {
 // Inside a paragraph, only a 1 starts a numbered list. Any other number is part of its text.
 fn is_wrapped_number(row: Row, first: Row) -> Bool {
   bullet = row.margin().trim_start_chars(rows.margin_signs)
-  number = bullet.bytes.span(ascii_set("0123456789")).parse_digits(10) else return false
+  number = bullet.bytes.span(digits).parse_digits(10) else return false
   number != 1 and row.indent() >= rows.columns(first.margins().last() else "")
 }
 

@@ -7,6 +7,7 @@ import ./numbering { Numbering }
 import ./options
 import ./out_of_sight
 import ./pages { Block, Sample }
+import ./rows
 import ./sources { Lookup }
 import ./subjects { Subject }
 
@@ -211,7 +212,7 @@ fn is_flagged(page: Str, mention: Mention) -> Bool {
 }
 
 fn mention_note(page: Str, mention: Mention, reason: Str) -> Note {
-  phrase = mention.span.of(page).words().filter(word => word != ">").join(" ")
+  phrase = rows.words_of(mention.span.of(page)).join(" ")
   Note {
     at: mention.span.start,
     message: "check \"{phrase}\", and then remove its {flag}: {reason}",

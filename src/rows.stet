@@ -1,5 +1,6 @@
 // The lines of a Markdown page, each split into its margin and its content.
 import ./edits { Span }
+import ./signs { digits }
 
 pub data Row {
   start: Size,
@@ -8,7 +9,6 @@ pub data Row {
 }
 
 pub const margin_signs = ascii_set(" \t>")
-const digits = ascii_set("0123456789")
 
 pub fn split(page: Str) -> List<Row> {
   body = page.trim_prefix("\u{feff}")
@@ -21,6 +21,10 @@ pub fn split(page: Str) -> List<Row> {
 
   rows
 }
+
+// The words of some prose, which may run over several rows. In a quote, each row's > is part of its
+// margin, and so isn't one.
+pub fn words_of(prose: Str) -> List<Str> { prose.words().filter(word => word != ">") }
 
 // Removes a list item's bullet or number from the front of the text.
 fn after_bullet(text: Str) -> Str? {

@@ -4,6 +4,7 @@ import ./edits { Span }
 import ./links
 import ./mentions { Mention, ends_sentence }
 import ./pages { Block }
+import ./rows
 
 pub type Subject =
   | block(Size)
@@ -16,8 +17,7 @@ const sample_words: List<Text> = ["sample", "example", "listing", "snippet", "ex
 const punctuation = ascii_set(".,:;!?()*_")
 
 fn plain_words(text: Str) -> List<Text> {
-  words = text.words().filter(word => word != ">")
-  words.map(word => word.trim_chars(punctuation).lower_ascii())
+  rows.words_of(text).map(word => word.trim_chars(punctuation).lower_ascii())
 }
 
 // The words of the mention's sentence that come before it, and those that come after.
@@ -36,16 +36,24 @@ fn hint_in(following: [Text]) -> Hint? {
     ["of" | "in", "the", "following" | "next", noun, ..] if sample_words.has(noun) => :below
     ["of" | "in", "the", "previous" | "above", noun, ..] if sample_words.has(noun) => :above
     ["of", ..] | ["in", "your", ..] => :elsewhere
-    ["in", name, ..] if is_file_name(name) => :elsewhere
+    ["in", name, ..] if is_plainly_file_name(name) => :elsewhere
     else => none
   }
 }
 
-fn is_file_name(word: Str) -> Bool { word.has('.') or word.has('/') }
+// Any word of prose may follow "in", so it takes a dot or a slash to show that one names a file.
+fn is_plainly_file_name(word: Str) -> Bool { word.has('.') or word.has('/') }
+
+// Backticks already set text apart from prose, so there it's enough that a file could have the
+// name, as with `Dockerfile`.
+fn could_be_file_name(text: Str) -> Bool {
+  not text.is_empty()
+    and text.chars.all(char => unicode.is_letter(char) or char is '0'..='9' | '_' | '-' | '.' | '/')
+}
 
 // In "line 6 below the loop", the word may place the line in its sample, and not on the page.
 fn starts_with_preposition(text: Str) -> Bool {
-  ["above" | "below", next, ..] = text.words().filter(word => word != ">") else return false
+  ["above" | "below", next, ..] = rows.words_of(text) else return false
   next is "the" | "a" | "an" | "it" | "its" | "this" | "that" | "your" or next.starts_with("`")
 }
 
@@ -57,12 +65,6 @@ fn has_pair(words: [Text], matches: fn(Str, Str) -> Bool) -> Bool {
 fn names_code(first: Str, second: Str) -> Bool {
   is_pick = first is "first" | "second" | "third" | "earlier" | "original" | "other"
   (is_pick and sample_words.has(second)) or (first == "step" and second.to_int() is not none)
-}
-
-// Whether this text, in backticks, could be the name of a file.
-fn is_name(text: Str) -> Bool {
-  not text.is_empty()
-    and text.chars.all(char => unicode.is_letter(char) or char is '0'..='9' | '_' | '-' | '.' | '/')
 }
 
 // Whether the text has just these words, however they're spaced, wrapped or emphasized.
@@ -80,14 +82,14 @@ fn reads_as(text: [u8], words: [Str]) -> Bool {
 fn ends_with_name(text: Str) -> Bool {
   (code, some(gap)) = text.cut_last('`') else return false
   (_, some(name)) = code.trim_end_chars("`").cut_last('`') else return false
-  is_name(name) and (reads_as(gap, []) or reads_as(gap, [","]))
+  could_be_file_name(name) and (reads_as(gap, []) or reads_as(gap, [","]))
 }
 
 // Whether the text after a mention starts with "in" or "in the", and then a name.
 fn starts_in_name(text: Str) -> Bool {
   (gap, some(code)) = text.cut('`') else return false
   (name, some(_)) = code.trim_start_chars("`").cut('`') else return false
-  is_name(name) and (reads_as(gap, ["in"]) or reads_as(gap, ["in", "the"]))
+  could_be_file_name(name) and (reads_as(gap, ["in"]) or reads_as(gap, ["in", "the"]))
 }
 
 fn hint_for(page: Str, paragraph: Span, mention: Mention, leads_into_code: Bool) -> Hint {
@@ -100,7 +102,7 @@ fn hint_for(page: Str, paragraph: Span, mention: Mention, leads_into_code: Bool)
   }
 
   var sentence = plain_words(before.of(page))
-  follows_file = has_pair(sentence, (word, name) => word == "in" and is_file_name(name))
+  follows_file = has_pair(sentence, (word, name) => word == "in" and is_plainly_file_name(name))
   sentence.append(following)
   if follows_file or has_pair(sentence, names_code) { return :elsewhere }
 

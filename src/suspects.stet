@@ -3,14 +3,13 @@
 import ./comments
 import ./keywords
 import ./quotes
+import ./signs { word_signs }
 
 pub fn looks_like_marker(line: Str) -> Bool {
   // After code, only a hidden stretch's markers count, since that code may be meant to be hidden
   // too.
   starts_with_keyword(comments.without_php_tag(line)) or has_hide_or_show(line)
 }
-
-const word_signs = ascii_set_where(byte => byte.is_letter() or byte.is_digit() or byte is '_' | '-')
 
 // Whether the line's first word is a marker's, after signs that could open some kind of comment.
 fn starts_with_keyword(line: [u8]) -> Bool {
