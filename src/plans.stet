@@ -7,6 +7,7 @@ import ./numbering { Numbering }
 import ./options
 import ./out_of_sight
 import ./pages { Block, Sample }
+import ./replacements { Moves, Replacement }
 import ./rows
 import ./sources { Lookup }
 import ./subjects { Subject }
@@ -83,6 +84,31 @@ fn Plan.move_highlights(edit self, list: Highlights, pairs: Alignment) {
   }
 }
 
+fn Plan.move_lists(edit self, lists: [Highlights], pairs: Alignment) {
+  claim every list in lists {
+    rewrites(@edits, list, pairs) and reports_losses(@notes, list, pairs)
+  }
+
+  claim every change in old @edits { @edits.has(change) }
+  claim every change in @edits {
+    (old @edits).has(change) or any list in lists { list.allows(change) }
+  }
+
+  for at, list in lists {
+    // This keeps the search for the proof short.
+    invariant every done in lists[..at] {
+      rewrites(@edits, done, pairs) and reports_losses(@notes, done, pairs)
+    }
+
+    @move_highlights(list, pairs)
+  }
+}
+
+fn stray_note(sample: Sample, row: Str) -> Note {
+  message = "lines have moved, so check that no number in `{row.trim()}` is a line's"
+  Note { at: sample.at, message }
+}
+
 // The sample has just the lines of its excerpt.
 pub spec fn is_fresh(sample: Sample, lookup: Lookup?) -> Bool {
   sample.fence is some(fence) and lookup is some(:found(excerpt)) and fence.code() == excerpt.lines
@@ -130,67 +156,20 @@ fn plan_sample(page: Str, sample: Sample, lookup: Lookup) -> Plan {
       and highlights.inline_count(old_code) <= highlights.inline_count(excerpt.lines)
   }
 
-  if sample.is_garbled {
-    return left_standing(sample, "write <!-- sample: FILE#REGION --> on a line of its own")
+  prepared = replacements.prepare(page, sample, lookup) catch obstacle {
+    return left_standing(sample, obstacle.reason)
   }
 
-  fence = sample.fence else return left_standing(sample, "no code block follows the comment")
-  excerpt = match lookup {
-    :found(excerpt) => excerpt
-    :unavailable(reason) => return left_standing(sample, reason)
-  }
-
-  old_code =
-    fence.code() else return left_standing(sample, "a line of code doesn't line up with its fence")
-  if old_code == excerpt.lines { return Plan {} }
-
-  // Markdown would end the line there.
-  if excerpt.lines.any(line => line.has('\r')) {
-    return left_standing(sample, "a line of the region has a carriage return in it")
-  }
-
-  if highlights.inline_count(old_code) > highlights.inline_count(excerpt.lines) {
-    return left_standing(sample, "its code has highlights that the source doesn't")
-  }
-
-  lists = highlights.read(page, fence.info) catch e {
-    return left_standing(sample, "can't read the highlighted lines `{e.numbers}`")
-  }
-
+  Replacement { fence, code, moves } = take prepared else return Plan {}
+  message = "{sample.target}: the source has changed"
   var plan = Plan {
-    edits: fence.replace_code(excerpt.lines),
-    notes: [
-      Note { at: sample.at, message: "{sample.target}: the source has changed", is_problem: false },
-    ],
+    edits: fence.replace_code(code),
+    notes: [Note { at: sample.at, message, is_problem: false }],
   }
 
-  // The highlights and mentions of a block that's still empty were written for the code that's
-  // coming.
-  if old_code.all(line => line.is_blank()) { return plan }
-
-  pairs = out_of_sight.align_with(old_code, excerpt)
-  var strays = options.strays(page, fence.info, lists.map(list => list.numbers))
-  if sample.attributes is some(row) { strays.append(options.strays(page, row, [])) }
-  strays.retain(stray => pairs.disturbs(stray.number))
-  if strays.first_where(stray => stray.is_highlight) is some(stray) {
-    return left_standing(sample, "can't read the highlighted lines `{stray.row.of(page).trim()}`")
-  }
-
-  if strays.first() is some(stray) {
-    message =
-      "lines have moved, so check that no number in `{stray.row.of(page).trim()}` is a line's"
-    plan.notes.push(Note { at: sample.at, message })
-  }
-
-  for at, list in lists {
-    // This keeps the search for the proof short.
-    invariant every done in lists[..at] {
-      rewrites(plan.edits, done, pairs) and reports_losses(plan.notes, done, pairs)
-    }
-
-    plan.move_highlights(list, pairs)
-  }
-
+  Moves { pairs, lists, doubtful_row } = take moves else return plan
+  if doubtful_row is some(row) { plan.notes.push(stray_note(sample, row.of(page))) }
+  plan.move_lists(lists, pairs)
   plan.numbering = Numbering { pairs, first_line: options.first_line_in(fence.info.of(page)) }
   plan
 }

@@ -1,26 +1,8 @@
-// Samples that stand, and mentions that are flagged.
+// Mentions that are flagged.
 import server/scenarios { CommandResult, run_command }
 import ./helpers { Layout, Space, block, model_page, outcome, prose_after }
 import ./main { with_files }
-import ./refresh { refresh }
 import ./runs { sample }
-
-test "a sample that stands keeps its highlights and mentions" {
-  page = block(`js {2}`, "a|b") + "See line 2."
-  expect refresh(page, _ => :unavailable("no such region")).text == page
-}
-
-test "a line with a carriage return leaves the sample standing" {
-  page = block("", "a")
-  expect outcome(page, each("b\r", "b\rc"))
-    == (page, "1: a#b: not refreshed: a line of the region has a carriage return in it")
-}
-
-test "a line that leaves its block's margin leaves the sample standing" {
-  page = "<!-- sample: a#b -->\n  ```\n  a\nProse.\n```\n"
-  expect outcome(page, "b")
-    == (page, "1: a#b: not refreshed: a line of code doesn't line up with its fence")
-}
 
 test "a lost mention stays put, and is reported until its flag is removed" {
   (flagged_page, problems) = outcome(block("", "a|b") + "See line 2.", "x|y|a")
