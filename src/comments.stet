@@ -78,11 +78,11 @@ pub fn is_first_word(line: Str, at: Size) -> Bool {
   follows_word = lead.bytes.any(byte => byte.is_letter() or byte.is_digit())
   if not follows_word and text_of(line.trim()) is not none { return true }
 
-  last = lead[(lead.bytes.find_last_where(byte => byte.is_space()) else -1) + 1..].lower_ascii()
+  last = lead[(lead.bytes.find_last_where(byte => byte.is_space()) else -1) + 1..]
   openers.any(((opener, spacing)) => match spacing {
     :any_spacing => lead.ends_with(opener)
     :space_before => last == opener
-    :space_around => last == opener and lead.size < at
+    :space_around => lead.size < at and last.equals_no_case_ascii(opener)
   })
 }
 

@@ -214,6 +214,7 @@ fn stranded(pairs: Alignment, were_lost: [Bool]) -> List<Bool> {
     if result[from] { not line.has_words() }
   }
 
+  if not were_lost.has(true) { return List.filled(pairs.before.size, false) }
   followed = followed_blocks(pairs)
   pairs.before.map(line => {
     not line.has_words()

@@ -71,8 +71,9 @@ fn stands_alone(lead: [u8], rest: [u8]) -> Bool {
 // Whether a comment starts here with either word, but that's spelled with _ or is carried on.
 fn is_misspelled_at(line: Str, at: Size) -> Bool {
   word = line.bytes[at..].span(word_signs).lower_ascii()
+  dashed = word.replace("_", "-")
   is_misspelled = keywords.hide_and_show.any(keyword => {
-    word != keyword.bytes and word.replace("_", "-").strip_prefix(keyword) is some([] | ['-', ..])
+    word != keyword.bytes and dashed.strip_prefix(keyword) is some([] | ['-', ..])
   })
 
   is_misspelled and comments.is_first_word(line, at) and not quotes.is_in_quotes(line, at)
