@@ -84,6 +84,15 @@ test "--check reports what would happen, and changes nothing" with scenarios {
   })
 }
 
+const readme: [u8] = embed "../README.md"
+
+test "--check passes README.md, which only quotes samples" with scenarios {
+  with_files([], () => {
+    write_file("README.md", readme)
+    expect run_command("--check README.md") == CommandResult {}
+  })
+}
+
 test "a page that can't be read doesn't stop the others" with scenarios {
   with_files(greeting_files, () => {
     write_file("latin.md", concat([stale_page(), [0xe9]]))
