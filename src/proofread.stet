@@ -39,6 +39,11 @@ fn block_passes(was: Block, now: Block, lookup: Lookup?, notes: [Note]) -> Bool 
 // `blocks` are those of the old page.
 pub fn passes(text: Str, blocks: [Block], lookups: [Lookup?], notes: [Note]) -> Bool {
   require lookups.size == blocks.size
+  claim if result {
+    pages.read(text) returns saved
+      and saved.size == blocks.size
+      and every at, block in blocks { is_right(block, saved[at], lookups[at], notes) }
+  }
 
   saved = pages.read(text) catch _ { return false }
   saved.size == blocks.size
